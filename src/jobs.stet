@@ -1,0 +1,40 @@
+// What a caller asks the daemon to run. Two callers want the same thing if their Jobs are equal.
+import json { Json }
+
+// Text that the system can pass to a program. Bytes that aren't UTF-8 are escaped, as
+// `system.decode_file_name` does.
+pub type Word = Text where not it.bytes.has(0), "can't contain a NUL"
+
+pub type CommandLine = List<Word> where it.size > 0, "needs a program"
+
+pub type AbsolutePath = Text
+  where it.starts_with("/") and not it.bytes.has(0), "has to be an absolute path"
+
+pub type VariableName = Text
+  where it.size > 0 and not it.bytes.has('=') and not it.bytes.has(0), "has to be a variable's name"
+
+pub data Job {
+  command: CommandLine,
+  folder: AbsolutePath,
+  // The command's whole environment.
+  variables: Map<VariableName, Word> = Map(),
+  // Files and folders, named from `folder`.
+  inputs: List<Word> = [],
+}
+
+pub Job is Json
+
+// Returns the job with its inputs as sorted absolute paths, so that neither their order nor a
+// leading ./ keeps two callers apart. `real_folder` is its folder with the links resolved.
+pub fn Job.normalized(self, real_folder: AbsolutePath) -> Job {
+  var inputs: List<Word> = @inputs.map(input => absolute(real_folder, input))
+  inputs.sort()
+  inputs.dedup()
+  Job { ..self, folder: real_folder, inputs }
+}
+
+// This leaves `..` alone, since after a link it doesn't undo the name before it.
+fn absolute(folder: Str, path: Str) -> Word {
+  whole: Text = if path.starts_with("/") { path } else { "{folder}/{path}" }
+  "/" + whole.split('/').filter(name => name != "" and name != ".").join("/")
+}
