@@ -38,3 +38,18 @@ fn absolute(folder: Str, path: Str) -> Word {
   whole: Text = if path.starts_with("/") { path } else { "{folder}/{path}" }
   "/" + whole.split('/').filter(name => name != "" and name != ".").join("/")
 }
+
+// A digest of a job's input files, as they were at one moment.
+pub type Fingerprint = [u8; 32]
+
+// How a run ended. The last three cases hold a message for the caller.
+pub type Ending =
+  | exited(u8)
+  | killed(SignalNumber)
+  | not_found(Text)
+  | not_runnable(Text)
+  | failed(Text)
+
+pub type SignalNumber = Int where 1 <= it <= 127
+
+pub Ending is Json
