@@ -1,0 +1,113 @@
+// Records the state of a job's folder and input files, so that two callers' can be compared.
+//
+// A fingerprint covers both contents and timestamps. The contents catch a write that leaves the
+// times alone, as one through a mapping can. The times catch a file that was changed and put back,
+// which the command may have read in between.
+import bytes { Bytes }
+import file_details
+import io
+import sha256
+import system
+import unix
+import ./jobs { AbsolutePath, Fingerprint, Job }
+
+// A normalized job. It has no fingerprint if its inputs changed while they were being read.
+pub data Recorded { job: Job, fingerprint: Fingerprint? }
+
+// All that the system says of a file, apart from what changes when it's only read.
+data Stamp {
+  device: Int,
+  inode: Int,
+  mode: Int,
+  size: Int,
+  modified: system.FileTime,
+  changed: system.FileTime,
+}
+
+data Entry {
+  path: Text,
+  link: Stamp?,    // This is none unless the path is a symbolic link.
+  target: Stamp?,  // This is none if the file is missing.
+  is_file: Bool,
+}
+
+data Survey { folder_device: Int, folder_inode: Int, entries: List<Entry> }
+
+Survey is Bytes
+
+// Fails if the folder isn't one, or an input is there but can't be read.
+pub fn record(asked: Job) -> Recorded {
+  real_folder =
+    AbsolutePath.of(io.real_path(path_of(asked.folder))) else panic("a real path is absolute")
+  job = asked.normalized(real_folder)
+
+  // Reading takes time, in which a file that has been read could change. If the stamps are the same
+  // before and after, there was a moment when all the files were as they're recorded.
+  before = survey(job)
+  fingerprint = digest(before) catch e {
+    if survey(job) == before { fail e }
+    return Recorded { job, fingerprint: none }
+  }
+
+  Recorded { job, fingerprint: if survey(job) == before { fingerprint } else { none } }
+}
+
+// A caller is this same user, and may name any file.
+pub fn path_of(text: Str) -> Path { system.any_path(text) }
+
+fn survey(job: Job) -> Survey {
+  path = path_of(job.folder)
+  folder = file_details.metadata(path, true) else fail io.error(path, :missing)
+  if folder.kind is not :folder { fail io.error(path, :not_folder) }
+  Survey { folder_device: folder.device, folder_inode: folder.inode, entries: walk(job.inputs) }
+}
+
+// Lists the inputs and everything below them. It follows links, as the command would.
+fn walk(inputs: [Text]) -> List<Entry> {
+  var entries = List<Entry>(), pending = copy inputs, folders_seen = Set<(Int, Int)>()
+  while pending.pop() is some(name) {
+    path = path_of(name)
+    link = file_details.metadata(path, false)
+    is_link = link?.kind is some(:link)
+    target = if is_link { file_details.metadata(path, true) } else { link }
+    entries.push(Entry {
+      path: name,
+      link: if is_link { link.map(stamp_of) } else { none },
+      target: target.map(stamp_of),
+      is_file: target?.kind is some(:file),
+    })
+
+    found = target else continue
+    match found.kind {
+      :file => {}
+      :folder => if folders_seen.add((found.device, found.inode)) {
+        // If it has just been removed, the next survey will differ.
+        below = io.list_names(path) catch io.Error { reason: :missing | :not_folder, .. } { [] }
+        for child in below { pending.push("{name}/{child}") }
+      }
+      // What a pipe or a device will give can't be compared. One that just happens to be in a
+      // folder is unlikely to be read.
+      else => if inputs.has(name) { fail io.error(path, :not_file) }
+    }
+  }
+
+  entries
+}
+
+fn stamp_of(metadata: unix.Metadata) -> Stamp {
+  unix.Metadata { device, inode, mode, size, modified, changed, .. } = metadata
+  Stamp { device, inode, mode, size, modified, changed }
+}
+
+fn digest(files: Survey) -> Fingerprint {
+  var whole = sha256.Sha256.new()
+  whole.add(bytes.encode(files))
+  for entry in files.entries {
+    if not entry.is_file { continue }
+    var contents = sha256.Sha256.new()
+    file_details.open_regular_file(path_of(entry.path)).read_with(chunk => contents.add(chunk))
+    whole.add(contents.digest())
+  }
+
+  whole.digest()
+}

@@ -1,0 +1,95 @@
+import system { FakeDisk }
+
+with Fs, Disk, FileInfo, FileControl = FakeDisk.new()
+
+const check = Job { command: ["check"], folder: "/here", inputs: ["a", "src", "absent", "link"] }
+
+fn set_up() {
+  io.make_folders("src/deep")
+  for name in ["a", "other", "target"] { io.save("./{name}", "one") }
+  io.save("src/deep/b", "one")
+  file_details.make_symlink("target", "link")
+  file_details.make_symlink("/here/src", "src/deep/loop")
+  file_details.make_pipe("src/pipe", 0o600)
+}
+
+fn fingerprint_now() -> Fingerprint { record(check).fingerprint else panic("nothing is changing") }
+
+fn overwrite(path: Path, text: Str) { io.open_to_write(path).write_at(0, text) }
+
+type Change =
+  | contents
+  | changed_and_put_back
+  | replaced_by_a_copy
+  | mode
+  | removed
+  | created
+  | deep_in_a_folder
+  | added_to_a_folder
+  | target_of_a_link
+
+fn make(change: Change) {
+  Fs.time += 1_000_000_000
+  match change {
+    :contents => overwrite("a", "two")
+    :changed_and_put_back => {
+      was = file_details.metadata("a", true) else panic("it was set up")
+      overwrite("a", "two")
+      overwrite("a", "one")
+      file_details.set_times("a", was.modified, was.accessed)
+    }
+    :replaced_by_a_copy => io.rename("other", "a")
+    :mode => file_details.chmod("a", 0o755)
+    :removed => io.remove("a")
+    :created => io.save("absent", "")
+    :deep_in_a_folder => overwrite("src/deep/b", "two")
+    :added_to_a_folder => io.save("src/deep/c", "")
+    :target_of_a_link => overwrite("target", "two")
+  }
+}
+
+test "every kind of change to an input is noticed" {
+  set_up()
+  before = fingerprint_now()
+  make(each(Change.all))
+  expect fingerprint_now() != before
+}
+
+test "a change that leaves the stamps alone is noticed" {
+  set_up()
+  files = survey(check.normalized("/here"))
+  before = digest(files)
+  overwrite("a", "two")
+  expect digest(files) != before
+}
+
+test "reading an input, or changing another file, is no change" {
+  set_up()
+  before = fingerprint_now()
+  Fs.time += 1_000_000_000
+  _ = io.read("a")
+  overwrite("other", "two")
+  io.save("new", "")
+  expect fingerprint_now() == before
+}
+
+test "a folder is the same by any name, but not once it's replaced" {
+  io.make_folders("work")
+  file_details.make_symlink("work", "alias")
+  job = Job { command: ["check"], folder: "/here/work" }
+  before = record(job)
+  expect record(Job { ..job, folder: "/here/alias" }) == before
+
+  io.rename("work", "moved")
+  io.make_folders("work")
+  expect record(job).fingerprint != before.fingerprint
+}
+
+test "what can't be recorded is refused" {
+  set_up()
+  expect record(Job { ..check, folder: "/nowhere" }) fails io.Error { reason: :missing, .. }
+  expect record(Job { ..check, folder: "/here/a" }) fails io.Error { reason: :not_folder, .. }
+  expect record(Job { ..check, inputs: ["src/pipe"] }) fails io.Error { reason: :not_file, .. }
+  file_details.chmod("a", 0)
+  expect record(check) fails io.Error { reason: :denied, .. }
+}
