@@ -1,0 +1,52 @@
+// What goes over the socket. A caller sends one line of JSON, and the daemon answers with frames:
+// any number of output, and then one ending. A frame is a tag, a 32-bit size and that many bytes.
+import json { Json }
+import ./jobs { Ending, Job }
+
+// This is far more than the system lets a command line be, even once it's escaped.
+pub const max_request_bytes = 64 << 20
+
+pub data Request is Json { job: Job }
+
+pub fn Request.line(self) -> Text { json.encode(self) + "\n" }
+
+// It's strict, so that a misspelled "inputs" isn't taken for a job that has none.
+pub fn Request.parse(line: [u8]) -> Request { json.decode_strict<Request>(line) }
+
+pub table Tag | byte: u8 {
+  stdout      | 'o'
+  stderr      | 'e'
+  ending      | 'x'
+}
+
+pub data Frame { tag: Tag, payload: List<u8> }
+
+pub data Garbled {}
+
+const header_size = 5
+
+pub fn frame(tag: Tag, payload: [u8]) -> List<u8> {
+  require payload.size <= u32.max_value()
+
+  var out: List<u8> = [tag.byte]
+  out.put_be32(u32(payload.size))
+  out.extend(payload)
+  out
+}
+
+// Removes the first frame from `received`, or returns none if it hasn't all arrived.
+pub fn take_frame(edit received: List<u8>) -> Frame? {
+  size = try received.be32(1)
+  tag = Tag.all.first_where(tag => tag.byte == received[0]) else fail Garbled {}
+  end = header_size + Int(size)
+  if received.size < end { return none }
+  found = Frame { tag, payload: copy received[header_size..end] }
+  received.remove_range(0, end)
+  found
+}
+
+pub fn ending_frame(ending: Ending) -> List<u8> { frame(:ending, json.encode(ending)) }
+
+pub fn parse_ending(payload: [u8]) -> Ending {
+  json.decode<Ending>(payload) catch _ { fail Garbled {} }
+}
