@@ -1,0 +1,105 @@
+// The state that the callers' tasks and the commands' tasks share: the runs, and each one's output.
+//
+// Output is stored once, in a file with no name, and each caller reads that from the start at its
+// own pace. So a latecomer is no different from the first caller, and a slow one holds nobody up.
+import file_changes
+import io
+import tasks
+import ./jobs { Ending, Fingerprint, Job }
+import ./runs { Arrival, RunId, Runs, Seat }
+
+const piece_size = 256 << 10
+
+const run_added = tasks.Notify.new()
+const run_advanced = tasks.Notify.new()
+const run_removed = tasks.Notify.new()
+
+pub shared port Hub = State { enter, leave, take_unstarted, is_wanted, store, finish, next_piece }
+
+pub type State {
+  spool_folder: Path,
+  runs: Runs = Runs.new(),
+  unstarted: Deque<RunId> = Deque(),
+  spools: Map<RunId, io.File> = Map(),
+}
+
+pub fn State.new(spool_folder: Path) -> State { State { spool_folder } }
+
+// However a caller's task ends, even in a panic, this is dropped and the caller leaves.
+pub unique type Ticket { pub readonly seat: Seat, pub readonly is_first: Bool }
+  cleanup Hub.leave(seat)
+
+fn State.enter(edit self, job: Job, inputs: Fingerprint?) -> Ticket {
+  Arrival { seat, is_first } = @runs.enter(job, inputs)
+  if is_first {
+    @unstarted.push_back(seat.run)
+    run_added.wake_all()
+  }
+
+  Ticket { seat, is_first }
+}
+
+fn State.leave(edit self, seat: Seat) {
+  @runs.leave(seat)
+  if @is_wanted(seat.run) { return }
+  _ = @spools.swap_remove(seat.run)
+  run_removed.derive(Int(seat.run)).wake_all()
+}
+
+fn State.is_wanted(self, id: RunId) -> Bool { @runs.by_id.has(id) }
+
+pub data Assignment { id: RunId, job: Job }
+
+fn State.take_unstarted(edit self) -> Assignment? {
+  while @unstarted.pop_front() is some(id) {
+    if @runs.by_id.get(id) is some(run) { return Assignment { id, job: run.job } }
+  }
+
+  none
+}
+
+// Adds to a run's output. If it fails, no caller sees any of these bytes.
+fn State.store(edit self, id: RunId, bytes: [u8]) fails io.Error {
+  stored = @runs.by_id.get(id)?.output_size else return
+  if not @spools.has(id) { @spools[id] = file_changes.create_unnamed(@spool_folder) }
+  @spools[id].write_at(stored, bytes)
+  @runs.add_output(id, bytes.size)
+  run_advanced.derive(Int(id)).wake_all()
+}
+
+fn State.finish(edit self, id: RunId, ending: Ending) {
+  @runs.finish(id, ending)
+  run_advanced.derive(Int(id)).wake_all()
+}
+
+pub type Piece = output(List<u8>) | ending(Ending)
+
+fn State.next_piece(self, id: RunId, sent: Size) -> Piece? fails io.Error {
+  run = @runs.by_id.get(id) else panic("a run lasts as long as its callers' tickets")
+  match run.next_step(sent) {
+    :output(end) => {
+      spool = @spools.get(id) else panic("a run that has output has a spool")
+      :output(spool.read_exact(sent, min(end - sent, piece_size)) else fail spool.error(:changed))
+    }
+    :ending(ending) => :ending(ending)
+    :wait => none
+  }
+}
+
+// Waits for what follows the first `sent` bytes of the output. Returns none if it's canceled.
+pub fn Ticket.wait_for_piece(self, sent: Size) -> Piece? {
+  id = @seat.run
+  :ok(piece) =
+    run_advanced.derive(Int(id)).wait_for_item(() => Hub.next_piece(id, sent)) else return none
+  piece
+}
+
+// Waits for a run whose command has to be started.
+pub fn wait_for_assignment() -> tasks.Next<Assignment> {
+  run_added.wait_for_item(() => Hub.take_unstarted())
+}
+
+// Waits until the run's last caller has left, or this task is canceled.
+pub fn wait_until_abandoned(id: RunId) {
+  _ = run_removed.derive(Int(id)).wait_until(forever, () => not Hub.is_wanted(id))
+}
