@@ -53,3 +53,11 @@ pub type Ending =
 pub type SignalNumber = Int where 1 <= it <= 127
 
 pub Ending is Json
+
+pub fn Ending.text(self) -> Text {
+  match self {
+    :exited(code) => "exited with {code}"
+    :killed(signal) => "killed by signal {signal}"
+    :not_found(message) | :not_runnable(message) | :failed(message) => message
+  }
+}

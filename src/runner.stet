@@ -1,0 +1,97 @@
+// Runs each run's command, and stores what it writes, until it ends or nobody wants it.
+import children
+import exec
+import io
+import system
+import tasks
+import ./hub { Assignment, Hub }
+import ./inputs
+import ./jobs { Ending, Job, SignalNumber }
+import ./runs { RunId }
+import ./wire
+
+// How long a command has to clean up, between SIGTERM and SIGKILL.
+pub const grace = 2s
+
+// How long what a command leaves behind, such as a `tee`, has to finish writing before it's
+// stopped.
+const linger = 1s
+
+// Runs commands until the task is canceled, and then stops those that are running.
+pub fn run_all() {
+  tasks.workers(max_tasks: tasks.unlimited, hub.wait_for_assignment, run)
+}
+
+fn run(take assignment: Assignment) {
+  id = assignment.id
+
+  // If this were to panic, the callers would otherwise wait forever.
+  ending = tasks.isolated(() => execute(id, assignment.job)) catch stop {
+    Ending.failed("the daemon couldn't follow the command: {stop}")
+  }
+
+  Hub.finish(id, ending)
+  Log.line("run {Int(id)}: {system.unquoted_line(ending.text())}")
+}
+
+fn execute(id: RunId, job: Job) -> Ending {
+  var command = children.Children<RunId>.new(0)
+  if not command.add(id, start(job), stop: exec.StopOptions { grace }) {
+    panic("it's the only one")
+  }
+
+  ending = tasks.cancel_when(() => follow(edit command, job), () => hub.wait_until_abandoned(id))
+  command.stop_all()
+  ending
+}
+
+fn start(job: Job) -> exec.StartResult {
+  // The command gets the job's variables and no others, so it doesn't matter who started it.
+  var settings: List<exec.EnvVar> = [exec.unset("*"), exec.unset("PATH")]
+  for name, value in job.variables { settings.push(exec.any_env(system.any_setting(name), value)) }
+
+  options = exec.Start {
+    output: :pipe,
+    error: :pipe,
+    folder: inputs.path_of(job.folder),
+    settings,
+    // A tree includes the descendants that have left the process group.
+    group: :tree(linger),
+    ends_group: :after(grace),
+  }
+
+  exec.start(exec.any_program(job.command[0], job.command[1..].map(word => Text(word))), options)
+}
+
+// Stores the command's output until it ends, or the task is canceled.
+fn follow(edit command: children.Children<RunId>, job: Job) -> Ending {
+  // A command that never pauses mustn't keep the other tasks from running.
+  while tasks.yield_now() {
+    command.wait()
+    while command.next() is some(event) {
+      match event {
+        :output(id, bytes) => Hub.store(id, wire.frame(:stdout, bytes))
+        :error(id, bytes) => Hub.store(id, wire.frame(:stderr, bytes))
+        :writable(_) => {}
+        :exited(_, result) => return ending_of(result, job.command[0])
+      } catch io.Error(e) {
+        return :failed("the command was stopped, since its output couldn't be stored: {e.reason}")
+      }
+    }
+  }
+
+  :failed("the command was stopped")
+}
+
+fn ending_of(result: exec.RunResult, program: Str) -> Ending {
+  match result.status {
+    :exited(code) => :exited(u8(code))
+    :killed(signal) => :killed(SignalNumber.of(signal) else panic("Linux has 64 signals"))
+    :failed(:missing) => :not_found("{program}: command not found")
+    :not_runnable => :not_runnable("{program}: it isn't a program")
+    :failed(:denied) | :failed(:is_folder) => :not_runnable("{program}: permission denied")
+    :failed(reason) => :failed("{program} couldn't be started: {reason}")
+    :needs_terminal => :failed("the command was stopped, since it needed a terminal")
+    :timed_out | :too_large | :canceled => :failed("the command was stopped")
+  }
+}

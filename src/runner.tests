@@ -1,0 +1,71 @@
+import exec { FakeExec, FakeStreams, Script, Scripts }
+import system { FakeDisk, FakeLog }
+import ./hub { Ticket }
+import ./jobs { Fingerprint }
+
+with Fs, Disk, FileInfo, FileControl = FakeDisk.new(),
+  Exec, Scripts = FakeExec.new(),
+  Net = FakeStreams.new(),
+  Log = FakeLog.new(),
+  Hub = hub.State.new(".")
+
+const make = Job { command: ["make", "all"], folder: "/here" }
+const unchanged: Fingerprint = [0; 32]
+
+fn with_runner(scene: fn()) { tasks.cancel_when(scene, run_all) }
+
+fn read_to_end(ticket: Ticket) -> (List<u8>, Ending) {
+  var output = List<u8>()
+  loop {
+    match ticket.wait_for_piece(output.size) else panic("nothing cancels it") {
+      :output(bytes) => output.extend(bytes)
+      :ending(ending) => return (output, ending)
+    }
+  }
+}
+
+test "both streams are stored in order, and then the exit code" {
+  Exec.register("make", Script { steps: [:stderr("a"), :sleep(1s), :stdout("b")], code: 3 })
+  with_runner(() => {
+    (output, ending) = read_to_end(Hub.enter(make, unchanged))
+    expect output == wire.frame(:stderr, "a") + wire.frame(:stdout, "b") and ending == :exited(3)
+  })
+
+  expect Exec.calls == [["make", "all"]]
+}
+
+test "a command that can't start ends its run" {
+  Exec.only_scripts = true
+  with_runner(() => {
+    expect read_to_end(Hub.enter(make, unchanged)).1 == :not_found("make: command not found")
+    Exec.register("make", Script { runnable: false })
+    expect read_to_end(Hub.enter(make, unchanged)).1 == :not_runnable("make: it isn't a program")
+  })
+}
+
+test "a command is asked to stop when its last caller leaves, and then killed" {
+  Exec.register("make", Script { steps: [:sleep(1h)], ignores_signals: true })
+  with_runner(() => {
+    first = Hub.enter(make, unchanged)
+    second = Hub.enter(make, unchanged)
+    _ = tasks.sleep(1s)
+    _ = take first
+    _ = tasks.sleep(1m)
+    expect Exec.calls.size == 1 and Exec.signals.is_empty()
+
+    _ = take second
+    _ = tasks.sleep(1s)
+    expect Exec.signals.has(:term) and not Exec.signals.has(:kill)
+    _ = tasks.sleep(grace)
+    expect Exec.signals.has(:kill)
+  })
+}
+
+test "a command whose output can't be stored is stopped, and its callers are told" {
+  Exec.register("make", Script { steps: [:stdout("building"), :sleep(1h)] })
+  Fs.free_bytes = 0
+  with_runner(() => {
+    expect read_to_end(Hub.enter(make, unchanged)) is ([], :failed(why)) and why.contains("stored")
+    expect Exec.signals.has(:term)
+  })
+}
