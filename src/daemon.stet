@@ -1,0 +1,86 @@
+// Listens on the socket, and gives each caller a task that lasts as long as its connection.
+import cores
+import io
+import net
+import streams
+import system
+import tasks
+import ./home
+import ./hub { Hub, Ticket }
+import ./inputs
+import ./runner
+import ./wire
+
+// How long a caller may take to send its request.
+const request_time = 30s
+
+pub data AlreadyRunning {}
+
+// Serves callers until the task is canceled, and then stops their commands.
+pub fn serve(folder: Path) {
+  io.make_private_folders(folder)
+
+  // The system releases the lock however this process ends, so it's never left stale.
+  _lock = io.lock("{folder}/lock", 0s) catch io.Error { reason: :busy, .. } {
+    fail AlreadyRunning {}
+  }
+
+  listener = net.listen_at("{folder}/socket")
+  Log.line("listening in {folder}")
+  with Hub = hub.State.new(folder) {
+    tasks.all(
+      () => tasks.workers(max_tasks: tasks.unlimited, () => listener.next_client(), attend),
+      runner.run_all,
+    )
+  }
+}
+
+fn attend(take caller: net.Conn) {
+  if not home.is_same_user(caller) { return Log.line("refused a caller who is another user") }
+
+  // A caller may read as slowly as it likes, as it does when it's piped to a pager.
+  tasks.idle_write_timeout(forever, () => answer(caller)) catch e {
+    if not tasks.is_canceled() { Log.line("dropped a caller: {e}") }
+  }
+}
+
+fn answer(caller: net.Conn) {
+  var lines = streams.LineReader.new_fail_fast(wire.max_request_bytes)
+  if not tasks.limit_waits(request_time, () => caller.next_line(edit lines)) { return }
+  request = wire.Request.parse(lines.line()) catch e {
+    return refuse(caller, "the request is invalid: {e}")
+  }
+
+  // A caller leaves by closing its connection, which the system does for one that's killed.
+  Net.cancel_on_close(caller, true)
+
+  // Large inputs, or a disk that has hung, hold up only this caller.
+  recorded = cores.without_blocking(() => inputs.record(request.job)) catch io.Error(e) {
+    return refuse(caller, "{e}")
+  }
+
+  ticket = Hub.enter(recorded.job, recorded.fingerprint)
+  if ticket.is_first {
+    Log.line("run {Int(ticket.seat.run)}: started {recorded.job.command[0]}")
+  } else {
+    Log.line("run {Int(ticket.seat.run)}: a caller joined")
+  }
+
+  relay(ticket, caller)
+}
+
+fn refuse(caller: net.Conn, why: Str) { caller.add(wire.ending_frame(:failed(why))) }
+
+// Sends the run's output from its start, and then its ending.
+fn relay(ticket: Ticket, caller: net.Conn) {
+  var sent: Size = 0
+  while ticket.wait_for_piece(sent) is some(piece) {
+    match piece {
+      :output(bytes) => {
+        caller.add(bytes)
+        sent += bytes.size
+      }
+      :ending(ending) => return caller.add(wire.ending_frame(ending))
+    }
+  }
+}
