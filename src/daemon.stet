@@ -66,21 +66,24 @@ fn answer(caller: net.Conn) {
     Log.line("run {Int(ticket.seat.run)}: a caller joined")
   }
 
-  relay(ticket, caller)
+  if not relay(ticket, caller) { Log.line("run {Int(ticket.seat.run)}: a caller left") }
 }
 
 fn refuse(caller: net.Conn, why: Str) { caller.add(wire.ending_frame(:failed(why))) }
 
-// Sends the run's output from its start, and then its ending.
-fn relay(ticket: Ticket, caller: net.Conn) {
+// Sends the run's output from its start, and then its ending. Returns false if the caller left
+// first.
+fn relay(ticket: Ticket, caller: net.Conn) -> Bool {
   var sent: Size = 0
   while ticket.wait_for_piece(sent) is some(piece) {
     match piece {
       :output(bytes) => {
-        caller.add(bytes)
+        if Net.write(caller, bytes) is not :sent { return false }
         sent += bytes.size
       }
-      :ending(ending) => return caller.add(wire.ending_frame(ending))
+      :ending(ending) => return Net.write(caller, wire.ending_frame(ending)) is :sent
     }
   }
+
+  false
 }

@@ -33,7 +33,7 @@ data Entry {
 
 data Survey { folder_device: Int, folder_inode: Int, entries: List<Entry> }
 
-Survey is Bytes
+Survey is Bytes { is_saved = false }
 
 // Fails if the folder isn't one, or an input is there but can't be read.
 pub fn record(asked: Job) -> Recorded {
@@ -50,6 +50,10 @@ pub fn record(asked: Job) -> Recorded {
   }
 
   Recorded { job, fingerprint: if survey(job) == before { fingerprint } else { none } }
+}
+
+pub fn real_folder(name: Str) -> AbsolutePath {
+  AbsolutePath.of(io.real_path(path_of(name))) else panic("a real path is absolute")
 }
 
 // A caller is this same user, and may name any file.

@@ -1,19 +1,43 @@
 // joinrun serve
+// joinrun run [OPTION]... PROGRAM [ARGUMENT]...
 //
 // Lets callers who ask for the same command share one execution of it.
 import cli
 import io
 import sockets
 import system
+import ./client
 import ./daemon
 import ./home
+import ./inputs
+import ./jobs { Ending, Job, VariableName, Word }
 import ./runner
+import ./wire
 
 // Shares one execution of a command among all who ask for it while it runs.
 type Action =
-  | serve  // run the daemon
+  | serve     // run the daemon
+  | run(Run)  // run a command, or join it if it's running
+
+data Run {
+  folder: Word = ".",        // where to run the command
+  variables: List<Binding>,  // give it this variable, besides PATH and HOME
+  inputs: List<Word>,        // a file or folder that it reads, named from its folder
+  program: Word,
+  arguments: cli.Rest,
+}
+
+type Binding = Word where not it.is_empty() and not it.starts_with("="), "needs a variable's name"
 
 Action is cli.Cli
+
+Run is cli.Cli {
+  folder as "-C --folder FOLDER"
+  variables as "-e --env NAME[=VALUE]"
+  inputs as "-i --input PATH"
+  program as "PROGRAM"
+  arguments as "ARGUMENT"
+}
 
 // joinrun's own failures have the code that timeout(1) and env(1) use, to tell them from a
 // command's.
@@ -41,6 +65,62 @@ fn serve(folder: Path) -> u8 {
   code
 }
 
+// A name with no value takes the caller's own, and is left unset if the caller has none.
+fn environment(bindings: [Binding]) -> Map<VariableName, Word> {
+  var variables = Map<VariableName, Word>()
+  for binding in ["PATH", "HOME"] + bindings {
+    (name, given) = binding.cut('=')
+    if given is some(value) {
+      variables[name] = value
+    } else if Env.get_any(name) is some(value) {
+      variables[name] = "{value}"
+    } else {
+      variables.swap_remove(name)
+    }
+  }
+
+  variables
+}
+
+fn job_of(options: Run) -> Job {
+  var command: List<Word> = [options.program]
+  for argument in options.arguments.texts() { command.push(argument) }
+  Job {
+    command,
+    folder: inputs.real_folder(options.folder),
+    variables: environment(options.variables),
+    inputs: options.inputs,
+  }
+}
+
+// The codes are a shell's.
+fn exit_code(ending: Ending) -> u8 {
+  match ending {
+    :exited(code) => code
+    :killed(signal) => u8(128 + signal)
+    :not_found(message) => report(127, message)
+    :not_runnable(message) => report(126, message)
+    :failed(message) => report(failed_code, message)
+  }
+}
+
+fn run(folder: Path, options: Run) -> u8 {
+  job = job_of(options) catch e { return report(failed_code, "{e}") }
+  errors = client.ErrorStream.open()
+  ending = client.follow(folder, wire.Request { job }, errors) catch trouble {
+    return match trouble {
+      :no_daemon(why) =>
+        report(failed_code, "can't reach the daemon, which `joinrun serve` starts: {why}")
+      :other_user => report(failed_code, "the daemon is another user's")
+      :disconnected => report(failed_code, "lost the daemon before the end of the output")
+      :output_closed => 141  // This is how SIGPIPE would have ended the command.
+      :output_lost(why) => report(failed_code, "couldn't write the output: {why}")
+    }
+  }
+
+  exit_code(ending)
+}
+
 fn main() -> u8 {
   action = cli.read<Action>("joinrun") catch e {
     return if cli.report(e) == 0 { 0 } else { failed_code }
@@ -49,5 +129,6 @@ fn main() -> u8 {
   folder = home.folder() catch e { return report(failed_code, "{e}") }
   match action {
     :serve => serve(folder)
+    :run(options) => run(folder, options)
   }
 }

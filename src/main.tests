@@ -2,7 +2,9 @@
 // test/ use real ones.
 import exec { Script }
 import net
-import server/scenarios { CommandResult, HostProcess, main_host, run_command, start_command, wait }
+import server/scenarios {
+  CommandResult, HostProcess, main_host, run_command, start_command, wait, write_file,
+}
 import ./wire
 
 with scenarios
@@ -73,5 +75,127 @@ test "only one daemon runs at a time, and another can follow it" {
     expect first.wait_for_exit(1s) is not none
     expect start_daemon().exit_code() is none
     expect ask(`{"job":{"command":["check"],"folder":"/here"}}`).contains("three")
+  })
+}
+
+const whole = CommandResult { exit_code: 3, stdout: "one\nthree", stderr: "two\n" }
+
+fn result_of(caller: HostProcess) -> CommandResult {
+  exit_code = caller.wait_for_exit(1m) else panic("the caller is still waiting")
+  CommandResult { exit_code, stdout: caller.stdout(), stderr: caller.stderr() }
+}
+
+test "a latecomer gets the earlier output, and then follows live" {
+  with_daemon(_ => {
+    first = start_command("run -i a.c check")
+    wait(5s)
+    late = start_command("run --input ./a.c -C /here -- check")
+    wait(1s)
+    expect late.stdout() == "one\n" and late.stderr() == ""
+    expect result_of(first) == whole and result_of(late) == whole
+    expect Exec.calls == [["check"]]
+  })
+}
+
+test "a finished result isn't used again" {
+  with_daemon(_ => {
+    expect run_command("run check") == whole and run_command("run check") == whole
+    expect Exec.calls.size == 2
+  })
+}
+
+test "a caller doesn't join once an input has changed, but the next one joins it" {
+  with_daemon(_ => {
+    first = start_command("run -i a.c check")
+    wait(1s)
+    write_file("a.c", "int b;")
+    callers = [first, start_command("run -i a.c check"), start_command("run -i a.c check")]
+    expect callers.all(caller => result_of(caller) == whole) and Exec.calls.size == 2
+  })
+}
+
+table Second       | line: Str                          | joins: Bool {
+  same             | "CC=gcc run -e CC check"           | true
+  value_given      | "run -e CC=gcc check"              | true
+  unnamed_variable | "CC=gcc EDITOR=vi run -e CC check" | true
+  other_value      | "CC=clang run -e CC check"         | false
+  empty_value      | "CC= run -e CC check"              | false
+  unset            | "run -e CC check"                  | false
+  other_path       | "CC=gcc PATH=/opt run -e CC check" | false
+  other_argument   | "CC=gcc run -e CC check -e"        | false
+  other_folder     | "CC=gcc run -e CC -C /tmp check"   | false
+  other_inputs     | "CC=gcc run -e CC -i a.c check"    | false
+}
+
+test "a caller joins only if it asks for the same thing" {
+  second = each(Second.all)
+  with_daemon(_ => {
+    first = start_command("CC=gcc run -e CC check")
+    expect run_command(second.line) == whole and result_of(first) == whole
+    expect Exec.calls.size == if second.joins { 1 } else { 2 }
+  })
+}
+
+test "the caller who started a run can leave without stopping it" {
+  with_daemon(_ => {
+    first = start_command("run check")
+    wait(1s)
+    second = start_command("run check")
+    wait(1s)
+    match each(0..3) {
+      0 => first.signal(:int)
+      1 => first.signal(:kill)
+      else => first.close_output()
+    }
+
+    expect result_of(second) == whole and Exec.calls.size == 1
+  })
+}
+
+test "the last caller to leave stops the command, and the next one starts afresh" {
+  with_daemon(_ => {
+    callers = [start_command("run check"), start_command("run check")]
+    for caller in callers {
+      wait(1s)
+      expect Exec.signals.is_empty()
+      caller.signal(:kill)
+    }
+
+    wait(100ms)
+    expect Exec.signals.has(:term)
+    expect run_command("run check") == whole and Exec.calls.size == 2
+  })
+}
+
+test "a caller whose daemon ends doesn't take part of the output for the whole" {
+  with_daemon(server => {
+    caller = start_command("run check")
+    wait(1s)
+    server.signal(each(:term, :kill))
+    expect result_of(caller) == CommandResult {
+      exit_code: 125,
+      stdout: "one\n",
+      stderr: "joinrun: lost the daemon before the end of the output\n",
+    }
+  })
+}
+
+test "each failure has its exit code" {
+  with_daemon(_ => {
+    Exec.only_scripts = true
+    Exec.register("notes.txt", Script { runnable: false })
+    expect run_command("run nope")
+      == CommandResult { exit_code: 127, stderr: "joinrun: nope: command not found\n" }
+    expect run_command("run notes.txt").exit_code == 126
+    for line in [
+      "run",
+      "run -e =1 check",
+      "run -C nowhere check",
+      "run -C a.c check",
+      "JOINRUN_DIR=/tmp run check",
+    ] {
+      expect run_command(line) is CommandResult { exit_code: 125, stdout: "", stderr }
+        and stderr != ""
+    }
   })
 }

@@ -1,0 +1,49 @@
+// Asks the daemon for a job, and passes on its output as if the command were running here.
+import exec
+import io
+import net
+import unix
+import ./home
+import ./jobs { Ending }
+import ./wire
+
+// Why a caller didn't get to the end of its run.
+pub type Trouble = no_daemon(Text) | other_user | disconnected | output_closed | output_lost(Text)
+
+// Standard error. Where the system can give it as a Conn, a write that nobody is reading can be
+// interrupted, which a plain one can't.
+pub type ErrorStream { conn: net.ConnId? }
+
+pub fn ErrorStream.open() -> ErrorStream {
+  ErrorStream { conn: if Exec.standard_stream(:error) is :ok(conn) { conn } else { none } }
+}
+
+pub fn ErrorStream.write(self, bytes: [u8]) -> Bool {
+  if @conn is some(conn) { Net.write(conn, bytes) is :sent } else { Stderr.write(bytes) is :done }
+}
+
+// Returns the run's ending, once all of its output has been written.
+pub fn follow(folder: Path, request: wire.Request, errors: ErrorStream) -> Ending fails Trouble {
+  daemon = net.connect_at("{folder}/socket") catch e { fail Trouble.no_daemon("{e}") }
+  if not home.is_same_user(daemon) { fail Trouble.other_user }
+
+  daemon.add(request.line()) catch _ { fail Trouble.disconnected }
+  var received = List<u8>()
+  loop {
+    frame = next_frame(daemon, edit received) catch _ { fail Trouble.disconnected }
+    match frame.tag {
+      :stdout => io.write_stdout(frame.payload) catch e {
+        fail if e.reason is :closed { Trouble.output_closed } else { Trouble.output_lost("{e}") }
+      }
+      :stderr => if not errors.write(frame.payload) { fail Trouble.output_lost("standard error") }
+      :ending => return wire.parse_ending(frame.payload) catch _ { fail Trouble.disconnected }
+    }
+  }
+}
+
+fn next_frame(daemon: net.Conn, edit received: List<u8>) -> wire.Frame {
+  loop {
+    if wire.take_frame(edit received) is some(frame) { return frame }
+    received.append(daemon.next() else fail Trouble.disconnected)
+  }
+}
