@@ -2,13 +2,20 @@
 import exec
 import io
 import net
+import tasks
 import unix
 import ./home
 import ./jobs { Ending }
 import ./wire
 
 // Why a caller didn't get to the end of its run.
-pub type Trouble = no_daemon(Text) | other_user | disconnected | output_closed | output_lost(Text)
+pub type Trouble =
+  | no_daemon(Text)
+  | other_user
+  | timed_out
+  | disconnected
+  | output_closed
+  | output_lost(Text)
 
 // Standard error. Where the system can give it as a Conn, a write that nobody is reading can be
 // interrupted, which a plain one can't.
@@ -24,6 +31,14 @@ pub fn ErrorStream.write(self, bytes: [u8]) -> Bool {
 
 // Returns the run's ending, once all of its output has been written.
 pub fn follow(folder: Path, request: wire.Request, errors: ErrorStream) -> Ending fails Trouble {
+  began = Clock.monotonic()
+  tasks.limit_waits(request.timeout(), () => ask(folder, request, errors)) catch trouble {
+    // A timeout shows up as a failure of whatever it interrupted, or as the daemon hanging up.
+    fail if Clock.monotonic() - began >= request.timeout() { Trouble.timed_out } else { trouble }
+  }
+}
+
+fn ask(folder: Path, request: wire.Request, errors: ErrorStream) -> Ending fails Trouble {
   daemon = net.connect_at("{folder}/socket") catch e { fail Trouble.no_daemon("{e}") }
   if not home.is_same_user(daemon) { fail Trouble.other_user }
 

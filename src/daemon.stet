@@ -8,6 +8,7 @@ import tasks
 import ./home
 import ./hub { Hub, Ticket }
 import ./inputs
+import ./jobs { Job }
 import ./runner
 import ./wire
 
@@ -54,8 +55,13 @@ fn answer(caller: net.Conn) {
   // A caller leaves by closing its connection, which the system does for one that's killed.
   Net.cancel_on_close(caller, true)
 
+  // `joinrun run` keeps its own time too, but it can't leave while it's suspended.
+  tasks.limit_waits(request.timeout(), () => take_part(caller, request.job))
+}
+
+fn take_part(caller: net.Conn, job: Job) {
   // Large inputs, or a disk that has hung, hold up only this caller.
-  recorded = cores.without_blocking(() => inputs.record(request.job)) catch io.Error(e) {
+  recorded = cores.without_blocking(() => inputs.record(job)) catch io.Error(e) {
     return refuse(caller, "{e}")
   }
 

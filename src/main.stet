@@ -6,6 +6,7 @@ import cli
 import io
 import sockets
 import system
+import tasks
 import ./client
 import ./daemon
 import ./home
@@ -23,10 +24,12 @@ data Run {
   folder: Word = ".",        // where to run the command
   variables: List<Binding>,  // give it this variable, besides PATH and HOME
   inputs: List<Word>,        // a file or folder that it reads, named from its folder
+  timeout: Timeout?,         // leave after this long, as in 30s, and exit with 124
   program: Word,
   arguments: cli.Rest,
 }
 
+type Timeout = Duration where it >= 1ms, "has to be at least 1ms"
 type Binding = Word where not it.is_empty() and not it.starts_with("="), "needs a variable's name"
 
 Action is cli.Cli
@@ -35,6 +38,7 @@ Run is cli.Cli {
   folder as "-C --folder FOLDER"
   variables as "-e --env NAME[=VALUE]"
   inputs as "-i --input PATH"
+  timeout as "-t --timeout DURATION"
   program as "PROGRAM"
   arguments as "ARGUMENT"
 }
@@ -107,11 +111,17 @@ fn exit_code(ending: Ending) -> u8 {
 fn run(folder: Path, options: Run) -> u8 {
   job = job_of(options) catch e { return report(failed_code, "{e}") }
   errors = client.ErrorStream.open()
-  ending = client.follow(folder, wire.Request { job }, errors) catch trouble {
+  request = wire.Request { job, timeout_ms: options.timeout?.ms() }
+  ending = client.follow(folder, request, errors) catch trouble {
     return match trouble {
       :no_daemon(why) =>
         report(failed_code, "can't reach the daemon, which `joinrun serve` starts: {why}")
       :other_user => report(failed_code, "the daemon is another user's")
+      :timed_out => {
+        // It may have timed out because nobody is reading this stream, so don't wait long for it.
+        _ = tasks.limit_waits(100ms, () => errors.write("joinrun: timed out\n"))
+        124
+      }
       :disconnected => report(failed_code, "lost the daemon before the end of the output")
       :output_closed => 141  // This is how SIGPIPE would have ended the command.
       :output_lost(why) => report(failed_code, "couldn't write the output: {why}")

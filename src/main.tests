@@ -199,3 +199,42 @@ test "each failure has its exit code" {
     }
   })
 }
+
+test "each caller has its own timeout" {
+  with_daemon(_ => {
+    hasty = start_command("run -t 5s check")
+    wait(1s)
+    patient = start_command("run --timeout 1m check")
+    wait(3s)
+    expect hasty.exit_code() is none
+    expect hasty.wait_for_exit(1500ms) == 124
+    expect hasty.stdout() == "one\n" and hasty.stderr() == "joinrun: timed out\n"
+    expect result_of(patient) == whole and Exec.calls.size == 1
+  })
+}
+
+test "a timeout stops the command if nobody else wants it" {
+  with_daemon(_ => {
+    expect run_command("run -t 5s check").exit_code == 124
+    wait(100ms)
+    expect Exec.signals.has(:term)
+  })
+}
+
+test "the daemon keeps a caller's time too" {
+  with_daemon(_ => {
+    reply = ask(`{"job":{"command":["check"],"folder":"/here"},"timeout_ms":5000}`)
+    expect reply == wire.frame(:stdout, "one\n")
+    wait(100ms)
+    expect Exec.signals.has(:term)
+  })
+}
+
+test "a timeout can be as long as you like, but not zero" {
+  with_daemon(_ => {
+    expect run_command("run -t 1000000h check") == whole
+    longest = `{"job":{"command":["check"],"folder":"/here"},"timeout_ms":9223372036854775807}`
+    expect ask(longest).ends_with(wire.ending_frame(:exited(3)))
+    expect run_command("run -t 0s check").exit_code == 125
+  })
+}

@@ -6,7 +6,14 @@ import ./jobs { Ending, Job }
 // This is far more than the system lets a command line be, even once it's escaped.
 pub const max_request_bytes = 64 << 20
 
-pub data Request is Json { job: Job }
+pub type Milliseconds = Int where it > 0
+
+// Once `timeout_ms` have passed, the daemon closes the connection, and the caller has left.
+pub data Request is Json { job: Job, timeout_ms: Milliseconds? = none }
+
+pub fn Request.timeout(self) -> Duration {
+  @timeout_ms.map(ms => Duration.from_ms(ms)) else forever
+}
 
 pub fn Request.line(self) -> Text { json.encode(self) + "\n" }
 
