@@ -3,9 +3,9 @@
 // A fingerprint covers both contents and timestamps. The contents catch a write that leaves the
 // times alone, as one through a mapping can. The times catch a file that was changed and put back,
 // which the command may have read in between.
-import bytes { Bytes }
 import file_details
 import io
+import json { Json }
 import sha256
 import system
 import unix
@@ -33,7 +33,7 @@ data Entry {
 
 data Survey { folder_device: Int, folder_inode: Int, entries: List<Entry> }
 
-Survey is Bytes { is_saved = false }
+Survey is Json
 
 // Fails if the folder isn't one, or an input is there but can't be read.
 pub fn record(asked: Job) -> Recorded {
@@ -105,7 +105,7 @@ fn stamp_of(metadata: unix.Metadata) -> Stamp {
 
 fn digest(files: Survey) -> Fingerprint {
   var whole = sha256.Sha256.new()
-  whole.add(bytes.encode(files))
+  whole.add(json.encode(files))
   for entry in files.entries {
     if not entry.is_file { continue }
     var contents = sha256.Sha256.new()
