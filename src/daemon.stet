@@ -18,7 +18,7 @@ const request_time = 30s
 pub data AlreadyRunning {}
 
 // Serves callers until the task is canceled, and then stops their commands.
-pub fn serve(folder: Path) {
+pub fn serve(folder: Path, max_output: Size) {
   io.make_private_folders(folder)
 
   // The system releases the lock however this process ends, so it's never left stale.
@@ -28,7 +28,7 @@ pub fn serve(folder: Path) {
 
   listener = net.listen_at("{folder}/socket")
   Log.line("listening in {folder}")
-  with Hub = hub.State.new(folder) {
+  with Hub = hub.State.new(folder, max_output) {
     tasks.all(
       () => tasks.workers(max_tasks: tasks.unlimited, () => listener.next_client(), attend),
       runner.run_all,

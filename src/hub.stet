@@ -18,12 +18,16 @@ pub shared port Hub = State { enter, leave, take_unstarted, is_wanted, store, fi
 
 pub type State {
   spool_folder: Path,
+  // Output is kept until its run is over, so without a limit one runaway command fills the disk.
+  max_spool_size: Size,
   runs: Runs = Runs.new(),
   unstarted: Deque<RunId> = Deque(),
   spools: Map<RunId, io.File> = Map(),
 }
 
-pub fn State.new(spool_folder: Path) -> State { State { spool_folder } }
+pub fn State.new(spool_folder: Path, max_spool_size: Size) -> State {
+  State { spool_folder, max_spool_size }
+}
 
 // However a caller's task ends, even in a panic, this is dropped and the caller leaves.
 pub unique type Ticket { pub readonly seat: Seat, pub readonly is_first: Bool }
@@ -58,9 +62,12 @@ fn State.take_unstarted(edit self) -> Assignment? {
   none
 }
 
+pub data TooMuchOutput { limit: Size }
+
 // Adds to a run's output. If it fails, no caller sees any of these bytes.
-fn State.store(edit self, id: RunId, bytes: [u8]) fails io.Error {
+fn State.store(edit self, id: RunId, bytes: [u8]) fails io.Error | TooMuchOutput {
   stored = @runs.by_id.get(id)?.output_size else return
+  if stored + bytes.size > @max_spool_size { fail TooMuchOutput { limit: @max_spool_size } }
   if not @spools.has(id) { @spools[id] = file_changes.create_unnamed(@spool_folder) }
   @spools[id].write_at(stored, bytes)
   @runs.add_output(id, bytes.size)

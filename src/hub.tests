@@ -1,6 +1,6 @@
 import system { FakeDisk }
 
-with Fs, Disk, FileInfo, FileControl = FakeDisk.new(), Hub = State.new(".")
+with Fs, Disk, FileInfo, FileControl = FakeDisk.new(), Hub = State.new(".", 1 << 20)
 
 const make = Job { command: ["make"], folder: "/work" }
 const unchanged: Fingerprint = [0; 32]

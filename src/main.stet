@@ -1,9 +1,10 @@
-// joinrun serve
+// joinrun serve [--max-output SIZE]
 // joinrun run [OPTION]... PROGRAM [ARGUMENT]...
 //
 // Lets callers who ask for the same command share one execution of it.
 import cli
 import io
+import settings
 import sockets
 import system
 import tasks
@@ -17,8 +18,12 @@ import ./wire
 
 // Shares one execution of a command among all who ask for it while it runs.
 type Action =
-  | serve     // run the daemon
-  | run(Run)  // run a command, or join it if it's running
+  | serve(Serve)  // run the daemon
+  | run(Run)      // run a command, or join it if it's running
+
+data Serve {
+  max_output: Text = "4G",  // stop a command that has written this much
+}
 
 data Run {
   folder: Word = ".",        // where to run the command
@@ -33,6 +38,8 @@ type Timeout = Duration where it >= 1ms, "has to be at least 1ms"
 type Binding = Word where not it.is_empty() and not it.starts_with("="), "needs a variable's name"
 
 Action is cli.Cli
+
+Serve is cli.Cli { max_output as "--max-output SIZE" }
 
 Run is cli.Cli {
   folder as "-C --folder FOLDER"
@@ -51,10 +58,15 @@ fn report(code: u8, message: Str) -> u8 {
   io.report(code, "joinrun: {system.unquoted_line(message)}")
 }
 
-fn serve(folder: Path) -> u8 {
+fn parse_size(text: Str) -> Size? { Size.of(try settings.SizeBase.binary.parse_size(text)) }
+
+fn serve(folder: Path, options: Serve) -> u8 {
+  max_output = parse_size(options.max_output)
+    else return report(failed_code, "--max-output has to be a size, such as 500M")
+
   // A signal cancels the work, which then needs long enough to stop its commands.
   (code, received) = sockets.until_signal([:int, :term, :hup], runner.grace * 3, () => {
-    daemon.serve(folder) catch e {
+    daemon.serve(folder, max_output) catch e {
       return match e {
         daemon.AlreadyRunning(_) =>
           report(failed_code, "a daemon is already running in {folder.display()}")
@@ -138,7 +150,7 @@ fn main() -> u8 {
 
   folder = home.folder() catch e { return report(failed_code, "{e}") }
   match action {
-    :serve => serve(folder)
+    :serve(options) => serve(folder, options)
     :run(options) => run(folder, options)
   }
 }

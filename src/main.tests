@@ -238,3 +238,27 @@ test "a timeout can be as long as you like, but not zero" {
     expect run_command("run -t 0s check").exit_code == 125
   })
 }
+
+test "a command that writes too much is stopped, and all its callers get the same" {
+  with_daemon(server => {
+    server.signal(:kill)
+    expect run_command("serve --max-output lots").exit_code == 125
+    _ = start_command("serve --max-output 1K")
+    wait(1s)
+
+    Exec.register("flood", Script {
+      steps: [:stdout("one\n"), :sleep(5s), :stdout("x".repeat(1024)), :sleep(1h)],
+    })
+
+    callers = [start_command("run flood"), start_command("run flood")]
+    for caller in callers {
+      expect result_of(caller) == CommandResult {
+        exit_code: 125,
+        stdout: "one\n",
+        stderr: "joinrun: the command was stopped, since its output passed the daemon's --max-output of 1024 bytes\n",
+      }
+    }
+
+    expect Exec.signals.has(:term) and run_command("run check") == whole
+  })
+}

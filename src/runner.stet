@@ -74,8 +74,13 @@ fn follow(edit command: children.Children<RunId>, job: Job) -> Ending {
         :error(id, bytes) => Hub.store(id, wire.frame(:stderr, bytes))
         :writable(_) => {}
         :exited(_, result) => return ending_of(result, job.command[0])
-      } catch io.Error(e) {
-        return :failed("the command was stopped, since its output couldn't be stored: {e.reason}")
+      } catch e {
+        why = match e {
+          io.Error(cause) => "couldn't be stored: {cause.reason}"
+          hub.TooMuchOutput(excess) => "passed the daemon's --max-output of {excess.limit} bytes"
+        }
+
+        return :failed("the command was stopped, since its output {why}")
       }
     }
   }

@@ -7,7 +7,7 @@ with Fs, Disk, FileInfo, FileControl = FakeDisk.new(),
   Exec, Scripts = FakeExec.new(),
   Net = FakeStreams.new(),
   Log = FakeLog.new(),
-  Hub = hub.State.new(".")
+  Hub = hub.State.new(".", 1 << 20)
 
 const make = Job { command: ["make", "all"], folder: "/here" }
 const unchanged: Fingerprint = [0; 32]
