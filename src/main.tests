@@ -2,6 +2,7 @@
 // test/ use real ones.
 import exec { Script }
 import net
+import sim
 import server/scenarios {
   CommandResult, HostProcess, main_host, run_command, start_command, wait, write_file,
 }
@@ -260,5 +261,102 @@ test "a command that writes too much is stopped, and all its callers get the sam
     }
 
     expect Exec.signals.has(:term) and run_command("run check") == whole
+  })
+}
+
+test "neither end talks to another user" {
+  with_daemon(_ => {
+    stranger = sockets.Credentials { process: 1, user: 1234, group: 1234 }
+    Sockets.peer_credentials.answer_next(:known(stranger))
+    Sockets.peer_credentials.answer_next(:known(stranger))
+    expect run_command("run check").stderr == "joinrun: the daemon is another user's\n"
+    wait(1s)
+
+    // The caller checks first, and then the daemon.
+    Sockets.peer_credentials.answer_next(:known(sockets.Credentials { ..stranger, user: 0 }))
+    Sockets.peer_credentials.answer_next(:known(stranger))
+    expect run_command("run check").stderr.contains("lost the daemon")
+    expect Exec.calls.is_empty()
+  })
+}
+
+type Target = unit | lint
+type Event = arrive(Target) | leave(u8) | edit_input | idle
+type Events = List<Event> where it.size <= 12
+
+data ModelRun { target: Target, edits: Int, ends_at: Int, callers: Int = 1 }
+data ModelCaller { process: HostProcess, run: Size }
+
+// Each event takes 3 s, so none falls just as a command's 20 s are up.
+test "callers come and go as a plain model says" (events: Events) {
+  with_daemon(_ => {
+    var runs = List<ModelRun>(), staying = List<ModelCaller>(), edits = 0, stopped = 0, now = 0
+    for event in events {
+      match event {
+        :arrive(target) => {
+          underway = runs.find_where(run => {
+            run.target == target and run.edits == edits and run.callers > 0 and now < run.ends_at
+          })
+
+          process = start_command("run -i a.c check {target.name}")
+          staying.push(ModelCaller { process, run: underway else runs.size })
+          if underway is some(at) {
+            runs[at].callers += 1
+          } else {
+            runs.push(ModelRun { target, edits, ends_at: now + 20 })
+          }
+        }
+        :leave(which) => if not staying.is_empty() {
+          caller = staying.remove(Int(which) % staying.size)
+          caller.process.signal(:kill)
+          runs[caller.run].callers -= 1
+          if runs[caller.run].callers == 0 and now < runs[caller.run].ends_at { stopped += 1 }
+        }
+        :edit_input => {
+          edits += 1
+          write_file("a.c", "int a{edits};")
+        }
+        :idle => {
+          wait(9s)
+          now += 9
+        }
+      }
+
+      wait(3s)
+      now += 3
+      expect Exec.calls.size == runs.size
+      expect Exec.signals.count(signal => signal == :term) == stopped
+    }
+
+    for caller in staying { expect result_of(caller.process) == whole }
+  })
+}
+
+test "callers who ask at the same moment share one run, in any order of tasks" {
+  // With pauses of seconds, the hasty caller could come and go before the others had arrived.
+  sim.set_max_delay(100ms)
+  with_daemon(_ => {
+    results = simulate(only: [], () => tasks.map(["1m", "5s", "1m"], timeout => {
+      run_command("run -i a.c -t {timeout} check")
+    }))
+
+    expect results[0] == whole and results[1].exit_code == 124 and results[2] == whole
+    expect Exec.calls.size == 1
+  })
+}
+
+test "whatever fails, the command's exit code only comes with all of its output" {
+  with_daemon(_ => {
+    results = simulate(() => tasks.map_index(2, _ => run_command("run -i a.c -t 5m check")))
+    for result in results {
+      expect whole.stdout.starts_with(result.stdout)
+      if result.exit_code == whole.exit_code { expect result == whole }
+    }
+
+    // One fault makes the command itself give up halfway, and callers have to agree on that too.
+    // The other codes are for a caller that timed out, was cut off, or got SIGKILL or SIGTERM.
+    stayed = results.filter(result => result.exit_code is not 124 | 125 | 137 | 143)
+    if Exec.calls.size == 1 { expect stayed.all(result => result == stayed[0]) }
+    expect stayed.all(result => result.exit_code is 1 | 3)
   })
 }
