@@ -1,0 +1,68 @@
+"""Helpers for the scripts that try the built program, $PROGRAM, with real processes."""
+import os
+import signal
+import subprocess
+import tempfile
+import time
+import unittest
+from pathlib import Path
+
+PROGRAM = os.environ["PROGRAM"]
+PIPE = subprocess.PIPE
+
+# Under nohup, the programs that we start would ignore this too.
+signal.signal(signal.SIGHUP, signal.SIG_DFL)
+
+# Shell code that waits until the test calls `release`, or has ended and removed its folder.
+HOLD = 'while [ ! -e go ] && [ -e "$PWD" ]; do sleep 0.02; done'
+
+
+def wait_for(condition, seconds=30):
+    deadline = time.monotonic() + seconds
+    while not condition():
+        assert time.monotonic() < deadline, "waited too long"
+        time.sleep(0.01)
+
+
+def is_alive(pid):
+    try:
+        return ") Z " not in Path(f"/proc/{pid}/stat").read_text()
+    except (FileNotFoundError, ProcessLookupError):
+        return False
+
+
+def finish(caller):
+    """Returns a caller's exit code, output and errors."""
+    output, errors = caller.communicate(timeout=120)
+    return caller.returncode, output, errors
+
+
+class DaemonTest(unittest.TestCase):
+    """Each test gets a daemon, and an empty folder to work in."""
+
+    def setUp(self):
+        top = Path(self.enterContext(tempfile.TemporaryDirectory())).resolve()
+        self.work, self.log = top / "work", top / "log"
+        self.work.mkdir()
+        self.env = {"PATH": os.environ["PATH"], "HOME": str(top), "JOINRUN_DIR": str(top / "d")}
+        with self.log.open("w") as log:
+            self.daemon = self.spawn("serve", env={"DAEMON_ONLY": "1"}, stderr=log)
+        self.wait_for_log("listening")
+
+    def spawn(self, *arguments, env={}, stdout=PIPE, stderr=PIPE):
+        process = self.enterContext(subprocess.Popen(
+            [PROGRAM, *arguments], cwd=self.work, env=self.env | env, stdout=stdout, stderr=stderr))
+        self.addCleanup(process.kill)
+        return process
+
+    def shell(self, script, *options, **how):
+        return self.spawn("run", *options, "sh", "-c", script, **how)
+
+    def wait_for_log(self, text, count=1):
+        wait_for(lambda: self.log.read_text().count(text) >= count)
+
+    def starts(self):
+        return self.log.read_text().count(": started")
+
+    def release(self):
+        (self.work / "go").touch()
