@@ -1,5 +1,4 @@
 // Listens on the socket, and gives each caller a task that lasts as long as its connection.
-import cores
 import io
 import net
 import streams
@@ -60,8 +59,8 @@ fn answer(caller: net.Conn) {
 }
 
 fn take_part(caller: net.Conn, job: Job) {
-  // Large inputs, or a disk that has hung, hold up only this caller.
-  recorded = cores.without_blocking(() => inputs.record(job)) catch io.Error(e) {
+  recorded = inputs.record(job) catch e {
+    if tasks.is_canceled() { return }
     return refuse(caller, "{e}")
   }
 

@@ -8,6 +8,7 @@ import io
 import json { Json }
 import sha256
 import system
+import tasks
 import unix
 import ./jobs { AbsolutePath, Fingerprint, Job }
 
@@ -71,6 +72,7 @@ fn walk(inputs: [Text]) -> List<Entry> {
   var entries = List<Entry>(), pending = copy inputs, folders_seen = Set<(Int, Int)>()
   while pending.pop() is some(name) {
     path = path_of(name)
+    give_way(path)
     link = file_details.metadata(path, false)
     is_link = link?.kind is some(:link)
     target = if is_link { file_details.metadata(path, true) } else { link }
@@ -98,6 +100,12 @@ fn walk(inputs: [Text]) -> List<Entry> {
   entries
 }
 
+// Lets other callers be served while large inputs are read, and stops if this one has left.
+// `cores.without_blocking` would also cope with a disk that hangs, but is several times slower.
+fn give_way(path: Path) {
+  if not tasks.yield_now() { fail io.error(path, :canceled) }
+}
+
 fn stamp_of(metadata: unix.Metadata) -> Stamp {
   unix.Metadata { device, inode, mode, size, modified, changed, .. } = metadata
   Stamp { device, inode, mode, size, modified, changed }
@@ -109,7 +117,13 @@ fn digest(files: Survey) -> Fingerprint {
   for entry in files.entries {
     if not entry.is_file { continue }
     var contents = sha256.Sha256.new()
-    file_details.open_regular_file(path_of(entry.path)).read_with(chunk => contents.add(chunk))
+    path = path_of(entry.path)
+    give_way(path)
+    file_details.open_regular_file(path).read_with(chunk => {
+      contents.add(chunk)
+      give_way(path)
+    })
+
     whole.add(contents.digest())
   }
 
