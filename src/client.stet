@@ -39,6 +39,12 @@ pub fn follow(folder: Path, request: wire.Request, errors: ErrorStream) -> Endin
 }
 
 fn ask(folder: Path, request: wire.Request, errors: ErrorStream) -> Ending fails Trouble {
+  // A caller that couldn't write some of the output doesn't go on to report the command's status.
+  claim if succeeds { io.write_stdout never failed }
+  claim if succeeds {
+    every ErrorStream.write(_, _) returned was_written { was_written }
+  }
+
   daemon = net.connect_at("{folder}/socket") catch e { fail Trouble.no_daemon("{e}") }
   if not home.is_same_user(daemon) { fail Trouble.other_user }
 

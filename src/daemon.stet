@@ -59,6 +59,13 @@ fn answer(caller: net.Conn) {
 }
 
 fn take_part(caller: net.Conn, job: Job) {
+  // A caller is seated by the inputs that were read for it, after it asked.
+  claim before Hub.enter(entered, fingerprint) {
+    last inputs.record returned fresh
+      and fresh.fingerprint == fingerprint
+      and identical(fresh.job, entered)
+  }
+
   recorded = inputs.record(job) catch e {
     if tasks.is_canceled() { return }
     return refuse(caller, "{e}")
