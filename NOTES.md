@@ -18,3 +18,31 @@
 5. When the last caller leaves, the command stops, with everything that it started.
 6. I'm never handed a result that was finished before I asked, and none is kept.
 7. If I didn't get all of the output, I'm told so, and never given the command's exit status.
+
+## Other rules that a user would notice
+- A caller doesn't start the daemon. Without one, it exits with 125, as it does for a wrong option.
+- An input has changed if its contents, times, mode or inode have. For a folder, that covers all
+  that's below it, hidden files included, and links are followed. So a command that writes among its
+  own inputs isn't joined once it has done so.
+- If inputs change while the daemon is reading them, the caller gets a run that nobody can join.
+- A run whose inputs have changed goes on for the callers that it already has.
+- An input that can't be read, or that's a pipe, a socket or a device, is refused. Inside a folder,
+  those three are compared by their metadata alone.
+- The order of `-e` and `-i` options doesn't matter, and nor do links in the folder's name. If a
+  variable is named twice, the later one counts. One that's unset differs from one that's empty.
+- Output and errors each keep their order. Writes to both at nearly the same moment may swap places,
+  in the same way for every caller.
+- A command never waits for its callers to read. If its output passes `--max-output`, which counts
+  five more bytes for each chunk, or the disk fills, it's stopped and every caller exits with 125.
+- To stop a command, all its descendants get SIGTERM, and SIGKILL 2 s later. A new run of the same
+  command may start in that time. Stopping the daemon does this to every command, and killing the
+  daemon kills them at once.
+- What a command leaves running gets 1 s to finish, and is then stopped in the same way. So a build
+  server that it starts doesn't outlive it. The run is underway until they're all gone.
+- A command has the daemon's umask and resource limits. A script needs a #! line.
+- A timeout covers everything from connecting to writing the last byte. A caller that's stuck in a
+  write to its standard output may take 2 s more to exit.
+- A caller whose standard error is a closed pipe exits with 125, and not 141.
+- A request has to arrive within 30 s, and be at most 64 MiB.
+- The daemon reads inputs on its one thread. Large ones don't hold up other callers, but a disk that
+  hangs does, until their timeouts.
