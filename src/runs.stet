@@ -79,6 +79,14 @@ pub fn Runs.enter(edit self, job: Job, inputs: Fingerprint?) -> Arrival {
       and every caller in before.callers { after.callers.has(caller) }
   }
 
+  // It adds no other seat, which nobody would ever give up.
+  claim every id, after in @by_id {
+    every caller in after.callers {
+      (id == result.seat.run and caller == result.seat.caller)
+        or ((old @by_id).get(id) is some(before) and before.callers.has(caller))
+    }
+  }
+
   caller = @callers_so_far.checked_add(1) else panic("no daemon lives to see 2^63 callers")
   @callers_so_far = caller
   if @find(job, inputs) is some(id) {
