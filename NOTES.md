@@ -38,7 +38,9 @@
   command may start in that time. Stopping the daemon does this to every command, and killing the
   daemon kills them at once.
 - What a command leaves running gets 1 s to finish, and is then stopped in the same way. So a build
-  server that it starts doesn't outlive it. The run is underway until they're all gone.
+  server that it starts doesn't outlive it. Callers get the exit status once they're all gone.
+- A run is underway until the command's own process exits, or the daemon begins to stop it. Whoever
+  asks after that gets a new run, even if what the command left running is still writing.
 - A command has the daemon's umask and resource limits. A script needs a #! line.
 - A timeout covers everything from connecting to writing the last byte. A caller that's stuck in a
   write to its standard output may take 2 s more to exit.

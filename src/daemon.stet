@@ -71,7 +71,7 @@ fn take_part(caller: net.Conn, job: Job) {
     return refuse(caller, "{e}")
   }
 
-  ticket = Hub.enter(recorded.job, recorded.fingerprint)
+  ticket = hub.wait_for_seat(recorded.job, recorded.fingerprint) else return
   if ticket.is_first {
     Log.line("run {Int(ticket.seat.run)}: started {recorded.job.command[0]}")
   } else {

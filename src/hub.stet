@@ -5,23 +5,33 @@
 import file_changes
 import io
 import tasks
+import unix
 import ./jobs { Ending, Fingerprint, Job }
-import ./runs { Arrival, RunId, Runs, Seat }
+import ./runs { Arrival, RunId, Runs, Seat, Stage }
 
 const piece_size = 256 << 10
 
 const run_added = tasks.Notify.new()
+const stage_changed = tasks.Notify.new()
 const run_advanced = tasks.Notify.new()
 const run_removed = tasks.Notify.new()
 
-pub shared port Hub = State { enter, leave, take_unstarted, is_wanted, store, finish, next_piece }
+pub shared port Hub = State {
+  enter,
+  leave,
+  take_unstarted,
+  advance,
+  is_wanted,
+  store,
+  finish,
+  next_piece,
+}
 
 pub type State {
   spool_folder: Path,
   // Output is kept until its run is over, so without a limit one runaway command fills the disk.
   max_spool_size: Size,
   runs: Runs = Runs.new(),
-  unstarted: Deque<RunId> = Deque(),
   spools: Map<RunId, io.File> = Map(),
 }
 
@@ -33,13 +43,28 @@ pub fn State.new(spool_folder: Path, max_spool_size: Size) -> State {
 pub unique type Ticket { pub readonly seat: Seat, pub readonly is_first: Bool }
   cleanup Hub.leave(seat)
 
-fn State.enter(edit self, job: Job, inputs: Fingerprint?) -> Ticket {
-  Arrival { seat, is_first } = @runs.enter(job, inputs)
-  if is_first {
-    @unstarted.push_back(seat.run)
-    run_added.wake_all()
+// Returns none while the run that the caller would join is starting, since there's no telling yet
+// whether its command has exited.
+fn State.enter(edit self, job: Job, inputs: Fingerprint?) -> Ticket? {
+  // A caller gets a run whose command is yet to start, or has just been seen to be running.
+  claim if result is some(ticket) {
+    @runs.by_id.get(ticket.seat.run) is some(run)
+      and (run.stage is :queued
+        or (run.stage is :running(process) and Machine.process(process) returned :ok(_)))
   }
 
+  // The runner only hears of a command's exit once all that it left running has gone too. So ask
+  // the system, to which a process that has exited is missing.
+  while @runs.find(job, inputs) is some(id) {
+    match @runs.by_id[id].stage {
+      :starting => return none
+      :running(process) if Machine.process(process) is not :ok(_) => @runs.advance(id, :settled)
+      else => break
+    }
+  }
+
+  Arrival { seat, is_first } = @runs.enter(job, inputs)
+  if is_first { run_added.wake_all() }
   Ticket { seat, is_first }
 }
 
@@ -55,11 +80,13 @@ fn State.is_wanted(self, id: RunId) -> Bool { @runs.by_id.has(id) }
 pub data Assignment { id: RunId, job: Job }
 
 fn State.take_unstarted(edit self) -> Assignment? {
-  while @unstarted.pop_front() is some(id) {
-    if @runs.by_id.get(id) is some(run) { return Assignment { id, job: run.job } }
-  }
+  id = try @runs.take_queued()
+  Assignment { id, job: @runs.by_id[id].job }
+}
 
-  none
+fn State.advance(edit self, id: RunId, stage: Stage) {
+  @runs.advance(id, stage)
+  stage_changed.wake_all()
 }
 
 pub data TooMuchOutput { limit: Size }
@@ -76,6 +103,7 @@ fn State.store(edit self, id: RunId, bytes: [u8]) fails io.Error | TooMuchOutput
 
 fn State.finish(edit self, id: RunId, ending: Ending) {
   @runs.finish(id, ending)
+  stage_changed.wake_all()
   run_advanced.derive(Int(id)).wake_all()
 }
 
@@ -91,6 +119,12 @@ fn State.next_piece(self, id: RunId, sent: Size) -> Piece? fails io.Error {
     :ending(ending) => :ending(ending)
     :wait => none
   }
+}
+
+// Seats a caller, which only takes a wait if its run is starting. Returns none if it's canceled.
+pub fn wait_for_seat(job: Job, inputs: Fingerprint?) -> Ticket? {
+  :ok(ticket) = take stage_changed.wait_for_item(() => Hub.enter(job, inputs)) else return none
+  ticket
 }
 
 // Waits for what follows the first `sent` bytes of the output. Returns none if it's canceled.

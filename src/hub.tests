@@ -1,9 +1,17 @@
 import system { FakeDisk }
+import unix { FakeMachine, FakeProcess }
 
-with Fs, Disk, FileInfo, FileControl = FakeDisk.new(), Hub = State.new(".", 1 << 20)
+with Fs, Disk, FileInfo, FileControl = FakeDisk.new(),
+  Process = FakeProcess.new(),
+  Machine = FakeMachine.new(),
+  Hub = State.new(".", 1 << 20)
 
 const make = Job { command: ["make"], folder: "/work" }
 const unchanged: Fingerprint = [0; 32]
+
+fn join() -> Ticket {
+  wait_for_seat(make, unchanged) else panic("nothing cancels it")
+}
 
 fn read_to_end(ticket: Ticket) -> (List<u8>, Ending) {
   var output = List<u8>()
@@ -22,6 +30,8 @@ test "callers who come at different times read the same output" {
     () => tasks.all(
       () => {
         :ok(assignment) = wait_for_assignment() else panic("nothing cancels it")
+        Process.live_pids = [7]
+        Hub.advance(assignment.id, :running(7))
         for chunk in chunks {
           Hub.store(assignment.id, chunk)
           _ = tasks.sleep(10s)
@@ -31,7 +41,7 @@ test "callers who come at different times read the same output" {
       },
       () => tasks.map([0s, 0s, 15s, 35s], delay => {
         _ = tasks.sleep(delay)
-        read_to_end(Hub.enter(make, unchanged))
+        read_to_end(join())
       }),
     ),
   )
@@ -42,15 +52,44 @@ test "callers who come at different times read the same output" {
 }
 
 test "a run whose caller has left already isn't started" {
-  _ = Hub.enter(make, unchanged)
+  _ = join()
   expect Hub.take_unstarted() is none
 }
 
 test "output that was only partly stored isn't passed on" {
-  ticket = Hub.enter(make, unchanged)
+  ticket = join()
   Hub.store(ticket.seat.run, "kept")
   Fs.free_bytes = 2
   expect Hub.store(ticket.seat.run, List.filled(10_000, u8(0))) fails io.Error { reason: :full, .. }
   Hub.finish(ticket.seat.run, :failed("full"))
   expect read_to_end(ticket) == (copy "kept".bytes, Ending.failed("full"))
+}
+
+test "a run is joined until its command has exited, though the runner hasn't heard of that" {
+  first = join()
+  Process.live_pids = [7]
+  Hub.advance(first.seat.run, :running(7))
+  expect not join().is_first
+
+  Process.live_pids = []
+  second = join()
+  expect second.is_first and join().seat.run == second.seat.run
+  expect Hub.is_wanted(first.seat.run)
+}
+
+test "a caller who comes as a command is starting waits to see what became of it" {
+  first = join()
+  _ = Hub.take_unstarted()
+  outcome = each("running", "exited", "not found")
+  (second, _) = tasks.all(join, () => {
+    _ = tasks.sleep(1s)
+    if outcome == "running" { Process.live_pids = [7] }
+    if outcome == "not found" {
+      Hub.finish(first.seat.run, :not_found("make"))
+    } else {
+      Hub.advance(first.seat.run, :running(7))
+    }
+  })
+
+  expect second.is_first == (outcome != "running")
 }

@@ -7,7 +7,7 @@ import tasks
 import ./hub { Assignment, Hub }
 import ./inputs
 import ./jobs { Ending, Job, SignalNumber }
-import ./runs { RunId }
+import ./runs { ProcessId, RunId }
 import ./wire
 
 // How long a command has to clean up, between SIGTERM and SIGKILL.
@@ -40,7 +40,14 @@ fn execute(id: RunId, job: Job) -> Ending {
     panic("it's the only one")
   }
 
+  if command.child(id) is some(child) and ProcessId.of(Exec.pid(child)) is some(process) {
+    Hub.advance(id, :running(process))
+  }
+
   ending = tasks.cancel_when(() => follow(edit command, job), () => hub.wait_until_abandoned(id))
+
+  // Stopping it can take a while, and whoever asks meanwhile mustn't be given this ending.
+  Hub.advance(id, :settled)
   command.stop_all()
   ending
 }

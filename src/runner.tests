@@ -1,11 +1,14 @@
 import exec { FakeExec, FakeStreams, Script, Scripts }
 import system { FakeDisk, FakeLog }
+import unix { FakeMachine, FakeProcess }
 import ./hub { Ticket }
 import ./jobs { Fingerprint }
 
 with Fs, Disk, FileInfo, FileControl = FakeDisk.new(),
   Exec, Scripts = FakeExec.new(),
   Net = FakeStreams.new(),
+  Process = FakeProcess.new(),
+  Machine = FakeMachine.new(),
   Log = FakeLog.new(),
   Hub = hub.State.new(".", 1 << 20)
 
@@ -13,6 +16,10 @@ const make = Job { command: ["make", "all"], folder: "/here" }
 const unchanged: Fingerprint = [0; 32]
 
 fn with_runner(scene: fn()) { tasks.cancel_when(scene, run_all) }
+
+fn join() -> Ticket {
+  hub.wait_for_seat(make, unchanged) else panic("nothing cancels it")
+}
 
 fn read_to_end(ticket: Ticket) -> (List<u8>, Ending) {
   var output = List<u8>()
@@ -27,7 +34,7 @@ fn read_to_end(ticket: Ticket) -> (List<u8>, Ending) {
 test "both streams are stored in order, and then the exit code" {
   Exec.register("make", Script { steps: [:stderr("a"), :sleep(1s), :stdout("b")], code: 3 })
   with_runner(() => {
-    (output, ending) = read_to_end(Hub.enter(make, unchanged))
+    (output, ending) = read_to_end(join())
     expect output == wire.frame(:stderr, "a") + wire.frame(:stdout, "b") and ending == :exited(3)
   })
 
@@ -37,17 +44,17 @@ test "both streams are stored in order, and then the exit code" {
 test "a command that can't start ends its run" {
   Exec.only_scripts = true
   with_runner(() => {
-    expect read_to_end(Hub.enter(make, unchanged)).1 == :not_found("make: command not found")
+    expect read_to_end(join()).1 == :not_found("make: command not found")
     Exec.register("make", Script { runnable: false })
-    expect read_to_end(Hub.enter(make, unchanged)).1 == :not_runnable("make: it isn't a program")
+    expect read_to_end(join()).1 == :not_runnable("make: it isn't a program")
   })
 }
 
 test "a command is asked to stop when its last caller leaves, and then killed" {
   Exec.register("make", Script { steps: [:sleep(1h)], ignores_signals: true })
   with_runner(() => {
-    first = Hub.enter(make, unchanged)
-    second = Hub.enter(make, unchanged)
+    first = join()
+    second = join()
     _ = tasks.sleep(1s)
     _ = take first
     _ = tasks.sleep(1m)
@@ -65,7 +72,18 @@ test "a command whose output can't be stored is stopped, and its callers are tol
   Exec.register("make", Script { steps: [:stdout("building"), :sleep(1h)] })
   Fs.free_bytes = 0
   with_runner(() => {
-    expect read_to_end(Hub.enter(make, unchanged)) is ([], :failed(why)) and why.contains("stored")
+    expect read_to_end(join()) is ([], :failed(why)) and why.contains("stored")
     expect Exec.signals.has(:term)
+  })
+}
+
+test "a command that's being stopped for its output isn't joined" {
+  Exec.register("make", Script { steps: [:stdout("building"), :sleep(1h)], ignores_signals: true })
+  Fs.free_bytes = 0
+  with_runner(() => {
+    first = join()
+    _ = tasks.sleep(1s)
+    expect Exec.signals.has(:term) and Hub.next_piece(first.seat.run, 0) is none
+    expect join().is_first
   })
 }

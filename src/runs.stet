@@ -10,11 +10,25 @@ pub type RunId = distinct Int
 // One caller's place in a run.
 pub data Seat { run: RunId, caller: Int }
 
+// How far a run's command has got. A run is `settled` once its command has exited or is being
+// stopped. That can be seconds before it has an ending, which waits for all of its processes.
+pub type Stage = queued | starting | running(process: ProcessId) | settled
+
+pub type ProcessId = Int where it > 0
+
+table rank(stage: Stage) -> Int {
+  :queued     => 0
+  :starting   => 1
+  :running(_) => 2
+  :settled    => 3
+}
+
 pub data Run {
   job: Job,
   // This is none if the inputs were changing as they were read. Nobody can join such a run.
   inputs: Fingerprint?,
   callers: Set<Int>,
+  stage: Stage = :queued,
   output_size: Size = 0,
   ending: Ending? = none,
 }
@@ -35,10 +49,12 @@ pub type Runs { pub readonly by_id: Map<RunId, Run> = Map(), callers_so_far: Int
     }
   }
 
-// Output is only added, and once a run has ended, neither that nor its ending changes.
+// A run never goes back to an earlier stage. Output is only added, and once a run has ended,
+// neither that nor its ending changes.
 spec fn continues(before: Run, after: Run) -> Bool {
   identical(after.job, before.job)
     and after.inputs == before.inputs
+    and (after.stage == before.stage or rank(after.stage) > rank(before.stage))
     and after.output_size >= before.output_size
     and if before.ending is not none {
       after.ending == before.ending and after.output_size == before.output_size
@@ -48,7 +64,11 @@ spec fn continues(before: Run, after: Run) -> Bool {
 pub fn Runs.new() -> Runs { Runs {} }
 
 fn Run.can_serve(self, job: Job, inputs: Fingerprint?) -> Bool {
-  @ending is none and inputs is not none and @inputs == inputs and @job == job
+  @stage is not :settled
+    and @ending is none
+    and inputs is not none
+    and @inputs == inputs
+    and @job == job
 }
 
 // Whether a caller got a seat in a run that was underway, or in a new one that has to be started.
@@ -56,19 +76,20 @@ pub data Arrival { seat: Seat, is_first: Bool }
 
 // Seats a caller who wants `job`, and whose input files are now as `inputs` says.
 pub fn Runs.enter(edit self, job: Job, inputs: Fingerprint?) -> Arrival {
-  // The caller gets a run of its own job and inputs, and never a finished one.
+  // The caller gets a run of its own job and inputs, and never a settled or finished one.
   claim @by_id.get(result.seat.run) is some(run)
     and run.callers.has(result.seat.caller)
     and run.job == job
     and run.inputs == inputs
+    and run.stage is not :settled
     and run.ending is none
-    and if result.is_first { run.output_size == 0 }
+    and if result.is_first { run.stage is :queued and run.output_size == 0 }
 
   // It joins a run exactly if there's such a run, and the inputs are known.
   claim result.is_first == not (old @by_id).has(result.seat.run)
   claim result.is_first
     == (inputs is none or every _, run in old @by_id {
-      run.job != job or run.inputs != inputs or run.ending is not none
+      run.job != job or run.inputs != inputs or run.stage is :settled or run.ending is not none
     })
 
   // It takes nobody's seat, and ends nobody's run.
@@ -99,7 +120,8 @@ pub fn Runs.enter(edit self, job: Job, inputs: Fingerprint?) -> Arrival {
   Arrival { seat: Seat { run: id, caller }, is_first: true }
 }
 
-fn Runs.find(self, job: Job, inputs: Fingerprint?) -> RunId? {
+// Returns the run that `enter` would join.
+pub fn Runs.find(self, job: Job, inputs: Fingerprint?) -> RunId? {
   for id, run in @by_id {
     if run.can_serve(job, inputs) { return id }
   }
@@ -129,6 +151,30 @@ pub fn Runs.leave(edit self, seat: Seat) {
   edit run = @by_id.get(seat.run) else return
   run.callers.swap_remove(seat.caller)
   if run.callers.is_empty() { @by_id.swap_remove(seat.run) }
+}
+
+// Returns a run whose command has to be started, which is `starting` from now on.
+pub fn Runs.take_queued(edit self) -> RunId? {
+  for id, edit run in @by_id {
+    if run.stage is :queued {
+      run.stage = :starting
+      return id
+    }
+  }
+
+  none
+}
+
+// Moves a run on to a later stage. That has no effect on one that's past it or gone.
+pub fn Runs.advance(edit self, id: RunId, stage: Stage) {
+  claim every other, before in old @by_id {
+    moves = other == id and rank(stage) > rank(before.stage)
+    @by_id.get(other) is some(after)
+      and identical(after, Run { ..before, stage: if moves { stage } else { before.stage } })
+  }
+
+  edit run = @by_id.get(id) else return
+  if rank(stage) > rank(run.stage) { run.stage = stage }
 }
 
 // Counts output that has been stored. That has no effect on a run that has ended or is gone.

@@ -5,7 +5,7 @@ import os
 import subprocess
 import unittest
 
-from harness import HOLD, DaemonTest, finish
+from harness import HOLD, DaemonTest, finish, is_alive, wait_for
 
 
 class Sharing(DaemonTest):
@@ -33,6 +33,17 @@ class Sharing(DaemonTest):
         slow = self.shell(script)
         self.wait_for_log("exited with 0")
         self.assertNotEqual(finish(self.shell(script))[1][:20], finish(slow)[1][:20])
+
+    def test_a_command_that_has_exited_is_not_joined_while_its_leftovers_run(self):
+        # A leftover may or may not hold the command's output open.
+        for leftover in ["sleep 5 >/dev/null 2>&1", "sleep 5"]:
+            script = f"trap '' TERM; echo $$; {leftover} &"
+            first = self.shell(script)
+            pid = first.stdout.readline()
+            wait_for(lambda: not is_alive(int(pid)))
+            code, output, _ = finish(self.shell(script))
+            self.assertEqual((code, finish(first)[0]), (0, 0))
+            self.assertNotEqual(int(output), int(pid))
 
     def test_each_change_of_an_input_gets_a_new_run(self):
         source = self.work / "src" / "a.c"
