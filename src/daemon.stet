@@ -71,7 +71,11 @@ fn take_part(caller: net.Conn, job: Job) {
     return refuse(caller, "{e}")
   }
 
-  ticket = hub.wait_for_seat(recorded.job, recorded.fingerprint) else return
+  seated = hub.wait_for_seat(recorded.job, recorded.fingerprint) catch e {
+    return refuse(caller, "the command wasn't run, since its output can't be stored: {e.reason}")
+  }
+
+  ticket = take seated else return
   if ticket.is_first {
     Log.line("run {Int(ticket.seat.run)}: started {recorded.job.command[0]}")
   } else {

@@ -34,6 +34,8 @@ pub type State {
   runs: Runs = Runs.new(),
   spools: Map<RunId, io.File> = Map(),
 }
+  // Each run has a spool from its start, and that goes when the run does.
+  claim every id: RunId { @spools.has(id) == @runs.by_id.has(id) }
 
 pub fn State.new(spool_folder: Path, max_spool_size: Size) -> State {
   State { spool_folder, max_spool_size }
@@ -45,9 +47,9 @@ pub unique type Ticket { pub readonly seat: Seat, pub readonly is_first: Bool }
 
 // Returns none while the run that the caller would join is starting, since there's no telling yet
 // whether its command has exited.
-fn State.enter(edit self, job: Job, inputs: Fingerprint?) -> Ticket? {
+fn State.enter(edit self, job: Job, inputs: Fingerprint?) -> Ticket? fails io.Error {
   // A caller gets a run whose command is yet to start, or has just been seen to be running.
-  claim if result is some(ticket) {
+  claim if succeeds and result is some(ticket) {
     @runs.by_id.get(ticket.seat.run) is some(run)
       and (run.stage is :queued
         or (run.stage is :running(process) and Machine.process(process) returned :ok(_)))
@@ -63,14 +65,21 @@ fn State.enter(edit self, job: Job, inputs: Fingerprint?) -> Ticket? {
     }
   }
 
+  // The spool is opened first, so that a command that has started needs no more files.
+  is_new = @runs.find(job, inputs) is none
+  spool = if is_new { file_changes.create_unnamed(@spool_folder) } else { none }
   Arrival { seat, is_first } = @runs.enter(job, inputs)
-  if is_first { run_added.wake_all() }
+  if take spool is some(file) {
+    @spools[seat.run] = file
+    run_added.wake_all()
+  }
+
   Ticket { seat, is_first }
 }
 
 fn State.leave(edit self, seat: Seat) {
   @runs.leave(seat)
-  if @is_wanted(seat.run) { return }
+  if @runs.by_id.has(seat.run) { return }
   _ = @spools.swap_remove(seat.run)
   run_removed.derive(Int(seat.run)).wake_all()
 }
@@ -95,7 +104,6 @@ pub data TooMuchOutput { limit: Size }
 fn State.store(edit self, id: RunId, bytes: [u8]) fails io.Error | TooMuchOutput {
   stored = @runs.by_id.get(id)?.output_size else return
   if stored + bytes.size > @max_spool_size { fail TooMuchOutput { limit: @max_spool_size } }
-  if not @spools.has(id) { @spools[id] = file_changes.create_unnamed(@spool_folder) }
   @spools[id].write_at(stored, bytes)
   @runs.add_output(id, bytes.size)
   run_advanced.derive(Int(id)).wake_all()
@@ -113,7 +121,7 @@ fn State.next_piece(self, id: RunId, sent: Size) -> Piece? fails io.Error {
   run = @runs.by_id.get(id) else panic("a run lasts as long as its callers' tickets")
   match run.next_step(sent) {
     :output(end) => {
-      spool = @spools.get(id) else panic("a run that has output has a spool")
+      spool = @spools[id]
       :output(spool.read_exact(sent, min(end - sent, piece_size)) else fail spool.error(:changed))
     }
     :ending(ending) => :ending(ending)

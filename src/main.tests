@@ -264,6 +264,18 @@ test "a command that writes too much is stopped, and all its callers get the sam
   })
 }
 
+test "a command isn't run if its output has nowhere to go, but one that's underway is joined" {
+  with_daemon(_ => {
+    first = start_command("run check")
+    wait(1s)
+    main_host().edit_disk(disk => disk.denied = ["/home/ann/.local/state/joinrun"])
+    refused = run_command("run check more")
+    expect refused.exit_code == 125 and refused.stderr.contains("its output can't be stored")
+    expect run_command("run check") == whole and result_of(first) == whole
+    expect Exec.calls.size == 1
+  })
+}
+
 test "neither end talks to another user" {
   with_daemon(_ => {
     stranger = sockets.Credentials { process: 1, user: 1234, group: 1234 }

@@ -1,6 +1,7 @@
 #!/usr/bin/env python3
 """Large outputs, inputs and crowds, and a reader that stalls."""
 import os
+import resource
 import time
 import unittest
 from pathlib import Path
@@ -40,6 +41,13 @@ class Load(DaemonTest):
         self.assertEqual({code for code, _, _ in results}, {0})
         self.assertEqual(self.starts(), 21)
         wait_for(lambda: self.open_files() <= idle)
+
+    def test_a_command_that_has_started_needs_no_more_files(self):
+        caller = self.shell(f"touch began; {HOLD}; echo ok")
+        wait_for((self.work / "began").exists)
+        resource.prlimit(self.daemon.pid, resource.RLIMIT_NOFILE, (8, 8))
+        self.release()
+        self.assertEqual(finish(caller), (0, b"ok\n", b""))
 
     def test_many_inputs_and_a_long_command(self):
         for n in range(10_000):
