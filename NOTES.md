@@ -7,6 +7,10 @@
   or from the daemon. PATH and HOME count as named by everyone.
 - **Is a missing input a mistake?** We say no: it's recorded as missing, so that a hook can name a
   config file that a project may not have. So a misspelled input isn't reported.
+- **What if a crowd needs more files than the daemon may open?** We say that those who don't fit wait
+  outside, and rule 3 starts once they're in. So they may miss the run that was underway, and get
+  another. The price of not refusing them is that a command which itself calls `joinrun run` waits
+  there too, until someone leaves or times out.
 
 ## Rules that must always hold
 1. If I stay to the end, I get the same output bytes and exit status as everyone else who did,
@@ -14,7 +18,7 @@
 2. I never join a run of another command, folder or variables, or one whose recorded inputs differ
    from the current ones.
 3. If the run that I ask for is underway with the same inputs, I join it, and nothing runs twice.
-4. Someone else's leaving or timing out never stops my command.
+4. Someone else's coming, leaving or timing out never stops my command.
 5. When the last caller leaves, the command stops, with everything that it started.
 6. I'm never handed a result that was finished before I asked, and none is kept.
 7. If I didn't get all of the output, I'm told so, and never given the command's exit status.
@@ -45,6 +49,8 @@
 - A timeout covers everything from connecting to writing the last byte. A caller that's stuck in a
   write to its standard output may take 2 s more to exit.
 - A caller whose standard error is a closed pipe exits with 125, and not 141.
+- Of the daemon's hard limit on open files, a run takes nine, and a caller ten until it has its run
+  and one after that. A `timeout_ms` sent on the socket only counts from when the caller is let in.
 - A request has to arrive within 30 s, and be at most 64 MiB.
 - The daemon reads inputs on its one thread. Large ones don't hold up other callers, but a disk that
   hangs does, until their timeouts.

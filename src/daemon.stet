@@ -5,9 +5,10 @@ import streams
 import system
 import tasks
 import ./home
-import ./hub { Hub, Ticket }
+import ./hub { Hub, Pass, Ticket }
 import ./inputs
 import ./jobs { Job }
+import ./room
 import ./runner
 import ./wire
 
@@ -27,24 +28,37 @@ pub fn serve(folder: Path, max_output: Size) {
 
   listener = net.listen_at("{folder}/socket")
   Log.line("listening in {folder}")
-  with Hub = hub.State.new(folder, max_output) {
+  with Hub = hub.State.new(folder, max_output, room.free_files()) {
     tasks.all(
-      () => tasks.workers(max_tasks: tasks.unlimited, () => listener.next_client(), attend),
+      () => tasks.workers(max_tasks: tasks.unlimited, () => next_visit(listener), attend),
       runner.run_all,
     )
   }
 }
 
-fn attend(take caller: net.Conn) {
+data Visit { caller: net.Conn, pass: Pass }
+
+fn next_visit(listener: net.Conn) -> tasks.Next<Visit> {
+  :ok(pass) = take hub.wait_for_pass() else return :done
+  match take listener.next_client() {
+    :ok(caller) => :ok(Visit { caller, pass })
+    :not_yet => :not_yet
+    :done => :done
+  }
+}
+
+fn attend(take visit: Visit) {
+  caller = take visit.caller
+  var pass = take visit.pass
   if not home.is_same_user(caller) { return Log.line("refused a caller who is another user") }
 
   // A caller may read as slowly as it likes, as it does when it's piped to a pager.
-  tasks.idle_write_timeout(forever, () => answer(caller)) catch e {
+  tasks.idle_write_timeout(forever, () => answer(caller, edit pass)) catch e {
     if not tasks.is_canceled() { Log.line("dropped a caller: {e}") }
   }
 }
 
-fn answer(caller: net.Conn) {
+fn answer(caller: net.Conn, edit pass: Pass) {
   var lines = streams.LineReader.new_fail_fast(wire.max_request_bytes)
   if not tasks.limit_waits(request_time, () => caller.next_line(edit lines)) { return }
   request = wire.Request.parse(lines.line()) catch e {
@@ -55,10 +69,10 @@ fn answer(caller: net.Conn) {
   Net.cancel_on_close(caller, true)
 
   // `joinrun run` keeps its own time too, but it can't leave while it's suspended.
-  tasks.limit_waits(request.timeout(), () => take_part(caller, request.job))
+  tasks.limit_waits(request.timeout(), () => take_part(caller, request.job, edit pass))
 }
 
-fn take_part(caller: net.Conn, job: Job) {
+fn take_part(caller: net.Conn, job: Job, edit pass: Pass) {
   // A caller is seated by the inputs that were read for it, after it asked.
   claim before Hub.enter(entered, fingerprint) {
     last inputs.record returned fresh
@@ -76,6 +90,7 @@ fn take_part(caller: net.Conn, job: Job) {
   }
 
   ticket = take seated else return
+  pass.arrival = none
   if ticket.is_first {
     Log.line("run {Int(ticket.seat.run)}: started {recorded.job.command[0]}")
   } else {

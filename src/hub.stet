@@ -7,16 +7,20 @@ import io
 import tasks
 import unix
 import ./jobs { Ending, Fingerprint, Job }
+import ./room { files_per_arrival, files_per_command, files_per_connection }
 import ./runs { Arrival, RunId, Runs, Seat, Stage }
 
 const piece_size = 256 << 10
 
+const files_freed = tasks.Notify.new()
 const run_added = tasks.Notify.new()
 const stage_changed = tasks.Notify.new()
 const run_advanced = tasks.Notify.new()
 const run_removed = tasks.Notify.new()
 
 pub shared port Hub = State {
+  admit,
+  release,
   enter,
   leave,
   take_unstarted,
@@ -31,14 +35,41 @@ pub type State {
   spool_folder: Path,
   // Output is kept until its run is over, so without a limit one runaway command fills the disk.
   max_spool_size: Size,
+  max_open_files: Int,
+  reserved_files: Int = 0,
   runs: Runs = Runs.new(),
+  // The runs whose commands have been started and aren't gone yet, which may outlast their callers.
+  commands: Set<RunId> = Set(),
   spools: Map<RunId, io.File> = Map(),
 }
   // Each run has a spool from its start, and that goes when the run does.
   claim every id: RunId { @spools.has(id) == @runs.by_id.has(id) }
 
-pub fn State.new(spool_folder: Path, max_spool_size: Size) -> State {
-  State { spool_folder, max_spool_size }
+pub fn State.new(spool_folder: Path, max_spool_size: Size, max_open_files: Int) -> State {
+  State { spool_folder, max_spool_size, max_open_files }
+}
+
+// Files that are set aside for a caller, until this is dropped.
+pub unique type Reservation { files: Int } cleanup Hub.release(files)
+
+// Room for one caller. It keeps `connection` until it leaves, and `arrival` until it has a seat.
+pub data Pass { connection: Reservation, arrival: Reservation? }
+
+// Returns none if another caller could need more files than are left.
+fn State.admit(edit self) -> Pass? {
+  queued = @runs.by_id.count((_, run) => run.stage is :queued)
+  spoken_for = @reserved_files + @spools.size + (queued + @commands.size) * files_per_command
+  if spoken_for + files_per_connection + files_per_arrival > @max_open_files { return none }
+  @reserved_files += files_per_connection + files_per_arrival
+  Pass {
+    connection: Reservation { files: files_per_connection },
+    arrival: Reservation { files: files_per_arrival },
+  }
+}
+
+fn State.release(edit self, files: Int) {
+  @reserved_files -= files
+  files_freed.wake_all()
 }
 
 // However a caller's task ends, even in a panic, this is dropped and the caller leaves.
@@ -81,6 +112,7 @@ fn State.leave(edit self, seat: Seat) {
   @runs.leave(seat)
   if @runs.by_id.has(seat.run) { return }
   _ = @spools.swap_remove(seat.run)
+  files_freed.wake_all()
   run_removed.derive(Int(seat.run)).wake_all()
 }
 
@@ -90,6 +122,7 @@ pub data Assignment { id: RunId, job: Job }
 
 fn State.take_unstarted(edit self) -> Assignment? {
   id = try @runs.take_queued()
+  @commands.add(id)
   Assignment { id, job: @runs.by_id[id].job }
 }
 
@@ -111,6 +144,8 @@ fn State.store(edit self, id: RunId, bytes: [u8]) fails io.Error | TooMuchOutput
 
 fn State.finish(edit self, id: RunId, ending: Ending) {
   @runs.finish(id, ending)
+  @commands.swap_remove(id)
+  files_freed.wake_all()
   stage_changed.wake_all()
   run_advanced.derive(Int(id)).wake_all()
 }
@@ -128,6 +163,9 @@ fn State.next_piece(self, id: RunId, sent: Size) -> Piece? fails io.Error {
     :wait => none
   }
 }
+
+// Waits until there's room for another caller.
+pub fn wait_for_pass() -> tasks.Next<Pass> { files_freed.wait_for_item(() => Hub.admit()) }
 
 // Seats a caller, which only takes a wait if its run is starting. Returns none if it's canceled.
 pub fn wait_for_seat(job: Job, inputs: Fingerprint?) -> Ticket? {

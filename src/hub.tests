@@ -4,7 +4,7 @@ import unix { FakeMachine, FakeProcess }
 with Fs, Disk, FileInfo, FileControl = FakeDisk.new(),
   Process = FakeProcess.new(),
   Machine = FakeMachine.new(),
-  Hub = State.new(".", 1 << 20)
+  Hub = State.new(".", 1 << 20, 30)
 
 const make = Job { command: ["make"], folder: "/work" }
 const unchanged: Fingerprint = [0; 32]
@@ -92,4 +92,36 @@ test "a caller who comes as a command is starting waits to see what became of it
   })
 
   expect second.is_first == (outcome != "running")
+}
+
+// Lets callers in until there's no room, and returns how many that was. They then all leave.
+fn room_for_joiners() -> Size {
+  var inside = List<(Reservation, Ticket)>()
+  while take Hub.admit() is some(pass) { inside.push((take pass.connection, join())) }
+  inside.size
+}
+
+test "a joiner takes one file, and a command keeps its own until it's gone" {
+  // Of the 30 files, the run takes 9, and the last caller in needed room for another run.
+  expect room_for_joiners() == 12
+
+  first = join()
+  id = first.seat.run
+  _ = Hub.take_unstarted()
+  _ = take first
+  expect room_for_joiners() == 4
+
+  Hub.finish(id, :killed(15))
+  expect room_for_joiners() == 12
+}
+
+test "callers who have no seat yet each have room for a run, and the next waits for it" {
+  var passes = List.filled_by(3, _ => Hub.admit() else panic("there's room for three"))
+  expect Hub.admit() is none
+  (_, next) = tasks.all(() => {
+    _ = tasks.sleep(1s)
+    _ = passes.pop()
+  }, wait_for_pass)
+
+  expect next is :ok(_)
 }

@@ -10,7 +10,7 @@ with Fs, Disk, FileInfo, FileControl = FakeDisk.new(),
   Process = FakeProcess.new(),
   Machine = FakeMachine.new(),
   Log = FakeLog.new(),
-  Hub = hub.State.new(".", 1 << 20)
+  Hub = hub.State.new(".", 1 << 20, 1024)
 
 const make = Job { command: ["make", "all"], folder: "/here" }
 const unchanged: Fingerprint = [0; 32]

@@ -1,5 +1,6 @@
 """Helpers for the scripts that try the built program, $PROGRAM, with real processes."""
 import os
+import resource
 import signal
 import subprocess
 import tempfile
@@ -40,18 +41,25 @@ def finish(caller):
 class DaemonTest(unittest.TestCase):
     """Each test gets a daemon, and an empty folder to work in."""
 
+    max_open_files = None  # The daemon's hard limit, if it's not to have ours.
+
     def setUp(self):
         top = Path(self.enterContext(tempfile.TemporaryDirectory())).resolve()
         self.work, self.log = top / "work", top / "log"
         self.work.mkdir()
         self.env = {"PATH": os.environ["PATH"], "HOME": str(top), "JOINRUN_DIR": str(top / "d")}
         with self.log.open("w") as log:
-            self.daemon = self.spawn("serve", env={"DAEMON_ONLY": "1"}, stderr=log)
+            self.daemon = self.spawn("serve", env={"DAEMON_ONLY": "1"}, stderr=log, preexec_fn=self.limit)
         self.wait_for_log("listening")
 
-    def spawn(self, *arguments, env={}, stdout=PIPE, stderr=PIPE):
+    def limit(self):
+        if self.max_open_files:
+            resource.setrlimit(resource.RLIMIT_NOFILE, (self.max_open_files,) * 2)
+
+    def spawn(self, *arguments, env={}, stdout=PIPE, stderr=PIPE, **how):
         process = self.enterContext(subprocess.Popen(
-            [PROGRAM, *arguments], cwd=self.work, env=self.env | env, stdout=stdout, stderr=stderr))
+            [PROGRAM, *arguments], cwd=self.work, env=self.env | env, stdout=stdout, stderr=stderr,
+            **how))
         self.addCleanup(process.kill)
         return process
 
