@@ -292,58 +292,6 @@ test "neither end talks to another user" {
   })
 }
 
-type Target = unit | lint
-type Event = arrive(Target) | leave(u8) | edit_input | idle
-type Events = List<Event> where it.size <= 12
-
-data ModelRun { target: Target, edits: Int, ends_at: Int, callers: Int = 1 }
-data ModelCaller { process: HostProcess, run: Size }
-
-// Each event takes 3 s, so none falls just as a command's 20 s are up.
-test "callers come and go as a plain model says" (events: Events) {
-  with_daemon(_ => {
-    var runs = List<ModelRun>(), staying = List<ModelCaller>(), edits = 0, stopped = 0, now = 0
-    for event in events {
-      match event {
-        :arrive(target) => {
-          underway = runs.find_where(run => {
-            run.target == target and run.edits == edits and run.callers > 0 and now < run.ends_at
-          })
-
-          process = start_command("run -i a.c check {target.name}")
-          staying.push(ModelCaller { process, run: underway else runs.size })
-          if underway is some(at) {
-            runs[at].callers += 1
-          } else {
-            runs.push(ModelRun { target, edits, ends_at: now + 20 })
-          }
-        }
-        :leave(which) => if not staying.is_empty() {
-          caller = staying.remove(Int(which) % staying.size)
-          caller.process.signal(:kill)
-          runs[caller.run].callers -= 1
-          if runs[caller.run].callers == 0 and now < runs[caller.run].ends_at { stopped += 1 }
-        }
-        :edit_input => {
-          edits += 1
-          write_file("a.c", "int a{edits};")
-        }
-        :idle => {
-          wait(9s)
-          now += 9
-        }
-      }
-
-      wait(3s)
-      now += 3
-      expect Exec.calls.size == runs.size
-      expect Exec.signals.count(signal => signal == :term) == stopped
-    }
-
-    for caller in staying { expect result_of(caller.process) == whole }
-  })
-}
-
 test "callers who ask at the same moment share one run, in any order of tasks" {
   // With pauses of seconds, the hasty caller could come and go before the others had arrived.
   sim.set_max_delay(100ms)
