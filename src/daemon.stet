@@ -59,6 +59,10 @@ fn attend(take visit: Visit) {
 }
 
 fn answer(caller: net.Conn, edit pass: Pass) {
+  claim before take_part(_, job, _) {
+    last wire.Request.parse returned request and identical(job, request.job)
+  }
+
   var lines = streams.LineReader.new_fail_fast(wire.max_request_bytes)
   if not tasks.limit_waits(request_time, () => caller.next_line(edit lines)) { return }
   request = wire.Request.parse(lines.line()) catch e {
@@ -78,6 +82,13 @@ fn take_part(caller: net.Conn, job: Job, edit pass: Pass) {
     last inputs.record returned fresh
       and fresh.fingerprint == fingerprint
       and identical(fresh.job, entered)
+  }
+
+  // The job is the one that it asked for.
+  claim before Hub.enter(entered, _) {
+    last inputs.real_folder(name) returned folder
+      and name == job.folder
+      and jobs.stands_for(entered, job, folder)
   }
 
   recorded = inputs.record(job) catch e {

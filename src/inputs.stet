@@ -38,9 +38,25 @@ Survey is Json
 
 // Fails if the folder isn't one, or an input is there but can't be read.
 pub fn record(asked: Job) -> Recorded {
-  real_folder =
-    AbsolutePath.of(io.real_path(path_of(asked.folder))) else panic("a real path is absolute")
-  job = asked.normalized(real_folder)
+  claim if succeeds {
+    last real_folder(name) returned folder
+      and name == asked.folder
+      and jobs.stands_for(result.job, asked, folder)
+  }
+
+  // A fingerprint is the digest of a survey of that job, which was the same when it was repeated.
+  claim before survey(surveyed) {
+    last real_folder returned folder and jobs.stands_for(surveyed, asked, folder)
+  }
+
+  claim if succeeds and result.fingerprint is some(fingerprint) {
+    last digest(digested) returned hash
+      and hash == fingerprint
+      and last survey returned again
+      and again == digested
+  }
+
+  job = asked.normalized(real_folder(asked.folder))
 
   // Reading takes time, in which a file that has been read could change. If the stamps are the same
   // before and after, there was a moment when all the files were as they're recorded.
@@ -54,6 +70,9 @@ pub fn record(asked: Job) -> Recorded {
 }
 
 pub fn real_folder(name: Str) -> AbsolutePath {
+  claim before io.real_path(path) { path == path_of(name) }
+  claim if succeeds { last io.real_path returned real and real == result }
+
   AbsolutePath.of(io.real_path(path_of(name))) else panic("a real path is absolute")
 }
 
@@ -61,6 +80,13 @@ pub fn real_folder(name: Str) -> AbsolutePath {
 pub fn path_of(text: Str) -> Path { system.any_path(text) }
 
 fn survey(job: Job) -> Survey {
+  // No input is left out, even if it's missing.
+  claim if succeeds {
+    every input in job.inputs {
+      any entry in result.entries { entry.path == input }
+    }
+  }
+
   path = path_of(job.folder)
   folder = file_details.metadata(path, true) else fail io.error(path, :missing)
   if folder.kind is not :folder { fail io.error(path, :not_folder) }
@@ -71,6 +97,10 @@ fn survey(job: Job) -> Survey {
 fn walk(inputs: [Text]) -> List<Entry> {
   var entries = List<Entry>(), pending = copy inputs, folders_seen = Set<(Int, Int)>()
   while pending.pop() is some(name) {
+    invariant every input in inputs {
+      pending.has(input) or any entry in entries { entry.path == input }
+    }
+
     path = path_of(name)
     give_way(path)
     link = file_details.metadata(path, false)
@@ -112,6 +142,15 @@ fn stamp_of(metadata: unix.Metadata) -> Stamp {
 }
 
 fn digest(files: Survey) -> Fingerprint {
+  // Every file is opened. What the hashes then make of it is only tested.
+  claim if succeeds {
+    every entry in files.entries {
+      if entry.is_file {
+        file_details.open_regular_file(path_of(entry.path)) returned _
+      }
+    }
+  }
+
   var whole = sha256.Sha256.new()
   whole.add(json.encode(files))
   for entry in files.entries {

@@ -27,10 +27,24 @@ pub Job is Json
 // Returns the job with its inputs as sorted absolute paths, so that neither their order nor a
 // leading ./ keeps two callers apart. `real_folder` is its folder with the links resolved.
 pub fn Job.normalized(self, real_folder: AbsolutePath) -> Job {
+  claim stands_for(result, self, real_folder)
+
   var inputs: List<Word> = @inputs.map(input => absolute(real_folder, input))
   inputs.sort()
   inputs.dedup()
   Job { ..self, folder: real_folder, inputs }
+}
+
+// Whether `job` is what a caller meant by `asked`: the same command and variables, in the real
+// folder, with every input that it named and no others.
+pub spec fn stands_for(job: Job, asked: Job, real_folder: Str) -> Bool {
+  job.command == asked.command
+    and identical(job.variables, asked.variables)
+    and job.folder == real_folder
+    and (every name in asked.inputs { job.inputs.has(absolute(real_folder, name)) })
+    and (every path in job.inputs {
+      any name in asked.inputs { path == absolute(real_folder, name) }
+    })
 }
 
 // This leaves `..` alone, since after a link it doesn't undo the name before it.

@@ -36,3 +36,23 @@ test "a job that no program could be given isn't read" {
   )
   expect json.try_decode<Job>(text) is none
 }
+
+table Name | spelling: Str {
+  empty    | ""
+  dot      | "."
+  up       | ".."
+  hidden   | ".a"
+  dotted   | "a."
+  spaced   | " "
+}
+
+test "a path loses no name but an empty one or a dot" (names: List<Name>) {
+  var expected = "/work"
+  for name in names {
+    if name is not :empty | :dot { expected.add("/{name.spelling}") }
+  }
+
+  path = names.map(name => name.spelling).join("/")
+  expect absolute("/work", "./{path}") == expected
+  expect absolute("/elsewhere", "/work/{path}") == expected
+}

@@ -4,6 +4,7 @@
 // Lets callers who ask for the same command share one execution of it.
 import cli
 import io
+import net
 import settings
 import sockets
 import system
@@ -99,6 +100,12 @@ fn environment(bindings: [Binding]) -> Map<VariableName, Word> {
 }
 
 fn job_of(options: Run) -> Job {
+  claim if succeeds {
+    result.command == [options.program] + options.arguments.texts()
+      and result.inputs == options.inputs
+      and inputs.real_folder(options.folder) returned result.folder
+  }
+
   var command: List<Word> = [options.program]
   for argument in options.arguments.texts() { command.push(argument) }
   Job {
@@ -121,6 +128,13 @@ fn exit_code(ending: Ending) -> u8 {
 }
 
 fn run(folder: Path, options: Run) -> u8 {
+  // The daemon is sent the job that the options describe.
+  claim before net.Conn.add(_, line) {
+    last job_of returned job and any wire.Request.line(request) returned encoded {
+      identical(request.job, job) and line == encoded.bytes
+    }
+  }
+
   job = job_of(options) catch e { return report(failed_code, "{e}") }
   errors = client.ErrorStream.open()
   request = wire.Request { job, timeout_ms: options.timeout?.ms() }

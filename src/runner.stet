@@ -53,6 +53,16 @@ fn execute(id: RunId, job: Job) -> Ending {
 }
 
 fn start(job: Job) -> exec.StartResult {
+  // It starts the job's own command, in its folder, with every one of its variables.
+  claim before exec.start(command, options) {
+    command == exec.any_program(job.command[0], job.command[1..].map(word => Text(word)))
+      and options.folder == inputs.path_of(job.folder)
+      and options.settings.size == 2 + job.variables.size
+      and every name, value in job.variables {
+        any setting in options.settings { setting.name == name and setting.value == value }
+      }
+  }
+
   // The command gets the job's variables and no others, so it doesn't matter who started it.
   var settings: List<exec.EnvVar> = [exec.unset("*"), exec.unset("PATH")]
   for name, value in job.variables { settings.push(exec.any_env(system.any_setting(name), value)) }
