@@ -86,6 +86,13 @@ fn State.enter(edit self, job: Job, inputs: Fingerprint?) -> Ticket? fails io.Er
         or (run.stage is :running(process) and Machine.process(process) returned :ok(_)))
   }
 
+  // A run that was waiting to be started still is.
+  claim every id, before in old @runs.by_id {
+    if before.stage is :queued {
+      @runs.by_id.get(id) is some(after) and after.stage is :queued
+    }
+  }
+
   // The runner only hears of a command's exit once all that it left running has gone too. So ask
   // the system, to which a process that has exited is missing.
   while @runs.find(job, inputs) is some(id) {
@@ -121,6 +128,15 @@ fn State.is_wanted(self, id: RunId) -> Bool { @runs.by_id.has(id) }
 pub data Assignment { id: RunId, job: Job }
 
 fn State.take_unstarted(edit self) -> Assignment? {
+  // A run is handed out once, with its own job.
+  claim (result is none) == every _, run in old @runs.by_id { run.stage is not :queued }
+  claim if result is some(assignment) {
+    (old @runs.by_id).get(assignment.id) is some(run)
+      and run.stage is :queued
+      and identical(assignment.job, run.job)
+      and @runs.by_id[assignment.id].stage is :starting
+  }
+
   id = try @runs.take_queued()
   @commands.add(id)
   Assignment { id, job: @runs.by_id[id].job }

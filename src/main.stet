@@ -3,6 +3,7 @@
 //
 // Lets callers who ask for the same command share one execution of it.
 import cli
+import exec
 import io
 import net
 import settings
@@ -16,6 +17,9 @@ import ./inputs
 import ./jobs { Ending, Job, VariableName, Word }
 import ./runner
 import ./wire
+
+// No command is started except for a run that the hub has handed out.
+claim never uses exec.start except [runner.run]
 
 // Shares one execution of a command among all who ask for it while it runs.
 type Action =

@@ -23,6 +23,16 @@ pub fn run_all() {
 }
 
 fn run(take assignment: Assignment) {
+  // It starts no command but its own, and that only once. Its run always gets an ending.
+  claim exec.start.calls.size <= 1
+  claim before start(job) { identical(job, assignment.job) }
+  claim Hub.finish(assignment.id) called
+
+  // It touches no other run.
+  claim before Hub.advance(id, _) { id == assignment.id }
+  claim before Hub.store(id, _) { id == assignment.id }
+  claim before Hub.finish(id, _) { id == assignment.id }
+
   id = assignment.id
 
   // If this were to panic, the callers would otherwise wait forever.
@@ -35,6 +45,11 @@ fn run(take assignment: Assignment) {
 }
 
 fn execute(id: RunId, job: Job) -> Ending {
+  claim exec.start.calls.size == 1
+
+  // Nobody can join a command that's being stopped.
+  claim before children.Children.stop_all(_) { Hub.advance(id, :settled) called }
+
   var command = children.Children<RunId>.new(0)
   if not command.add(id, start(job), stop: exec.StopOptions { grace }) {
     panic("it's the only one")
@@ -44,7 +59,8 @@ fn execute(id: RunId, job: Job) -> Ending {
     Hub.advance(id, :running(process))
   }
 
-  ending = tasks.cancel_when(() => follow(edit command, job), () => hub.wait_until_abandoned(id))
+  ending =
+    tasks.cancel_when(() => follow(edit command, id, job), () => hub.wait_until_abandoned(id))
 
   // Stopping it can take a while, and whoever asks meanwhile mustn't be given this ending.
   Hub.advance(id, :settled)
@@ -81,14 +97,14 @@ fn start(job: Job) -> exec.StartResult {
 }
 
 // Stores the command's output until it ends, or the task is canceled.
-fn follow(edit command: children.Children<RunId>, job: Job) -> Ending {
+fn follow(edit command: children.Children<RunId>, id: RunId, job: Job) -> Ending {
   // A command that never pauses mustn't keep the other tasks from running.
   while tasks.yield_now() {
     command.wait()
     while command.next() is some(event) {
       match event {
-        :output(id, bytes) => Hub.store(id, wire.frame(:stdout, bytes))
-        :error(id, bytes) => Hub.store(id, wire.frame(:stderr, bytes))
+        :output(_, bytes) => Hub.store(id, wire.frame(:stdout, bytes))
+        :error(_, bytes) => Hub.store(id, wire.frame(:stderr, bytes))
         :writable(_) => {}
         :exited(_, result) => return ending_of(result, job.command[0])
       } catch e {

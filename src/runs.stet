@@ -49,6 +49,13 @@ pub type Runs { pub readonly by_id: Map<RunId, Run> = Map(), callers_so_far: Int
     }
   }
 
+  // Only these two move a run on, so nothing else can keep its command from being started.
+  claim every method except [take_queued, advance] {
+    every id, before in old @by_id {
+      if @by_id.get(id) is some(after) { after.stage == before.stage }
+    }
+  }
+
 // A run never goes back to an earlier stage. Output is only added, and once a run has ended,
 // neither that nor its ending changes.
 spec fn continues(before: Run, after: Run) -> Bool {
@@ -155,6 +162,16 @@ pub fn Runs.leave(edit self, seat: Seat) {
 
 // Returns a run whose command has to be started, which is `starting` from now on.
 pub fn Runs.take_queued(edit self) -> RunId? {
+  // No run is passed over. Since none goes back to being queued, none is returned twice.
+  claim (result is none) == every _, run in old @by_id { run.stage is not :queued }
+  claim if result is some(id) { (old @by_id).get(id) is some(run) and run.stage is :queued }
+  claim every id, before in old @by_id {
+    @by_id.get(id) is some(after) and identical(after, Run {
+      ..before,
+      stage: if result == id { :starting } else { before.stage },
+    })
+  }
+
   for id, edit run in @by_id {
     if run.stage is :queued {
       run.stage = :starting
