@@ -113,11 +113,32 @@ fn take_part(caller: net.Conn, job: Job, edit pass: Pass) {
 
 fn refuse(caller: net.Conn, why: Str) { caller.add(wire.ending_frame(:failed(why))) }
 
+spec fn bytes_written() -> Int { Net.write.calls.sum(call => call.args.bytes.size) }
+
 // Sends the run's output from its start, and then its ending. Returns false if the caller left
 // first.
 fn relay(ticket: Ticket, caller: net.Conn) -> Bool {
+  // Each write is the piece of this run that follows all that's been written, so there's no gap or
+  // repeat. Nothing follows a write that failed.
+  claim before Net.write(_, bytes) {
+    last hub.Ticket.wait_for_piece(asker, at) returned next
+      and asker.seat == ticket.seat
+      and at == bytes_written()
+      and match next {
+        some(:output(output)) => bytes == output
+        some(:ending(ending)) => bytes == wire.ending_frame(ending)
+        none => false
+      }
+  }
+
+  claim before Net.write(_, _) {
+    every Net.write returned outcome { outcome is :sent }
+  }
+
   var sent: Size = 0
   while ticket.wait_for_piece(sent) is some(piece) {
+    invariant sent == bytes_written()
+
     match piece {
       :output(bytes) => {
         if Net.write(caller, bytes) is not :sent { return false }

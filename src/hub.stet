@@ -45,6 +45,19 @@ pub type State {
   // Each run has a spool from its start, and that goes when the run does.
   claim every id: RunId { @spools.has(id) == @runs.by_id.has(id) }
 
+  // It keeps the same one, and only `store` adds to its count of output.
+  claim every method {
+    every id, before in old @spools {
+      if @spools.get(id) is some(after) { identical(after, before) }
+    }
+  }
+
+  claim every method except [store] {
+    every id, after in @runs.by_id {
+      after.output_size == ((old @runs.by_id).get(id)?.output_size else 0)
+    }
+  }
+
 pub fn State.new(spool_folder: Path, max_spool_size: Size, max_open_files: Int) -> State {
   State { spool_folder, max_spool_size, max_open_files }
 }
@@ -151,6 +164,22 @@ pub data TooMuchOutput { limit: Size }
 
 // Adds to a run's output. If it fails, no caller sees any of these bytes.
 fn State.store(edit self, id: RunId, bytes: [u8]) fails io.Error | TooMuchOutput {
+  // The bytes go in the run's own spool, just after those that are counted.
+  claim before io.File.write_at(file, at, written) {
+    (old @runs.by_id).get(id) is some(run)
+      and identical(file, (old @spools)[id])
+      and at == run.output_size
+      and written == bytes
+  }
+
+  // They're counted exactly if they were written, and no other run's count changes.
+  claim if succeeds and (old @runs.by_id).has(id) { io.File.write_at returned _ }
+  claim if succeeds { io.File.write_at never failed }
+  claim every other, before in old @runs.by_id {
+    added = if succeeds and other == id and before.ending is none { bytes.size } else { 0 }
+    @runs.by_id.get(other) is some(after) and after.output_size == before.output_size + added
+  }
+
   stored = @runs.by_id.get(id)?.output_size else return
   if stored + bytes.size > @max_spool_size { fail TooMuchOutput { limit: @max_spool_size } }
   @spools[id].write_at(stored, bytes)
@@ -169,6 +198,19 @@ fn State.finish(edit self, id: RunId, ending: Ending) {
 pub type Piece = output(List<u8>) | ending(Ending)
 
 fn State.next_piece(self, id: RunId, sent: Size) -> Piece? fails io.Error {
+  claim if succeeds {
+    @runs.by_id.get(id) is some(run) and match result {
+      // Output is what the run's own spool has from `sent` on, and all of it has been counted.
+      some(:output(bytes)) => 0 < bytes.size <= run.output_size - sent
+        and last io.File.read_exact(file, at, _) returned got
+        and identical(file, @spools[id])
+        and at == sent
+        and got == bytes
+      some(:ending(ending)) => sent >= run.output_size and run.ending == ending
+      none => sent >= run.output_size and run.ending is none
+    }
+  }
+
   run = @runs.by_id.get(id) else panic("a run lasts as long as its callers' tickets")
   match run.next_step(sent) {
     :output(end) => {
@@ -191,6 +233,9 @@ pub fn wait_for_seat(job: Job, inputs: Fingerprint?) -> Ticket? {
 
 // Waits for what follows the first `sent` bytes of the output. Returns none if it's canceled.
 pub fn Ticket.wait_for_piece(self, sent: Size) -> Piece? {
+  claim before Hub.next_piece(id, at) { id == @seat.run and at == sent }
+  claim if succeeds and result is not none { last Hub.next_piece returned next and next == result }
+
   id = @seat.run
   :ok(piece) =
     run_advanced.derive(Int(id)).wait_for_item(() => Hub.next_piece(id, sent)) else return none

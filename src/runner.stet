@@ -98,6 +98,16 @@ fn start(job: Job) -> exec.StartResult {
 
 // Stores the command's output until it ends, or the task is canceled.
 fn follow(edit command: children.Children<RunId>, id: RunId, job: Job) -> Ending {
+  // The command's own status is only given if all that was read from it was stored.
+  claim if result is :exited(_) | :killed(_) { Hub.store never failed }
+  claim before Hub.store(_, stored) {
+    last children.Children<RunId>.next returned event and match event {
+      some(:output(_, bytes)) => stored == wire.frame(:stdout, bytes)
+      some(:error(_, bytes)) => stored == wire.frame(:stderr, bytes)
+      else => false
+    }
+  }
+
   // A command that never pauses mustn't keep the other tasks from running.
   while tasks.yield_now() {
     command.wait()
