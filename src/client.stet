@@ -45,6 +45,26 @@ fn ask(folder: Path, request: wire.Request, errors: ErrorStream) -> Ending fails
     every ErrorStream.write(_, _) returned was_written { was_written }
   }
 
+  // What it writes is a frame's payload, on that frame's stream.
+  claim before io.write_stdout(bytes) {
+    last next_frame returned frame and frame.tag is :stdout and bytes == frame.payload
+  }
+
+  claim before ErrorStream.write(_, bytes) {
+    last next_frame returned frame and frame.tag is :stderr and bytes == frame.payload
+  }
+
+  // Each frame is written once, before the next is read. The ending is the last frame's.
+  claim before next_frame(_, _) {
+    next_frame.calls.size == io.write_stdout.calls.size + ErrorStream.write.calls.size
+  }
+
+  claim if succeeds {
+    last next_frame returned frame
+      and frame.tag is :ending
+      and wire.parse_ending(frame.payload) returned result
+  }
+
   daemon = net.connect_at("{folder}/socket") catch e { fail Trouble.no_daemon("{e}") }
   if not home.is_same_user(daemon) { fail Trouble.other_user }
 

@@ -45,7 +45,15 @@ pub type State {
   // Each run has a spool from its start, and that goes when the run does.
   claim every id: RunId { @spools.has(id) == @runs.by_id.has(id) }
 
-  // It keeps the same one, and only `store` adds to its count of output.
+  // Only a caller's own leaving takes its seat.
+  claim every method except [leave] {
+    every id, before in old @runs.by_id {
+      @runs.by_id.get(id) is some(after)
+        and every caller in before.callers { after.callers.has(caller) }
+    }
+  }
+
+  // A run keeps the same spool, and only `store` adds to its count of output.
   claim every method {
     every id, before in old @spools {
       if @spools.get(id) is some(after) { identical(after, before) }
@@ -92,11 +100,26 @@ pub unique type Ticket { pub readonly seat: Seat, pub readonly is_first: Bool }
 // Returns none while the run that the caller would join is starting, since there's no telling yet
 // whether its command has exited.
 fn State.enter(edit self, job: Job, inputs: Fingerprint?) -> Ticket? fails io.Error {
-  // A caller gets a run whose command is yet to start, or has just been seen to be running.
+  // A caller gets a run of its own job and inputs, whose command is yet to start, or has just been
+  // seen to be running.
   claim if succeeds and result is some(ticket) {
     @runs.by_id.get(ticket.seat.run) is some(run)
+      and run.callers.has(ticket.seat.caller)
+      and run.job == job
+      and run.inputs == inputs
+      and run.ending is none
       and (run.stage is :queued
         or (run.stage is :running(process) and Machine.process(process) returned :ok(_)))
+  }
+
+  // It only gives up on a matching run once the system has failed to find that run's process.
+  claim if succeeds and result is some(ticket) and ticket.is_first and inputs is not none {
+    every _, run in old @runs.by_id {
+      if run.job == job and run.inputs == inputs and run.ending is none {
+        run.stage is :settled
+          or (run.stage is :running(process) and Machine.process(process) returned :failed(_))
+      }
+    }
   }
 
   // A run that was waiting to be started still is.
@@ -109,6 +132,13 @@ fn State.enter(edit self, job: Job, inputs: Fingerprint?) -> Ticket? fails io.Er
   // The runner only hears of a command's exit once all that it left running has gone too. So ask
   // the system, to which a process that has exited is missing.
   while @runs.find(job, inputs) is some(id) {
+    invariant every other, before in old @runs.by_id {
+      @runs.by_id.get(other) is some(after)
+        and identical(after, runs.Run { ..before, stage: after.stage })
+        and (after.stage == before.stage
+          or (before.stage is :running(process) and Machine.process(process) returned :failed(_)))
+    }
+
     match @runs.by_id[id].stage {
       :starting => return none
       :running(process) if Machine.process(process) is not :ok(_) => @runs.advance(id, :settled)
@@ -129,6 +159,8 @@ fn State.enter(edit self, job: Job, inputs: Fingerprint?) -> Ticket? fails io.Er
 }
 
 fn State.leave(edit self, seat: Seat) {
+  claim Runs.leave(_, seat) called and Runs.leave.calls.size == 1
+
   @runs.leave(seat)
   if @runs.by_id.has(seat.run) { return }
   _ = @spools.swap_remove(seat.run)

@@ -108,6 +108,13 @@ fn follow(edit command: children.Children<RunId>, id: RunId, job: Job) -> Ending
     }
   }
 
+  // No chunk is skipped or stored twice.
+  claim before children.Children<RunId>.next(_) {
+    Hub.store.calls.size == children.Children<RunId>.next.calls.count(
+      call => call.result is some(some(:output(_, _) | :error(_, _)))
+    )
+  }
+
   // A command that never pauses mustn't keep the other tasks from running.
   while tasks.yield_now() {
     command.wait()
@@ -131,8 +138,12 @@ fn follow(edit command: children.Children<RunId>, id: RunId, job: Job) -> Ending
   :failed("the command was stopped")
 }
 
-fn ending_of(result: exec.RunResult, program: Str) -> Ending {
-  match result.status {
+fn ending_of(outcome: exec.RunResult, program: Str) -> Ending {
+  // A status is never made up.
+  claim if result is :exited(code) { outcome.status == :exited(Int(code)) }
+  claim if result is :killed(signal) { outcome.status == :killed(signal) }
+
+  match outcome.status {
     :exited(code) => :exited(u8(code))
     :killed(signal) => :killed(SignalNumber.of(signal) else panic("Linux has 64 signals"))
     :failed(:missing) => :not_found("{program}: command not found")

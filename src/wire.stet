@@ -32,8 +32,17 @@ pub data Garbled {}
 
 const header_size = 5
 
+spec fn is_frame(bytes: [u8], tag: Tag, payload: [u8]) -> Bool {
+  bytes.size == 5 + payload.size
+    and bytes[0] == tag.byte
+    and big_endian(bytes[1..5]) == payload.size
+    and bytes[5..] == payload
+}
+
 pub fn frame(tag: Tag, payload: [u8]) -> List<u8> {
   require payload.size <= u32.max_value()
+
+  claim is_frame(result, tag, payload)
 
   var out: List<u8> = [tag.byte]
   out.put_be32(u32(payload.size))
@@ -43,6 +52,19 @@ pub fn frame(tag: Tag, payload: [u8]) -> List<u8> {
 
 // Removes the first frame from `received`, or returns none if it hasn't all arrived.
 pub fn take_frame(edit received: List<u8>) -> Frame? {
+  // It takes exactly one whole frame off the front, or else nothing.
+  claim if succeeds and result is some(found) {
+    end = 5 + found.payload.size
+    end <= old received.size
+      and is_frame((old received)[..end], found.tag, found.payload)
+      and received == (old received)[end..]
+  }
+
+  claim if succeeds and result is none {
+    received == old received
+      and (received.size < 5 or received.size < 5 + big_endian(received[1..5]))
+  }
+
   size = try received.be32(1)
   tag = Tag.all.first_where(tag => tag.byte == received[0]) else fail Garbled {}
   end = header_size + Int(size)
