@@ -3,6 +3,7 @@
 import exec { Script }
 import net
 import sim
+import unix
 import server/scenarios {
   CommandResult, HostProcess, main_host, run_command, start_command, wait, write_file,
 }
@@ -302,6 +303,28 @@ test "callers who ask at the same moment share one run, in any order of tasks" {
 
     expect results[0] == whole and results[1].exit_code == 124 and results[2] == whole
     expect Exec.calls.size == 1
+  })
+}
+
+test "callers who don't fit take turns, in any order of tasks, and leave all the room behind" {
+  sim.set_max_delay(100ms)
+  limit = each(5, 30)
+  with_daemon(server => {
+    server.signal(:kill)
+    Process.resource_limit.answer_next(:ok(limit, limit))
+    _ = start_daemon()
+    lines = ["run check", "run -t 5s check", "run check a", "run check b", "run check"]
+    results = simulate(only: [], () => tasks.map(lines, line => run_command(line)))
+    for at, result in results {
+      expect if at == 1 { result.exit_code == 124 } else { result == whole }
+    }
+
+    // However low the limit is, there's room for one run.
+    wait(1m)
+    earlier = Exec.calls.size
+    for name in ["a", "b", "c"] { _ = start_command("run check {name}") }
+    wait(1s)
+    expect Exec.calls.size - earlier == if limit == 30 { 2 } else { 1 }
   })
 }
 
