@@ -8,6 +8,7 @@ fn set_up() {
   io.make_folders("src/deep")
   for name in ["a", "other", "target"] { io.save("./{name}", "one") }
   io.save("src/deep/b", "one")
+  io.save("src/.hidden", "one")
   file_details.make_symlink("target", "link")
   file_details.make_symlink("/here/src", "src/deep/loop")
   file_details.make_pipe("src/pipe", 0o600)
@@ -27,6 +28,8 @@ type Change =
   | deep_in_a_folder
   | added_to_a_folder
   | target_of_a_link
+  | link_turned_away_and_back
+  | hidden_file
 
 fn make(change: Change) {
   Fs.time += 1_000_000_000
@@ -45,6 +48,11 @@ fn make(change: Change) {
     :deep_in_a_folder => overwrite("src/deep/b", "two")
     :added_to_a_folder => io.save("src/deep/c", "")
     :target_of_a_link => overwrite("target", "two")
+    :link_turned_away_and_back => for target in ["other", "target"] {
+      io.remove("link")
+      file_details.make_symlink(path_of(target), "link")
+    }
+    :hidden_file => overwrite("src/.hidden", "two")
   }
 }
 
@@ -60,6 +68,17 @@ test "a change that leaves the stamps alone is noticed" {
   files = survey(check.normalized("/here"))
   before = digest(files)
   overwrite("a", "two")
+  expect digest(files) != before
+}
+
+test "every part of a large file counts, in any of the inputs" {
+  set_up()
+  size = 3 << 20
+  path: Path = each("a", "src/deep/b", "target")
+  io.save(path, List.filled(size, u8(0)))
+  files = survey(check.normalized("/here"))
+  before = digest(files)
+  io.open_to_write(path).write_at(each(0, size / 2, size - 1), "x")
   expect digest(files) != before
 }
 

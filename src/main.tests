@@ -120,6 +120,8 @@ table Second       | line: Str                          | joins: Bool {
   same             | "CC=gcc run -e CC check"           | true
   value_given      | "run -e CC=gcc check"              | true
   unnamed_variable | "CC=gcc EDITOR=vi run -e CC check" | true
+  later_value      | "run -e CC=clang -e CC=gcc check"  | true
+  later_unset      | "run -e CC=gcc -e CC check"        | false
   other_value      | "CC=clang run -e CC check"         | false
   empty_value      | "CC= run -e CC check"              | false
   unset            | "run -e CC check"                  | false

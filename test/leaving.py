@@ -51,6 +51,11 @@ class Leaving(DaemonTest):
         self.assertEqual(finish(caller)[0], 0)
         self.assertFalse(any(map(is_alive, pids)))
 
+    def test_what_a_command_leaves_behind_has_time_to_write(self):
+        caller = self.shell("(sleep 0.1; echo late) & echo early; exit 3")
+        code, output, _ = finish(caller)
+        self.assertEqual((code, sorted(output.split())), (3, [b"early", b"late"]))
+
     def test_a_timeout_is_one_callers_own(self):
         script = f"echo a; {HOLD}; echo b"
         patient = self.shell(script)
