@@ -28,6 +28,11 @@ fn run(take assignment: Assignment) {
   claim before start(job) { identical(job, assignment.job) }
   claim Hub.finish(assignment.id) called
 
+  // That's only the command's own status if all that was read from it was stored.
+  claim before Hub.finish(_, ending) {
+    if ending is :exited(_) | :killed(_) { Hub.store never failed }
+  }
+
   // It touches no other run.
   claim before Hub.advance(id, _) { id == assignment.id }
   claim before Hub.store(id, _) { id == assignment.id }
