@@ -43,7 +43,8 @@ is the command's, or 128 plus the signal that killed it, or one of these:
 `joinrun serve` stays in the foreground and logs to standard error. It serves only its own user. Its
 socket is in `$JOINRUN_DIR`, or else ~/.local/state/joinrun. Each run's output is kept on that disk, in
 a file with no name, until its callers have read it. A command that writes more than `--max-output`,
-4G by default, is stopped.
+4G by default, is stopped. Callers wait their turn if the daemon is short of open files, which with
+a hard limit of 1,024 takes about 100 runs or 1,000 callers.
 
 An editor can also talk to the file `socket` there directly. Send one line like this, in which only
 `command` and `folder` are required, and keep the connection open in both directions, since closing
@@ -57,18 +58,41 @@ under `not_found`, `not_runnable` or `failed`. If the connection ends without on
 the daemon ended.
 
 ## What's proved, and what's only tested
-These are proved of the daemon's table of runs, in src/runs.stet:
-- A caller only gets an unfinished run with its own command, folder, variables and fingerprint of the
-  inputs. If there's such a run it joins that, unless its inputs were changing as they were read.
-- A caller's coming or going takes nobody else out of a run, and ends no run that has another caller.
-- No run is kept once its last caller has left.
-- A run's count of output only grows. Once the run has ended, that count and its exit status never
-  change, and the status is only due to a caller who has been sent that many bytes.
+Each proof is about one function or one type. They fit end to end, but no single proof covers the
+way from one process to another.
 
-It's also proved that the daemon seats a caller by a fingerprint that it took for that request, and
-that `joinrun run` doesn't report the command's status after a write of its output has failed.
+**You get the job that you asked for.** `joinrun run` sends your command and inputs as you gave them.
+The daemon seats you by the request's command and variables, its real folder and every input that it
+named, and starts the command with those. The fingerprint is taken for your request, from a survey
+that lists every named input and was the same when it was repeated.
+Only tested: turning `-e` into variables, the JSON, making a path absolute, walking a folder, that a
+changed file changes the fingerprint, and that the command gets no other variables.
 
-The rest is only tested: that a changed file changes the fingerprint, that the bytes are stored and
-delivered intact, timeouts, noticing that a caller has gone, and stopping the processes. The tests in
-src/ run the whole program on a simulated machine, against a model and with injected faults. Those in
-test/, which need Python 3.11, use real processes and signals, 300 callers and 500 MB of output.
+**You join the right run.** It has your job and fingerprint, and no ending. Its command is yet to
+start, or the system has just found its process running, and the daemon hasn't begun to stop it. If
+there's such a run you get no new one, unless your inputs were changing as they were read, or the
+system couldn't find that process. A run is handed out to be started only once, and starts at most
+one command.
+Only tested: that it's the command's own process that is looked up, that one which has exited isn't
+found, and that a new run does get started.
+
+**Nobody else's leaving ends your run.** A caller's coming or going takes nobody else out of a run.
+A run is dropped when its last caller has left, and its file of output with it.
+Only tested: noticing that a caller has gone, timeouts, that processes are stopped then and only
+then, and that a crowd leaves enough open files for those who are in.
+
+**You get all of the output before the status.** Each chunk that's read from the command is stored
+once, at the end of its own run's file, or else the run ends without the command's status. Once a run
+has ended, its size and status never change. You're sent what that file gives from the first byte,
+with no gap or repeat, and the status only after the last. `joinrun run` writes each frame once, to
+its own stream, and doesn't report the status after a write has failed.
+Only tested: that pipes, the disk and the socket give back the bytes that they were given, putting a
+frame together from several reads, that waiting callers are woken, and the exit codes.
+
+Checked as it runs: that both ends are the same user, that a request is well formed, and that a
+run's file isn't shorter than what was stored.
+
+The tests in src/ run the whole program on a simulated machine, with injected faults, and against a
+model of callers with different commands, folders, variables, inputs and timeouts, in which no two
+runs write the same bytes. Those in test/, which need Python 3.11, use real processes and signals,
+300 callers, 500 MB of output, and a daemon that may open only 64 files.
