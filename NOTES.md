@@ -51,6 +51,7 @@
 - A caller whose standard error is a closed pipe exits with 125, and not 141.
 - Of the daemon's hard limit on open files, a run takes nine, and a caller ten until it has its run
   and one after that. A `timeout_ms` sent on the socket only counts from when the caller is let in.
+- If nobody reads the daemon's log, it keeps 1 MB of lines for later, and drops the rest.
 - A request has to arrive within 30 s, and be at most 64 MiB.
 - The daemon reads inputs on its one thread. Large ones don't hold up other callers, but a disk that
   hangs does, until their timeouts.

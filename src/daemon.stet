@@ -1,6 +1,7 @@
 // Listens on the socket, and gives each caller a task that lasts as long as its connection.
 import io
 import net
+import serving
 import streams
 import system
 import tasks
@@ -27,13 +28,17 @@ pub fn serve(folder: Path, max_output: Size) {
   }
 
   listener = net.listen_at("{folder}/socket")
-  Log.line("listening in {folder}")
   with Hub = hub.State.new(folder, max_output, room.free_files()) {
-    tasks.all(
-      () => tasks.workers(max_tasks: tasks.unlimited, () => next_visit(listener), attend),
-      runner.run_all,
-    )
+    tasks.all(() => attend_all(listener, folder), runner.run_all)
   }
+}
+
+fn attend_all(listener: net.Conn, folder: Path) {
+  // From here on, a log that nobody reads loses lines, and doesn't stop the daemon. The runner has
+  // to stay outside this task, since a server's commands can't use sudo.
+  _serving = serving.begin()
+  Log.line("listening in {folder}")
+  tasks.workers(max_tasks: tasks.unlimited, () => next_visit(listener), attend)
 }
 
 data Visit { caller: net.Conn, pass: Pass }

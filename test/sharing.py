@@ -80,6 +80,10 @@ class Sharing(DaemonTest):
             sorted(finish(caller)[1].decode().splitlines()),
             ["GIVEN=a=b", f"HOME={self.env['HOME']}", "NAMED=1", f"PATH={self.env['PATH']}"])
 
+    def test_the_command_may_gain_privileges_as_it_would_from_a_shell(self):
+        command = ["grep", "NoNewPrivs", "/proc/self/status"]
+        self.assertEqual(finish(self.spawn("run", *command))[1], subprocess.check_output(command))
+
     def test_the_program_is_found_by_the_callers_path_and_folder(self):
         tool = self.work / "sub" / "tool"
         tool.parent.mkdir()
