@@ -345,3 +345,27 @@ test "whatever fails, the command's exit code only comes with all of its output"
     expect stayed.all(result => result.exit_code is 1 | 3)
   })
 }
+
+// Restarts the daemon with room for only one run.
+fn leave_room_for_one(server: HostProcess) {
+  server.signal(:kill)
+  Process.resource_limit.answer_next(:ok(5, 5))
+  _ = start_daemon()
+}
+
+test "a caller with a long command waits its turn for over 30 s" {
+  with_daemon(server => {
+    leave_room_for_one(server)
+    Exec.register("build", Script { steps: [:sleep(45s)] })
+    _ = start_command("run build")
+    wait(1s)
+    expect run_command("run check {"a".repeat(1 << 20)}") == whole
+  })
+}
+
+test "a caller goes on waiting when the socket's queue has been full for 10 s" {
+  with_daemon(_ => {
+    Net.connect.answer_next(:timed_out)
+    expect run_command("run check") == whole
+  })
+}
