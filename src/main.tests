@@ -369,3 +369,28 @@ test "a caller goes on waiting when the socket's queue has been full for 10 s" {
     expect run_command("run check") == whole
   })
 }
+
+// What a caller may have to wait for.
+type Delay = room | command
+
+test "nothing but a caller's own timeout ends its wait" {
+  delay = each(Delay.all)
+  time = each(20s, 100s, 48h)
+  argument = "a".repeat(each(1, 1 << 20))
+  is_patient = each(true, false)
+  with_daemon(server => {
+    leave_room_for_one(server)
+    Exec.register("slow", Script { steps: [:sleep(time)], code: 3 })
+    Exec.register("quick", Script { code: 3 })
+    if delay is :room { _ = start_command("run slow") }
+    wait(1s)
+
+    for _ in 0..each(0, 3) { Net.connect.answer_next(:timed_out) }
+    option = if is_patient { "" } else { "-t {(time - 5s).ms()}ms " }
+    program = if delay is :room { "quick" } else { "slow" }
+    caller = start_command("run {option}{program} {argument}")
+    expect caller.wait_for_exit(time - 6s) is none
+    expect caller.wait_for_exit(if is_patient { 7s } else { 2s })
+      == if is_patient { 3 } else { 124 }
+  })
+}
