@@ -65,10 +65,18 @@ fn ask(folder: Path, request: wire.Request, errors: ErrorStream) -> Ending fails
       and wire.parse_ending(frame.payload) returned result
   }
 
-  daemon = net.connect_at("{folder}/socket") catch e { fail Trouble.no_daemon("{e}") }
+  // A full daemon neither accepts nor reads, for any length of time. So these two steps have no
+  // time limit but the caller's own.
+  daemon = net.connect_within(net.socket_at("{folder}/socket"), 0, forever) catch e {
+    fail Trouble.no_daemon("{e}")
+  }
+
   if not home.is_same_user(daemon) { fail Trouble.other_user }
 
-  daemon.add(request.line()) catch _ { fail Trouble.disconnected }
+  tasks.idle_write_timeout(forever, () => daemon.add(request.line())) catch _ {
+    fail Trouble.disconnected
+  }
+
   var received = List<u8>()
   loop {
     frame = next_frame(daemon, edit received) catch _ { fail Trouble.disconnected }

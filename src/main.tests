@@ -353,20 +353,16 @@ fn leave_room_for_one(server: HostProcess) {
   _ = start_daemon()
 }
 
+// Each is 100 KB, since Linux allows one argument 128 KiB.
+fn long_arguments(count: Size) -> Text { " {"a".repeat(100_000)}".repeat(count) }
+
 test "a caller with a long command waits its turn for over 30 s" {
   with_daemon(server => {
     leave_room_for_one(server)
     Exec.register("build", Script { steps: [:sleep(45s)] })
     _ = start_command("run build")
     wait(1s)
-    expect run_command("run check {"a".repeat(1 << 20)}") == whole
-  })
-}
-
-test "a caller goes on waiting when the socket's queue has been full for 10 s" {
-  with_daemon(_ => {
-    Net.connect.answer_next(:timed_out)
-    expect run_command("run check") == whole
+    expect run_command("run check{long_arguments(10)}") == whole
   })
 }
 
@@ -376,7 +372,7 @@ type Delay = room | command
 test "nothing but a caller's own timeout ends its wait" {
   delay = each(Delay.all)
   time = each(20s, 100s, 48h)
-  argument = "a".repeat(each(1, 1 << 20))
+  arguments = long_arguments(each(0, 10))
   is_patient = each(true, false)
   with_daemon(server => {
     leave_room_for_one(server)
@@ -385,10 +381,9 @@ test "nothing but a caller's own timeout ends its wait" {
     if delay is :room { _ = start_command("run slow") }
     wait(1s)
 
-    for _ in 0..each(0, 3) { Net.connect.answer_next(:timed_out) }
     option = if is_patient { "" } else { "-t {(time - 5s).ms()}ms " }
     program = if delay is :room { "quick" } else { "slow" }
-    caller = start_command("run {option}{program} {argument}")
+    caller = start_command("run {option}{program}{arguments}")
     expect caller.wait_for_exit(time - 6s) is none
     expect caller.wait_for_exit(if is_patient { 7s } else { 2s })
       == if is_patient { 3 } else { 124 }

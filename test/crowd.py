@@ -1,5 +1,7 @@
 #!/usr/bin/env python3
 """More callers than the daemon has files for."""
+import contextlib
+import socket
 import time
 import unittest
 
@@ -41,6 +43,24 @@ class Crowd(DaemonTest):
         self.release()
         self.assertEqual({finish(caller)[0] for caller in callers}, {0})
         self.assertEqual(finish(self.shell("sleep 0.3; test -e ran"))[0], 1)
+
+    def test_a_caller_waits_for_a_place_in_the_sockets_queue_for_over_10_seconds(self):
+        for _ in range(70):
+            self.shell(HOLD)
+        self.wait_for_log("joined", 20)
+        time.sleep(0.5)
+
+        # A connection keeps its place in the queue after it's closed.
+        with contextlib.suppress(BlockingIOError):
+            while True:
+                with socket.socket(socket.AF_UNIX) as filler:
+                    filler.setblocking(False)
+                    filler.connect(self.env["JOINRUN_DIR"] + "/socket")
+
+        patient = self.shell("echo ok")
+        self.assertEqual(finish(self.shell("echo ok", "-t", "12s")), (124, b"", b"joinrun: timed out\n"))
+        self.release()
+        self.assertEqual(finish(patient), (0, b"ok\n", b""))
 
 
 unittest.main()
