@@ -50,5 +50,10 @@ class Stalls(DaemonTest):
                 self.daemon.terminate()
                 self.daemon.wait(30)
 
+    def test_a_caller_that_cannot_say_what_went_wrong_still_keeps_its_time(self):
+        _, errors = self.open_stream("pipe")
+        self.fill(errors)
+        self.assertEqual(self.spawn("run", "-t", "2s", "./nothing", stderr=errors).wait(15), 127)
+
 
 unittest.main()
