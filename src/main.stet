@@ -139,6 +139,9 @@ fn run(folder: Path, options: Run) -> u8 {
     }
   }
 
+  // A log line waits for its reader, whatever the timeout is.
+  claim never uses Log except [client.ErrorStream.write]
+
   job = job_of(options) catch e { return report(failed_code, "{e}") }
   errors = client.ErrorStream.open()
   request = wire.Request { job, timeout_ms: options.timeout?.ms() }

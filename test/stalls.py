@@ -51,9 +51,36 @@ class Stalls(DaemonTest):
                 self.daemon.wait(30)
 
     def test_a_caller_that_cannot_say_what_went_wrong_still_keeps_its_time(self):
-        _, errors = self.open_stream("pipe")
-        self.fill(errors)
-        self.assertEqual(self.spawn("run", "-t", "2s", "./nothing", stderr=errors).wait(15), 127)
+        (self.work / "notes").touch()
+        failures = [
+            (127, ["./nothing"], {}),
+            (126, ["./notes"], {}),
+            (125, ["-i", "/dev/null", "true"], {}),
+            (125, ["-C", "nowhere", "true"], {}),
+            (125, ["true"], {"env": {"JOINRUN_DIR": str(self.work)}}),
+            (125, ["echo"], {"stdout": self.enterContext(open("/dev/full", "w"))}),
+            (124, ["sleep", "100"], {}),
+        ]
+        for kind in STREAMS:
+            with self.subTest(kind):
+                _, errors = self.open_stream(kind)
+                self.fill(errors)
+                callers = [
+                    self.spawn("run", "-t", "2s", *arguments, stderr=errors, **how)
+                    for _, arguments, how in failures]
+                self.assertEqual([caller.wait(15) for caller in callers], [code for code, _, _ in failures])
+
+    def test_a_message_waits_for_its_reader_while_there_is_time(self):
+        for options in [[], ["-t", "1m"]]:
+            reader, errors = self.open_stream("pipe")
+            self.fill(errors)
+            caller = self.spawn("run", *options, "./nothing", stderr=errors)
+            time.sleep(1)
+            received = os.read(reader, 1 << 20)
+            self.assertEqual(caller.wait(15), 127)
+            os.write(errors, b".")
+            received += os.read(reader, 1 << 20)
+            self.assertEqual(received.lstrip(b"\0"), b"joinrun: ./nothing: command not found\n.")
 
 
 unittest.main()
