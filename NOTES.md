@@ -47,7 +47,8 @@
   asks after that gets a new run, even if what the command left running is still writing.
 - A command has the daemon's umask and resource limits. A script needs a #! line.
 - A timeout covers everything from connecting to writing the last byte. A caller that's stuck in a
-  write to its standard output may take 2 s more to exit.
+  write to its standard output may take 2 s more to exit. If joinrun can't write its own last
+  message in time, it exits with the same code and no message.
 - A caller whose standard error is a closed pipe exits with 125, and not 141.
 - Of the daemon's hard limit on open files, a run takes nine, and a caller ten until it has its run
   and one after that. A `timeout_ms` sent on the socket only counts from when the caller is let in.

@@ -59,23 +59,22 @@ Run is cli.Cli {
 // command's.
 const failed_code: u8 = 125
 
-fn report(code: u8, message: Str) -> u8 {
-  io.report(code, "joinrun: {system.unquoted_line(message)}")
+fn report(message: Str) -> u8 {
+  io.report(failed_code, "joinrun: {system.unquoted_line(message)}")
 }
 
 fn parse_size(text: Str) -> Size? { Size.of(try settings.SizeBase.binary.parse_size(text)) }
 
 fn serve(folder: Path, options: Serve) -> u8 {
-  max_output = parse_size(options.max_output)
-    else return report(failed_code, "--max-output has to be a size, such as 500M")
+  max_output =
+    parse_size(options.max_output) else return report("--max-output has to be a size, such as 500M")
 
   // A signal cancels the work, which then needs long enough to stop its commands.
   (code, received) = sockets.until_signal([:int, :term, :hup], runner.grace * 3, () => {
     daemon.serve(folder, max_output) catch e {
       return match e {
-        daemon.AlreadyRunning(_) =>
-          report(failed_code, "a daemon is already running in {folder.display()}")
-        else => report(failed_code, "{e}")
+        daemon.AlreadyRunning(_) => report("a daemon is already running in {folder.display()}")
+        else => report("{e}")
       }
     }
 
@@ -120,18 +119,40 @@ fn job_of(options: Run) -> Job {
   }
 }
 
+// How a caller exits, and what it has to say first.
+data Exit { code: u8, message: Text? = none }
+
+fn failure(message: Str) -> Exit { Exit { code: failed_code, message } }
+
 // The codes are a shell's.
-fn exit_code(ending: Ending) -> u8 {
+fn exit_of(ending: Ending) -> Exit {
   match ending {
-    :exited(code) => code
-    :killed(signal) => u8(128 + signal)
-    :not_found(message) => report(127, message)
-    :not_runnable(message) => report(126, message)
-    :failed(message) => report(failed_code, message)
+    :exited(code) => Exit { code }
+    :killed(signal) => Exit { code: u8(128 + signal) }
+    :not_found(message) => Exit { code: 127, message }
+    :not_runnable(message) => Exit { code: 126, message }
+    :failed(message) => failure(message)
   }
 }
 
 fn run(folder: Path, options: Run) -> u8 {
+  // A log line waits for its reader, whatever the timeout is.
+  claim never uses Log except [client.ErrorStream.write]
+
+  began = Clock.monotonic()
+  errors = client.ErrorStream.open()
+  exit = follow_job(folder, options, errors)
+  if exit.message is some(message) {
+    // Even a caller that's out of time gets a moment to say so.
+    time_left = max((options.timeout else forever) - (Clock.monotonic() - began), 100ms)
+    line = "joinrun: {system.unquoted_line(message)}\n"
+    _ = tasks.limit_waits(time_left, () => errors.write(line))
+  }
+
+  exit.code
+}
+
+fn follow_job(folder: Path, options: Run, errors: client.ErrorStream) -> Exit {
   // The daemon is sent the job that the options describe.
   claim before net.Conn.add(_, line) {
     last job_of returned job and any wire.Request.line(request) returned encoded {
@@ -139,29 +160,20 @@ fn run(folder: Path, options: Run) -> u8 {
     }
   }
 
-  // A log line waits for its reader, whatever the timeout is.
-  claim never uses Log except [client.ErrorStream.write]
-
-  job = job_of(options) catch e { return report(failed_code, "{e}") }
-  errors = client.ErrorStream.open()
+  job = job_of(options) catch e { return failure("{e}") }
   request = wire.Request { job, timeout_ms: options.timeout?.ms() }
   ending = client.follow(folder, request, errors) catch trouble {
     return match trouble {
-      :no_daemon(why) =>
-        report(failed_code, "can't reach the daemon, which `joinrun serve` starts: {why}")
-      :other_user => report(failed_code, "the daemon is another user's")
-      :timed_out => {
-        // It may have timed out because nobody is reading this stream, so don't wait long for it.
-        _ = tasks.limit_waits(100ms, () => errors.write("joinrun: timed out\n"))
-        124
-      }
-      :disconnected => report(failed_code, "lost the daemon before the end of the output")
-      :output_closed => 141  // This is how SIGPIPE would have ended the command.
-      :output_lost(why) => report(failed_code, "couldn't write the output: {why}")
+      :no_daemon(why) => failure("can't reach the daemon, which `joinrun serve` starts: {why}")
+      :other_user => failure("the daemon is another user's")
+      :timed_out => Exit { code: 124, message: "timed out" }
+      :disconnected => failure("lost the daemon before the end of the output")
+      :output_closed => Exit { code: 141 }  // This is how SIGPIPE would have ended the command.
+      :output_lost(why) => failure("couldn't write the output: {why}")
     }
   }
 
-  exit_code(ending)
+  exit_of(ending)
 }
 
 fn main() -> u8 {
@@ -169,7 +181,7 @@ fn main() -> u8 {
     return if cli.report(e) == 0 { 0 } else { failed_code }
   }
 
-  folder = home.folder() catch e { return report(failed_code, "{e}") }
+  folder = home.folder() catch e { return report("{e}") }
   match action {
     :serve(options) => serve(folder, options)
     :run(options) => run(folder, options)
