@@ -12,6 +12,8 @@ FAMILY = f"""
     setsid sh -c 'trap "" TERM; echo $PPID $$; exec sleep 100' &
     {HOLD}"""
 
+CUT_SHORT = b"joinrun: stopped what the command left running, so the output may be incomplete\n"
+
 
 class Leaving(DaemonTest):
     def start_family(self, *options):
@@ -55,6 +57,11 @@ class Leaving(DaemonTest):
         caller = self.shell("(sleep 0.1; echo late) & echo early; exit 3")
         code, output, _ = finish(caller)
         self.assertEqual((code, sorted(output.split())), (3, [b"early", b"late"]))
+
+    def test_callers_are_told_if_what_a_command_leaves_behind_is_cut_short(self):
+        # The command has written its result, but its filter hasn't passed that on yet.
+        caller = self.spawn("run", "bash", "-c", "exec > >(sleep 100; cat); echo result")
+        self.assertEqual(finish(caller), (0, b"", CUT_SHORT))
 
     def test_a_timeout_is_one_callers_own(self):
         script = f"echo a; {HOLD}; echo b"
