@@ -17,6 +17,9 @@ pub const grace = 2s
 // stopped.
 const linger = 1s
 
+const cut_short =
+  "joinrun: stopped what the command left running, so the output may be incomplete\n"
+
 // Runs commands until the task is canceled, and then stops those that are running.
 pub fn run_all() {
   tasks.workers(max_tasks: tasks.unlimited, hub.wait_for_assignment, run)
@@ -105,6 +108,16 @@ fn start(job: Job) -> exec.StartResult {
 fn follow(edit command: children.Children<RunId>, id: RunId, job: Job) -> Ending {
   // The command's own status is only given if all that was read from it was stored.
   claim if result is :exited(_) | :killed(_) { Hub.store never failed }
+
+  // It's the status that the command ended with. If there may have been more to read, callers are
+  // told that first.
+  claim if result is :exited(_) | :killed(_) {
+    last children.Children<RunId>.next returned event
+      and event is some(:exited(_, outcome))
+      and ending_of(outcome) returned result
+      and (outcome.complete or Hub.store(id, wire.frame(:stderr, cut_short)) returned _)
+  }
+
   claim before Hub.store(_, stored) {
     last children.Children<RunId>.next returned event and match event {
       some(:output(_, bytes)) => stored == wire.frame(:stdout, bytes)
