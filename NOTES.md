@@ -11,6 +11,11 @@
   outside, and rule 3 starts once they're in. So they may miss the run that was underway, and get
   another. The price of not refusing them is that a command which itself calls `joinrun run` waits
   there too, until someone leaves or times out.
+- **Is what a command leaves running part of it?** We say only for 1 s. Then it's stopped, and callers
+  get a warning and the command's own status. So a slow filter, as in `exec > >(sort)`, can lose
+  output though the exit code is 0. We could wait until the output closes, as a pipeline does, but a
+  server that's left running would then hang its callers. Or we could exit with 125, which would fail
+  every check that leaves something behind.
 
 ## Rules that must always hold
 1. If I stay to the end, I get the same output bytes and exit status as everyone else who did,
@@ -21,7 +26,8 @@
 4. Someone else's coming, leaving or timing out never stops my command.
 5. When the last caller leaves, the command stops, with everything that it started.
 6. I'm never handed a result that was finished before I asked, and none is kept.
-7. If I didn't get all of the output, I'm told so, and never given the command's exit status.
+7. If I didn't get all of the output, I'm told so, and never given the command's exit status. If what
+   the command left running was stopped, and so may have had more to write, I'm told that too.
 
 ## Other rules that a user would notice
 - A caller doesn't start the daemon. Without one, it exits with 125, as it does for a wrong option.
@@ -42,7 +48,8 @@
   command may start in that time. Stopping the daemon does this to every command, and killing the
   daemon kills them at once.
 - What a command leaves running gets 1 s to finish, and is then stopped in the same way. So a build
-  server that it starts doesn't outlive it. Callers get the exit status once they're all gone.
+  server that it starts doesn't outlive it. Callers get the exit status once they're all gone. If
+  any had to be stopped, the errors end with a line that says that the output may be incomplete.
 - A run is underway until the command's own process exits, or the daemon begins to stop it. Whoever
   asks after that gets a new run, even if what the command left running is still writing.
 - A command has the daemon's umask and resource limits. A script needs a #! line.

@@ -122,6 +122,7 @@ fn follow(edit command: children.Children<RunId>, id: RunId, job: Job) -> Ending
     last children.Children<RunId>.next returned event and match event {
       some(:output(_, bytes)) => stored == wire.frame(:stdout, bytes)
       some(:error(_, bytes)) => stored == wire.frame(:stderr, bytes)
+      some(:exited(_, outcome)) => not outcome.complete and stored == wire.frame(:stderr, cut_short)
       else => false
     }
   }
@@ -141,7 +142,14 @@ fn follow(edit command: children.Children<RunId>, id: RunId, job: Job) -> Ending
         :output(_, bytes) => Hub.store(id, wire.frame(:stdout, bytes))
         :error(_, bytes) => Hub.store(id, wire.frame(:stderr, bytes))
         :writable(_) => {}
-        :exited(_, result) => return ending_of(result, job.command[0])
+        :exited(_, outcome) => {
+          ending = ending_of(outcome, job.command[0])
+          if ending is :exited(_) | :killed(_) and not outcome.complete {
+            Hub.store(id, wire.frame(:stderr, cut_short))
+          }
+
+          return ending
+        }
       } catch e {
         why = match e {
           io.Error(cause) => "couldn't be stored: {cause.reason}"

@@ -55,13 +55,17 @@ class Leaving(DaemonTest):
 
     def test_what_a_command_leaves_behind_has_time_to_write(self):
         caller = self.shell("(sleep 0.1; echo late) & echo early; exit 3")
-        code, output, _ = finish(caller)
-        self.assertEqual((code, sorted(output.split())), (3, [b"early", b"late"]))
+        code, output, errors = finish(caller)
+        self.assertEqual((code, sorted(output.split()), errors), (3, [b"early", b"late"], b""))
 
     def test_callers_are_told_if_what_a_command_leaves_behind_is_cut_short(self):
         # The command has written its result, but its filter hasn't passed that on yet.
         caller = self.spawn("run", "bash", "-c", "exec > >(sleep 100; cat); echo result")
         self.assertEqual(finish(caller), (0, b"", CUT_SHORT))
+
+        leftovers = ["setsid sleep 100", "(trap '' TERM; sleep 100)", "(trap 'exit 0' TERM; sleep 100 & wait)"]
+        for caller in [self.shell(f"{leftover} & exit 3") for leftover in leftovers]:
+            self.assertEqual(finish(caller), (3, b"", CUT_SHORT))
 
     def test_a_timeout_is_one_callers_own(self):
         script = f"echo a; {HOLD}; echo b"
