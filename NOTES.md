@@ -52,6 +52,9 @@
   any had to be stopped, the errors end with a line that says that the output may be incomplete.
 - A run is underway until the command's own process exits, or the daemon begins to stop it. Whoever
   asks after that gets a new run, even if what the command left running is still writing.
+- A command may call `joinrun run` too. If it would then wait for its own run, directly or by way of
+  other commands, that call exits with 125. It's known by its parent processes, so a call that some
+  outside server makes for it isn't caught.
 - A command has the daemon's umask and resource limits. A script needs a #! line.
 - A timeout covers everything from connecting to writing the last byte. A caller that's stuck in a
   write to its standard output may take 2 s more to exit. If joinrun can't write its own last

@@ -9,6 +9,7 @@ import ./home
 import ./hub { Hub, Pass, Ticket }
 import ./inputs
 import ./jobs { Job }
+import ./nesting
 import ./room
 import ./runner
 import ./wire
@@ -106,6 +107,11 @@ fn take_part(caller: net.Conn, job: Job, edit pass: Pass) {
   }
 
   ticket = take seated else return
+  may_wait = ticket.may_wait(nesting.lineage(caller)) else return
+  if not may_wait {
+    return refuse(caller, "a command can't wait for its own run, even by way of others")
+  }
+
   pass.arrival = none
   if ticket.is_first {
     Log.line("run {Int(ticket.seat.run)}: started {recorded.job.command[0]}")

@@ -7,6 +7,7 @@ import io
 import tasks
 import unix
 import ./jobs { Ending, Fingerprint, Job }
+import ./nesting { Waits }
 import ./room { files_per_arrival, files_per_command, files_per_connection }
 import ./runs { Arrival, RunId, Runs, Seat, Stage }
 
@@ -22,6 +23,7 @@ pub shared port Hub = State {
   admit,
   release,
   enter,
+  allow_wait,
   leave,
   take_unstarted,
   advance,
@@ -41,6 +43,7 @@ pub type State {
   // The runs whose commands have been started and aren't gone yet, which may outlast their callers.
   commands: Set<RunId> = Set(),
   spools: Map<RunId, io.File> = Map(),
+  waits: Waits = Waits.new(),
 }
   // Each run has a spool from its start, and that goes when the run does.
   claim every id: RunId { @spools.has(id) == @runs.by_id.has(id) }
@@ -158,10 +161,24 @@ fn State.enter(edit self, job: Job, inputs: Fingerprint?) -> Ticket? fails io.Er
   Ticket { seat, is_first }
 }
 
+// Returns false if the caller is part of a command that its run is waiting for. Returns none while
+// it may be part of one that's starting, whose process isn't known yet.
+fn State.allow_wait(edit self, seat: Seat, lineage: Set<Int>) -> Bool? {
+  if lineage.is_empty() { return true }
+  for id, run in @runs.by_id {
+    if run.stage is :running(process) and nesting.is_part_of(lineage, process) {
+      return @waits.add(seat, id)
+    }
+  }
+
+  if @runs.by_id.any((_, run) => run.stage is :starting) { none } else { true }
+}
+
 fn State.leave(edit self, seat: Seat) {
   claim Runs.leave(_, seat) called and Runs.leave.calls.size == 1
 
   @runs.leave(seat)
+  @waits.remove(seat)
   if @runs.by_id.has(seat.run) { return }
   _ = @spools.swap_remove(seat.run)
   files_freed.wake_all()
@@ -261,6 +278,12 @@ pub fn wait_for_pass() -> tasks.Next<Pass> { files_freed.wait_for_item(() => Hub
 pub fn wait_for_seat(job: Job, inputs: Fingerprint?) -> Ticket? {
   :ok(ticket) = take stage_changed.wait_for_item(() => Hub.enter(job, inputs)) else return none
   ticket
+}
+
+// Whether a caller with this lineage may keep its seat. Returns none if it's canceled.
+pub fn Ticket.may_wait(self, lineage: Set<Int>) -> Bool? {
+  :ok(may) = stage_changed.wait_for_item(() => Hub.allow_wait(@seat, lineage)) else return none
+  may
 }
 
 // Waits for what follows the first `sent` bytes of the output. Returns none if it's canceled.

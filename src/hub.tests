@@ -125,3 +125,21 @@ test "callers who have no seat yet each have room for a run, and the next waits 
 
   expect next is :ok(_)
 }
+
+test "a caller who may be part of a command that's starting waits to see if it is" {
+  first = join()
+  _ = Hub.take_unstarted()
+  expect first.may_wait(Set()) == true
+
+  watcher = each(6, 16)
+  Machine.processes[7] = unix.ProcessInfo { name: "make", parent: watcher, memory: none }
+  (may_wait, _) = tasks.all(
+    () => first.may_wait(Set.of([8, 6])),
+    () => {
+      _ = tasks.sleep(1s)
+      Hub.advance(first.seat.run, :running(7))
+    },
+  )
+
+  expect may_wait == (watcher != 6)
+}
