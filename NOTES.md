@@ -55,6 +55,8 @@
 - A command may call `joinrun run` too. If it would then wait for its own run, directly or by way of
   other commands, that call exits with 125. It's known by its parent processes, so a call that some
   outside server makes for it isn't caught.
+- A daemon that's started from a terminal works in a second process, which has none. That one stops
+  when the first does, but Ctrl-Z doesn't suspend it.
 - A command has the daemon's umask and resource limits. A script needs a #! line.
 - A timeout covers everything from connecting to writing the last byte. A caller that's stuck in a
   write to its standard output may take 2 s more to exit. If joinrun can't write its own last

@@ -16,10 +16,11 @@ import ./home
 import ./inputs
 import ./jobs { Ending, Job, VariableName, Word }
 import ./runner
+import ./session
 import ./wire
 
-// No command is started except for a run that the hub has handed out.
-claim never uses exec.start except [runner.run]
+// Nothing is started except for a run that the hub has handed out, and the daemon's own copy.
+claim never uses exec.start except [runner.run, session.serve_apart]
 
 // Shares one execution of a command among all who ask for it while it runs.
 type Action =
@@ -71,6 +72,12 @@ fn serve(folder: Path, options: Serve) -> u8 {
 
   // A signal cancels the work, which then needs long enough to stop its commands.
   (code, received) = sockets.until_signal([:int, :term, :hup], runner.grace * 3, () => {
+    if session.has_terminal() {
+      return session.serve_apart(max_output, runner.grace * 2) catch e {
+        if tasks.is_canceled() { 0 } else { report("{e}") }
+      }
+    }
+
     daemon.serve(folder, max_output) catch e {
       return match e {
         daemon.AlreadyRunning(_) => report("a daemon is already running in {folder.display()}")

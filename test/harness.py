@@ -57,6 +57,8 @@ class DaemonTest(unittest.TestCase):
             resource.setrlimit(resource.RLIMIT_NOFILE, (self.max_open_files,) * 2)
 
     def spawn(self, *arguments, env={}, stdout=PIPE, stderr=PIPE, **how):
+        # A daemon that had our terminal would do its work in another process.
+        how["start_new_session"] = arguments[0] == "serve"
         process = self.enterContext(subprocess.Popen(
             [PROGRAM, *arguments], cwd=self.work, env=self.env | env, stdout=stdout, stderr=stderr,
             **how))

@@ -12,7 +12,6 @@ from harness import HOLD, DaemonTest, finish, is_alive, wait_for
 
 def take_terminal():
     signal.signal(signal.SIGINT, signal.SIG_DFL)  # It's ignored if the tests run in the background.
-    os.setsid()
     fcntl.ioctl(0, termios.TIOCSCTTY, 0)
 
 
