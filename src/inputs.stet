@@ -54,7 +54,11 @@ pub fn record(asked: Job) -> Recorded {
       and hash == fingerprint
       and last survey returned again
       and again == digested
+      and survey.calls.size == 2
   }
+
+  // The files are read between the two surveys.
+  claim before digest(_) { survey.calls.size == 1 }
 
   job = asked.normalized(real_folder(asked.folder))
 
