@@ -237,6 +237,12 @@ fn State.store(edit self, id: RunId, bytes: [u8]) fails io.Error | TooMuchOutput
 }
 
 fn State.finish(edit self, id: RunId, ending: Ending) {
+  // The run gets the ending that it's given, unless it had one. No other run's changes.
+  claim every other, before in old @runs.by_id {
+    @runs.by_id.get(other) is some(after)
+      and after.ending == if other == id and before.ending is none { ending } else { before.ending }
+  }
+
   @runs.finish(id, ending)
   @commands.swap_remove(id)
   files_freed.wake_all()
