@@ -10,7 +10,20 @@
 - **What if a crowd needs more files than the daemon may open?** We say that those who don't fit wait
   outside, and rule 3 starts once they're in. So they may miss the run that was underway, and get
   another. The price of not refusing them is that a command which itself calls `joinrun run` waits
-  there too, until someone leaves or times out.
+  there too. If every command that's in does so, the daemon serves nobody until a caller leaves or
+  times out. That takes about 100 such commands with a hard limit of 1,024. Refusing whoever doesn't
+  fit would prevent it, and would fail callers who now only wait.
+- **May one caller's input on a disk that hangs stop everyone?** We say yes, for speed. The daemon
+  reads inputs on its one thread. So while a dead mount or a lease blocks a read, it passes on no
+  output and starts or stops no command, and rule 5 has to wait. Callers still time out.
+  `cores.without_blocking` around `inputs.record` cures that, but 50,000 files then take 6 s for each
+  caller, and not 1.2 s.
+- **Has an input changed if it came and went during a run?** We say no, since we compare two moments
+  and don't watch in between. A file's own times show that it was changed and put back. But nothing
+  shows that a missing input was made and removed again, or that a folder or link on the way to an
+  input was swapped and swapped back. A latecomer then joins, and gets output that may be from the
+  other version. We could compare the times of the folders above each input, but then any new file
+  in one of them, such as an editor's backup, would keep callers apart.
 - **Is what a command leaves running part of it?** We say only for 1 s. Then it's stopped, and callers
   get a warning and the command's own status. So a slow filter, as in `exec > >(sort)`, can lose
   output though the exit code is 0. We could wait until the output closes, as a pipeline does, but a
@@ -37,7 +50,8 @@
 - If inputs change while the daemon is reading them, the caller gets a run that nobody can join.
 - A run whose inputs have changed goes on for the callers that it already has.
 - An input that can't be read, or that's a pipe, a socket or a device, is refused. Inside a folder,
-  those three are compared by their metadata alone.
+  those three are compared by their metadata alone. A folder can't be read if anything below it
+  can't, such as a link to itself.
 - The order of `-e` and `-i` options doesn't matter, and nor do links in the folder's name. If a
   variable is named twice, the later one counts. One that's unset differs from one that's empty.
 - Output and errors each keep their order. Writes to both at nearly the same moment may swap places,
@@ -66,5 +80,4 @@
   and one after that. A `timeout_ms` sent on the socket only counts from when the caller is let in.
 - If nobody reads the daemon's log, it keeps 1 MB of lines for later, and drops the rest.
 - A request has to arrive within 30 s, and be at most 64 MiB.
-- The daemon reads inputs on its one thread. Large ones don't hold up other callers, but a disk that
-  hangs does, until their timeouts.
+- Large inputs don't hold up other callers.

@@ -25,9 +25,10 @@ folder. Both callers print the same process ID, and exit with 3.
 | `-t DURATION` | How long this caller will wait, as in `30s`. The default is forever |
 
 Repeat `-e` and `-i` as needed. A caller joins a run if the command, the folder, the variables and
-the list of inputs are all the same, and no input has changed since that run began. Only the files
-that you name are compared, so name the script too if it may change. An editor and a shell whose
-PATHs differ can share by both passing the same `-e PATH=…`.
+the list of inputs are all the same, and each input is as it was when that run began. A file that was
+changed and put back counts as changed, but one that was made and removed again doesn't. Only the
+files that you name are compared, so name the script too if it may change. An editor and a shell
+whose PATHs differ can share by both passing the same `-e PATH=…`.
 
 The command has no input and no terminal. Its output and errors go to the caller's own. The exit code
 is the command's, or 128 plus the signal that killed it, or one of these:
@@ -66,7 +67,7 @@ The daemon seats you by the request's command and variables, its real folder and
 named, and starts the command with those. The fingerprint is taken for your request, from a survey
 that lists every named input and was the same when it was repeated.
 Only tested: turning `-e` into variables, the JSON, making a path absolute, walking a folder, that a
-changed file changes the fingerprint, and that the command gets no other variables.
+changed file changes the fingerprint, and that the command gets no terminal and no other variables.
 
 **You join the right run.** It has your job and fingerprint, and no ending. Its command is yet to
 start, or the system has just found its process running, and the daemon hasn't begun to stop it. If
@@ -79,20 +80,23 @@ found, and that a new run does get started.
 **Nobody else's leaving ends your run.** A caller's coming or going takes nobody else out of a run.
 A run is dropped when its last caller has left, and its file of output with it.
 Only tested: noticing that a caller has gone, timeouts, that processes are stopped then and only
-then, and that a crowd leaves enough open files for those who are in.
+then, that commands which call `joinrun run` can't keep each other running, and that a crowd leaves
+enough open files for those who are in.
 
 **You get all of the output before the status.** Each chunk that's read from the command is stored
 once, at the end of its own run's file, or else the run ends without the command's status. Once a run
 has ended, its size and status never change. You're sent what that file gives from the first byte,
 with no gap or repeat, and the status only after the last. `joinrun run` writes each frame once, to
-its own stream, and doesn't report the status after a write has failed.
-Only tested: that pipes, the disk and the socket give back the bytes that they were given, putting a
-frame together from several reads, that waiting callers are woken, and the exit codes.
+its own stream, and doesn't report the status after a write has failed. If the command's output is
+found to have been cut short, a warning is stored before its status.
+Only tested: finding that out, that pipes, the disk and the socket give back the bytes that they were
+given, putting a frame together from several reads, that waiting callers are woken, and the exit
+codes.
 
 Checked as it runs: that both ends are the same user, that a request is well formed, and that a
 run's file isn't shorter than what was stored.
 
 The tests in src/ run the whole program on a simulated machine, with injected faults, and against a
 model of callers with different commands, folders, variables, inputs and timeouts, in which no two
-runs write the same bytes. Those in test/, which need Python 3.11, use real processes and signals,
-300 callers, 500 MB of output, and a daemon that may open only 64 files.
+runs write the same bytes. Those in test/, which need Python 3.11, use real processes, signals and
+terminals, 300 callers, 500 MB of output, and a daemon that may open only 64 files.
