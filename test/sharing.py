@@ -73,6 +73,26 @@ class Sharing(DaemonTest):
         self.assertEqual([finish(caller)[0] for caller in callers], [0] * 5)
         self.assertEqual(self.starts(), 4)
 
+    def test_links_that_loop_or_have_too_long_a_name_count_as_dangling(self):
+        source = self.work / "src"
+        source.mkdir()
+        (source / "loop").symlink_to("loop")
+        (source / "long").symlink_to("a" * 300)
+        for name in ["src/loop", "src/long", "src/loop/x", "src/long/x"]:
+            self.assertEqual(finish(self.shell("echo ok", "-i", name)), (0, b"ok\n", b""))
+
+        def ask():
+            caller = self.shell(f"echo $$; {HOLD}", "-i", "src")
+            return caller, int(caller.stdout.readline())
+
+        (first, pid), (second, same) = ask(), ask()
+        (source / "loop").unlink()
+        (source / "loop").touch()
+        third, other = ask()
+        self.release()
+        self.assertEqual([finish(caller) for caller in [first, second, third]], [(0, b"", b"")] * 3)
+        self.assertEqual((same == pid, other == pid), (True, False))
+
     def test_the_command_gets_only_the_named_variables(self):
         options = ["-e", "NAMED", "-e", "UNSET", "-e", "GIVEN=a=b"]
         caller = self.spawn("run", *options, "env", env={"NAMED": "1", "OTHER": "2"})
