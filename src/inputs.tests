@@ -112,3 +112,57 @@ test "what can't be recorded is refused" {
   file_details.chmod("a", 0)
   expect record(check) fails io.Error { reason: :denied, .. }
 }
+
+// Where a link may point without reaching anything.
+table DeadEnd    | target: Str {
+  missing        | "nothing"
+  through_a_file | "/here/a/x"
+  itself         | "bad"
+  below_itself   | "bad/x"
+  into_a_ring    | "/here/ping"
+  long_name      | too_long
+  below_long     | "/here/long/x"
+}
+
+const too_long = "a".repeat(300)
+
+test "a link that leads nowhere is recorded, however it's named, and replacing it is a change" {
+  set_up()
+  file_details.make_symlink("pong", "ping")
+  file_details.make_symlink("ping", "pong")
+  file_details.make_symlink(path_of(too_long), "long")
+  file_details.make_symlink(path_of(each(DeadEnd.all).target), "src/deep/bad")
+
+  input = each("src", "src/deep/bad", "src/deep/loop/deep/bad", "src/deep/bad/x")
+  job = Job { ..check, inputs: [input] }
+  before = record(job)
+  expect before.fingerprint is not none and record(job) == before
+
+  io.remove("src/deep/bad")
+  io.make_folders("src/deep/bad")
+  io.save("src/deep/bad/x", "")
+  expect record(job).fingerprint != before.fingerprint
+}
+
+test "a link to something that can't be read is refused" {
+  set_up()
+  path: Path = each("target", "src/deep")
+  file_details.chmod(path, 0)
+  file_details.make_symlink("src/deep/b", "deep_link")
+  expect record(Job { ..check, inputs: ["link", "deep_link"] }) fails io.Error {
+    reason: :denied,
+    ..,
+  }
+}
+
+test "a file isn't taken for missing because the way to it is too long, or has too many links" {
+  // Each folder has a link to the next.
+  name = each("next", "n".repeat(200))
+  for n in 0..50 {
+    io.make_folders("./{n}")
+    file_details.make_symlink(path_of("/here/{n + 1}"), "./{n}/{name}")
+  }
+
+  io.save("50", "")
+  expect record(Job { ..check, inputs: ["0"] }) fails io.Error { reason: :invalid, .. }
+}
