@@ -51,7 +51,9 @@
 - A run whose inputs have changed goes on for the callers that it already has.
 - An input that can't be read, or that's a pipe, a socket or a device, is refused. Inside a folder,
   those three are compared by their metadata alone. A folder can't be read if anything below it
-  can't, such as a link to itself.
+  can't.
+- A link that loops, or that points to too long a name, counts as dangling. The link itself is
+  recorded, and whatever is named through it is missing.
 - The order of `-e` and `-i` options doesn't matter, and nor do links in the folder's name. If a
   variable is named twice, the later one counts. One that's unset differs from one that's empty.
 - Output and errors each keep their order. Writes to both at nearly the same moment may swap places,

@@ -107,9 +107,9 @@ fn walk(inputs: [Text]) -> List<Entry> {
 
     path = path_of(name)
     give_way(path)
-    link = file_details.metadata(path, false)
+    link = look_up(name, follow: false)
     is_link = link?.kind is some(:link)
-    target = if is_link { file_details.metadata(path, true) } else { link }
+    target = if is_link { look_up(name, follow: true) } else { link }
     entries.push(Entry {
       path: name,
       link: if is_link { link.map(stamp_of) } else { none },
@@ -132,6 +132,30 @@ fn walk(inputs: [Text]) -> List<Entry> {
   }
 
   entries
+}
+
+// Returns none if nothing is there, as when the path goes through a link that leads nowhere.
+fn look_up(name: Str, follow: Bool) -> unix.Metadata? {
+  path = path_of(name)
+  file_details.metadata(path, follow) catch io.Error { reason: :invalid, .. } {
+    // This fails as the first call did, unless a bad link has just been replaced.
+    if has_bad_link(name) { none } else { file_details.metadata(path, follow) }
+  }
+}
+
+// Whether an absolute path has a link that loops, or that points to too long a name. It goes a name
+// at a time, since a path to a real file is invalid too if it's very long or has many good links.
+fn has_bad_link(path: Str) -> Bool {
+  var folder = "/"
+  for name in path.split('/') {
+    next = "{folder}/{name}"
+    folder = real_folder(next) catch e {
+      found = file_details.metadata(path_of(next), false) catch _ { return false }
+      return e.reason is :invalid and found?.kind is some(:link)
+    }
+  }
+
+  false
 }
 
 // Lets other callers be served while large inputs are read, and stops if this one has left.
