@@ -1,7 +1,9 @@
 """Helpers for the scripts that try the built program, $PROGRAM, with real processes."""
+import json
 import os
 import resource
 import signal
+import socket
 import subprocess
 import tempfile
 import time
@@ -38,6 +40,12 @@ def finish(caller):
     return caller.returncode, output, errors
 
 
+def ending(connection):
+    """Returns the ending that's sent on a connection whose command writes nothing."""
+    with connection.makefile("rb") as reply:
+        return json.loads(reply.read()[5:])
+
+
 class DaemonTest(unittest.TestCase):
     """Each test gets a daemon, and an empty folder to work in."""
 
@@ -67,6 +75,14 @@ class DaemonTest(unittest.TestCase):
 
     def shell(self, script, *options, **how):
         return self.spawn("run", *options, "sh", "-c", script, **how)
+
+    def connect(self, **job):
+        """Asks for a job on the socket, as an editor might."""
+        connection = self.enterContext(socket.socket(socket.AF_UNIX))
+        connection.connect(self.env["JOINRUN_DIR"] + "/socket")
+        connection.settimeout(120)
+        connection.sendall(json.dumps({"job": {"folder": str(self.work)} | job}).encode() + b"\n")
+        return connection
 
     def wait_for_log(self, text, count=1):
         wait_for(lambda: self.log.read_text().count(text) >= count)

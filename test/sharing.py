@@ -5,7 +5,7 @@ import os
 import subprocess
 import unittest
 
-from harness import HOLD, DaemonTest, finish, is_alive, wait_for
+from harness import HOLD, DaemonTest, ending, finish, is_alive, wait_for
 
 
 class Sharing(DaemonTest):
@@ -137,6 +137,21 @@ class Sharing(DaemonTest):
         with open("/dev/full", "w") as full:
             self.assertEqual(finish(self.shell("echo a", stdout=full))[0], 125)
             self.assertEqual(finish(self.shell("echo a >&2", stderr=full))[0], 125)
+
+    def test_a_program_that_cannot_be_run_is_named_with_the_reason(self):
+        (self.work / "f").touch()
+        (self.work / "loop").symlink_to("loop")
+        for program, reason in [
+                ("./f/x", "not a directory"),
+                ("./loop", "too many levels of symbolic links"),
+                ("./" + "a" * 300, "file name too long"),
+                ("./" + "a/" * 3000, "file name too long")]:
+            code, output, errors = finish(self.spawn("run", program))
+            self.assertEqual((code, output), (126, b""))
+            self.assertEqual(errors.decode(), f"joinrun: {program}: {reason}\n")
+
+        caller = self.connect(command=["/bin/echo", "a" * 200_000])
+        self.assertEqual(ending(caller), {"not_runnable": "/bin/echo: argument list too long"})
 
 
 unittest.main()
