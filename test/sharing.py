@@ -1,7 +1,10 @@
 #!/usr/bin/env python3
 """Who joins which run, and what they and the command get."""
+import itertools
 import mmap
 import os
+import resource
+import shutil
 import subprocess
 import unittest
 
@@ -152,6 +155,38 @@ class Sharing(DaemonTest):
 
         caller = self.connect(command=["/bin/echo", "a" * 200_000])
         self.assertEqual(ending(caller), {"not_runnable": "/bin/echo: argument list too long"})
+
+    def test_a_program_that_does_not_start_gives_the_code_that_env_does(self):
+        (self.work / "notes").touch()
+        (self.work / "folder").mkdir()
+        (self.work / "loop").symlink_to("loop")
+        (self.work / "dangling").symlink_to("nothing")
+        (self.work / "long").symlink_to("a" * 300)
+        shutil.copy("/bin/true", self.work / "being_written")
+        self.enterContext((self.work / "being_written").open("a"))
+
+        names = ["notes", "folder", "loop", "dangling", "long", "being_written", "nothing"]
+        for n, (name, below) in enumerate(itertools.product(names, ["", "/", "/x"])):
+            # Each is tried as a program, as a link's target and as a script's interpreter.
+            path = f"./{name}{below}"
+            (self.work / f"link{n}").symlink_to(path)
+            (self.work / f"script{n}").write_text(f"#!{path}\n")
+            (self.work / f"script{n}").chmod(0o755)
+            for program in [path, f"./link{n}", f"./script{n}"]:
+                with self.subTest(path=path, program=program):
+                    expected = subprocess.run(["env", program], cwd=self.work, capture_output=True)
+                    code, _, errors = finish(self.spawn("run", program))
+                    self.assertEqual(code, expected.returncode)
+                    self.assertTrue(errors.startswith(f"joinrun: {program}: ".encode()), errors)
+
+    def test_a_daemon_that_runs_out_of_files_does_not_blame_the_program(self):
+        finish(self.shell("true"))
+        _, hard = resource.prlimit(self.daemon.pid, resource.RLIMIT_NOFILE)
+        codes = set()
+        for limit in range(16, 40):
+            resource.prlimit(self.daemon.pid, resource.RLIMIT_NOFILE, (limit, hard))
+            codes.add(finish(self.spawn("run", "true"))[0])
+        self.assertEqual(codes, {125, 0})
 
 
 unittest.main()
