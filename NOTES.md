@@ -74,6 +74,9 @@
 - A daemon that's started from a terminal works in a second process, which has none. That one stops
   when the first does, but Ctrl-Z doesn't suspend it.
 - A command has the daemon's umask and resource limits. A script needs a #! line.
+- A program can't be run, and gives 126, if its path goes through a file, loops or is too long, if
+  it's open for writing, or if its arguments are too large for the system. A name that no folder of
+  PATH has a program for gives 127. The daemon's own troubles, such as a lack of files, give 125.
 - A timeout covers everything from connecting to writing the last byte. A caller that's stuck in a
   write to its standard output may take 2 s more to exit. If joinrun can't write its own last
   message in time, it exits with the same code and no message.

@@ -4,6 +4,7 @@ import exec
 import io
 import system
 import tasks
+import unix
 import ./hub { Assignment, Hub }
 import ./inputs
 import ./jobs { Ending, Job, SignalNumber }
@@ -58,10 +59,13 @@ fn execute(id: RunId, job: Job) -> Ending {
   // Nobody can join a command that's being stopped.
   claim before children.Children.stop_all(_) { Hub.advance(id, :settled) called }
 
-  var command = children.Children<RunId>.new(0)
-  if not command.add(id, start(job), stop: exec.StopOptions { grace }) {
-    panic("it's the only one")
+  started = start(job)
+  if started is :failed(reason) and fault_in_command(reason) is some(fault) {
+    return :not_runnable("{job.command[0]}: {fault}")
   }
+
+  var command = children.Children<RunId>.new(0)
+  if not command.add(id, started, stop: exec.StopOptions { grace }) { panic("it's the only one") }
 
   if command.child(id) is some(child) and ProcessId.of(Exec.pid(child)) is some(process) {
     Hub.advance(id, :running(process))
@@ -102,6 +106,15 @@ fn start(job: Job) -> exec.StartResult {
   }
 
   exec.start(exec.any_program(job.command[0], job.command[1..].map(word => Text(word))), options)
+}
+
+// Returns the system's error if a start has just failed for its program's path, its file or its
+// arguments. `reason` alone doesn't tell those from trouble with the folder, or the daemon's own.
+fn fault_in_command(reason: system.FsError) -> unix.SystemError? {
+  cause = try FileInfo.take_cause(reason)
+  is_in_command =
+    (try cause.name()) is "ENOTDIR" | "ELOOP" | "ENAMETOOLONG" | "E2BIG" | "ETXTBSY" | "ELIBBAD"
+  if is_in_command and not cause.at_working_folder { cause } else { none }
 }
 
 // Stores the command's output until it ends, or the task is canceled.

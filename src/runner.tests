@@ -50,6 +50,20 @@ test "a command that can't start ends its run" {
   })
 }
 
+test "a folder that can't be entered isn't blamed on the program" {
+  at_working_folder = each(true, false)
+  Exec.spawn.answer_next(:failed(:not_folder))
+  FileInfo.take_cause.answer_next(unix.SystemError { number: 20, at_working_folder })
+  with_runner(() => {
+    expect read_to_end(join()).1
+      == if at_working_folder {
+        Ending.failed("make couldn't be started: it isn't a folder")
+      } else {
+        Ending.not_runnable("make: not a directory")
+      }
+  })
+}
+
 test "a command is asked to stop when its last caller leaves, and then killed" {
   Exec.register("make", Script { steps: [:sleep(1h)], ignores_signals: true })
   with_runner(() => {
