@@ -1,0 +1,70 @@
+#!/usr/bin/env python3
+"""Inputs that block. A write lease holds up a read, as a dead mount does."""
+import contextlib
+import fcntl
+import signal
+import time
+import unittest
+
+from harness import DaemonTest, finish, is_alive, wait_for
+
+# The system sends this to ask for a lease back.
+signal.signal(signal.SIGIO, lambda *_: None)
+
+
+class Stuck(DaemonTest):
+    max_open_files = 1024
+
+    def setUp(self):
+        super().setUp()
+        for name in ["held", "free"]:
+            (self.work / name).write_text(name)
+
+    @contextlib.contextmanager
+    def lease(self, name="held"):
+        """Gives a function that waits until someone is held up by the lease."""
+        with (self.work / name).open() as file:
+            fcntl.fcntl(file, fcntl.F_SETLEASE, fcntl.F_WRLCK)
+            yield lambda: wait_for(lambda: fcntl.fcntl(file, fcntl.F_GETLEASE) != fcntl.F_WRLCK)
+
+    def check_that_others_are_served(self):
+        other = self.shell("echo ok", "-t", "3s", "-i", "free")
+        self.assertEqual((other.communicate(timeout=1), other.returncode), ((b"ok\n", b""), 0))
+
+    def test_only_the_caller_who_named_it_waits(self):
+        with self.lease() as wait_until_blocked:
+            stuck = self.shell("echo ran", "-i", "held")
+            wait_until_blocked()
+            self.check_that_others_are_served()
+            self.assertIsNone(stuck.poll())
+        self.assertEqual(finish(stuck), (0, b"ran\n", b""))
+
+    def test_output_goes_on_and_commands_are_stopped(self):
+        following = self.shell("echo a; sleep 2; echo b", "-t", "5s")
+        leaving = self.shell("echo $$; exec sleep 100")
+        pid = int(leaving.stdout.readline())
+        self.wait_for_log("started", 2)
+        with self.lease() as wait_until_blocked:
+            self.shell("echo ran", "-i", "held")
+            wait_until_blocked()
+            leaving.kill()
+            wait_for(lambda: not is_alive(pid), 1)
+            self.assertEqual(finish(following), (0, b"a\nb\n", b""))
+
+    def test_callers_who_have_left_take_no_room_and_start_nothing(self):
+        with self.lease():
+            for _ in range(300):
+                self.assertEqual(finish(self.shell("touch ran", "-i", "held", "-t", "20ms"))[0], 124)
+            self.check_that_others_are_served()
+        time.sleep(1)
+        self.assertEqual((self.starts(), (self.work / "ran").exists()), (1, False))
+
+    def test_the_daemon_stops_at_once(self):
+        with self.lease() as wait_until_blocked:
+            stuck = self.shell("echo ran", "-i", "held")
+            wait_until_blocked()
+            self.daemon.terminate()
+            self.assertEqual((self.daemon.wait(1), finish(stuck)[0]), (-signal.SIGTERM, 125))
+
+
+unittest.main()
