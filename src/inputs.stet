@@ -148,9 +148,9 @@ fn look_up(name: Str, follow: Bool) -> unix.Metadata? {
 fn has_bad_link(path: Str) -> Bool {
   var folder = "/"
   for name in path.split('/') {
-    next = "{folder}/{name}"
-    folder = real_folder(next) catch e {
-      found = file_details.metadata(path_of(next), false) catch _ { return false }
+    next = path_of("{folder}/{name}")
+    folder = io.real_path(next) catch e {
+      found = file_details.metadata(next, false) catch _ { return false }
       return e.reason is :invalid and found?.kind is some(:link)
     }
   }
