@@ -21,6 +21,18 @@ pub data AlreadyRunning {}
 
 // Serves callers until the task is canceled, and then stops their commands.
 pub fn serve(folder: Path, max_output: Size) {
+  // A call on a file can block every task. These only touch the daemon's own folder, or no disk.
+  claim never uses files except [
+    io.make_private_folders,
+    io.lock,
+    hub.State.enter,
+    hub.State.store,
+    hub.State.next_piece,
+    room.free_files,
+    runner.fault_in_command,
+    runner.start,
+  ]
+
   io.make_private_folders(folder)
 
   // The system releases the lock however this process ends, so it's never left stale.

@@ -56,6 +56,9 @@ class DaemonTest(unittest.TestCase):
         self.work, self.log = top / "work", top / "log"
         self.work.mkdir()
         self.env = {"PATH": os.environ["PATH"], "HOME": str(top), "JOINRUN_DIR": str(top / "d")}
+        self.start_daemon()
+
+    def start_daemon(self):
         with self.log.open("w") as log:
             self.daemon = self.spawn("serve", env={"DAEMON_ONLY": "1"}, stderr=log, preexec_fn=self.limit)
         self.wait_for_log("listening")

@@ -1,0 +1,76 @@
+#!/usr/bin/env python3
+"""A job's folder that hangs, at any point from the caller's first look to the command's start."""
+import itertools
+import os
+import signal
+import time
+import unittest
+
+from hanging import Hang
+from harness import DaemonTest, ending, finish, wait_for
+
+
+class HungFolder(DaemonTest):
+    max_open_files = 64
+
+    def setUp(self):
+        super().setUp()
+        self.mount = self.work / "the-mount"
+        self.mount.mkdir()
+        (self.mount / "a").touch()
+
+    def each_hang(self, *options):
+        """For each call on the mount that a job takes, yields a caller that's stuck in it, and the Hang."""
+        for after in itertools.count():
+            with Hang("the-mount", after) as hang:
+                caller = self.shell("touch ran", "-C", self.mount, "-i", "a", *options)
+                wait_for(lambda: hang.held or caller.poll() is not None)
+                if not hang.held:
+                    return self.assertGreater(after, 5)
+                yield caller, hang
+
+    def check_that_others_are_served(self):
+        self.assertEqual(finish(self.shell("echo ok", "-t", "3s")), (0, b"ok\n", b""))
+
+    def test_only_its_caller_waits(self):
+        for caller, hang in self.each_hang():
+            self.check_that_others_are_served()
+            self.assertIsNone(caller.poll())
+            hang.end()
+            self.assertEqual(finish(caller), (0, b"", b""))
+
+    def test_its_caller_times_out_and_nothing_is_started_later(self):
+        for caller, hang in self.each_hang("-t", "500ms"):
+            self.assertEqual(caller.wait(5), 124)
+            self.check_that_others_are_served()
+            hang.end()
+            time.sleep(0.1)
+            self.assertFalse((self.mount / "ran").exists())
+
+    def test_the_daemon_stops_at_once(self):
+        for caller, _ in self.each_hang():
+            self.daemon.terminate()
+            self.assertEqual(self.daemon.wait(1), -signal.SIGTERM)
+            caller.kill()
+            self.start_daemon()
+
+    def test_callers_who_have_left_keep_no_files_or_processes(self):
+        def usage():
+            tasks = f"/proc/{self.daemon.pid}/task"
+            with open(f"{tasks}/{self.daemon.pid}/children") as children:
+                return len(os.listdir(f"/proc/{self.daemon.pid}/fd")), children.read()
+
+        self.check_that_others_are_served()
+        time.sleep(0.5)
+        idle = usage()
+        with Hang("the-mount") as hang:
+            for left in range(100):
+                with self.connect(command=["true"], folder=str(self.mount)):
+                    wait_for(lambda: len(hang.held) > left)
+            wait_for(lambda: usage() == idle)
+            self.check_that_others_are_served()
+            staying = self.connect(command=["true"], folder=str(self.mount))
+        self.assertEqual((ending(staying), self.starts()), ({"exited": 0}, 3))
+
+
+unittest.main()
