@@ -9,4 +9,4 @@ limits src/main.stet
   may read anything
   may run anything
   only src/inputs may use system.any_path
-  only src/runner may use exec.any_program
+  only src/runner, src/reader may use exec.any_program

@@ -7,9 +7,9 @@ import system
 import tasks
 import ./home
 import ./hub { Hub, Pass, Ticket }
-import ./inputs
 import ./jobs { Job }
 import ./nesting
+import ./reader
 import ./room
 import ./runner
 import ./wire
@@ -31,6 +31,7 @@ pub fn serve(folder: Path, max_output: Size) {
     room.free_files,
     runner.fault_in_command,
     runner.start,
+    reader.ask,
   ]
 
   io.make_private_folders(folder)
@@ -97,21 +98,21 @@ fn answer(caller: net.Conn, edit pass: Pass) {
 fn take_part(caller: net.Conn, job: Job, edit pass: Pass) {
   // A caller is seated by the inputs that were read for it, after it asked.
   claim before Hub.enter(entered, fingerprint) {
-    last inputs.record returned fresh
+    last reader.record returned fresh
       and fresh.fingerprint == fingerprint
       and identical(fresh.job, entered)
   }
 
   // The job is the one that it asked for.
   claim before Hub.enter(entered, _) {
-    last inputs.real_folder(name) returned folder
-      and name == job.folder
-      and jobs.stands_for(entered, job, folder)
+    last reader.record(asked) returned _
+      and identical(asked, job)
+      and jobs.stands_for(entered, job, entered.folder)
   }
 
-  recorded = inputs.record(job) catch e {
+  recorded = reader.record(job) catch e {
     if tasks.is_canceled() { return }
-    return refuse(caller, "{e}")
+    return refuse(caller, e.why)
   }
 
   seated = hub.wait_for_seat(recorded.job, recorded.fingerprint) catch e {

@@ -8,7 +8,6 @@ import io
 import json { Json }
 import sha256
 import system
-import tasks
 import unix
 import ./jobs { AbsolutePath, Fingerprint, Job }
 
@@ -106,7 +105,6 @@ fn walk(inputs: [Text]) -> List<Entry> {
     }
 
     path = path_of(name)
-    give_way(path)
     link = look_up(name, follow: false)
     is_link = link?.kind is some(:link)
     target = if is_link { look_up(name, follow: true) } else { link }
@@ -158,12 +156,6 @@ fn has_bad_link(path: Str) -> Bool {
   false
 }
 
-// Lets other callers be served while large inputs are read, and stops if this one has left.
-// `cores.without_blocking` would also cope with a disk that hangs, but is several times slower.
-fn give_way(path: Path) {
-  if not tasks.yield_now() { fail io.error(path, :canceled) }
-}
-
 fn stamp_of(metadata: unix.Metadata) -> Stamp {
   unix.Metadata { device, inode, mode, size, modified, changed, .. } = metadata
   Stamp { device, inode, mode, size, modified, changed }
@@ -185,12 +177,7 @@ fn digest(files: Survey) -> Fingerprint {
     if not entry.is_file { continue }
     var contents = sha256.Sha256.new()
     path = path_of(entry.path)
-    give_way(path)
-    file_details.open_regular_file(path).read_with(chunk => {
-      contents.add(chunk)
-      give_way(path)
-    })
-
+    file_details.open_regular_file(path).read_with(chunk => contents.add(chunk))
     whole.add(contents.digest())
   }
 

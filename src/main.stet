@@ -15,12 +15,13 @@ import ./daemon
 import ./home
 import ./inputs
 import ./jobs { Ending, Job, VariableName, Word }
+import ./reader
 import ./runner
 import ./session
 import ./wire
 
-// Nothing is started except for a run that the hub has handed out, and the daemon's own copy.
-claim never uses exec.start except [runner.run, session.serve_apart]
+// Nothing is started except for a run that the hub has handed out, and the daemon's own copies.
+claim never uses exec.start except [runner.run, session.serve_apart, reader.ask]
 
 // Shares one execution of a command among all who ask for it while it runs.
 type Action =
@@ -184,6 +185,11 @@ fn follow_job(folder: Path, options: Run, errors: client.ErrorStream) -> Exit {
 }
 
 fn main() -> u8 {
+  if Env.args() is [argument] and argument == reader.flag {
+    reader.answer() catch e { return report("{e}") }
+    return 0
+  }
+
   action = cli.read<Action>("joinrun") catch e {
     return if cli.report(e) == 0 { 0 } else { failed_code }
   }

@@ -25,11 +25,21 @@ fn start_daemon() -> HostProcess {
 
 fn with_daemon(scene: fn(HostProcess)) {
   settings: [Str] = ["HOME=/home/ann", "PATH=/bin"]
-  scenarios.run(main, autostart: false, settings: settings, files: [("a.c", "int a;")], () => {
-    Exec.register("check", slow_check)
-    scene(start_daemon())
-  })
+  scenarios.run(
+    main,
+    autostart: false,
+    settings: settings,
+    files: [("a.c", "int a;")],
+    other_programs: _ => main(),
+    () => {
+      Exec.register("check", slow_check)
+      scene(start_daemon())
+    },
+  )
 }
+
+// Each program that has been started, apart from the daemon's readers.
+fn commands() -> List<List<Text>> { Exec.calls.filter(call => call[0] != "/proc/self/exe") }
 
 // Talks to the daemon directly, as an editor might, and returns all that it sends back.
 fn ask(request: Str) -> List<u8> {
@@ -62,7 +72,7 @@ test "a bad request is refused, and runs nothing" {
   with_daemon(_ => {
     reply = ask(each("", "check", `{"job":{"command":[],"folder":"/here"}}`))
     expect reply.starts_with("x") and reply.contains("the request is invalid")
-    expect Exec.calls.is_empty()
+    expect commands().is_empty()
   })
 }
 
@@ -95,14 +105,14 @@ test "a latecomer gets the earlier output, and then follows live" {
     wait(1s)
     expect late.stdout() == "one\n" and late.stderr() == ""
     expect result_of(first) == whole and result_of(late) == whole
-    expect Exec.calls == [["check"]]
+    expect commands() == [["check"]]
   })
 }
 
 test "a finished result isn't used again" {
   with_daemon(_ => {
     expect run_command("run check") == whole and run_command("run check") == whole
-    expect Exec.calls.size == 2
+    expect commands().size == 2
   })
 }
 
@@ -112,7 +122,7 @@ test "a caller doesn't join once an input has changed, but the next one joins it
     wait(1s)
     write_file("a.c", "int b;")
     callers = [first, start_command("run -i a.c check"), start_command("run -i a.c check")]
-    expect callers.all(caller => result_of(caller) == whole) and Exec.calls.size == 2
+    expect callers.all(caller => result_of(caller) == whole) and commands().size == 2
   })
 }
 
@@ -136,7 +146,7 @@ test "a caller joins only if it asks for the same thing" {
   with_daemon(_ => {
     first = start_command("CC=gcc run -e CC check")
     expect run_command(second.line) == whole and result_of(first) == whole
-    expect Exec.calls.size == if second.joins { 1 } else { 2 }
+    expect commands().size == if second.joins { 1 } else { 2 }
   })
 }
 
@@ -152,7 +162,7 @@ test "the caller who started a run can leave without stopping it" {
       else => first.close_output()
     }
 
-    expect result_of(second) == whole and Exec.calls.size == 1
+    expect result_of(second) == whole and commands().size == 1
   })
 }
 
@@ -167,7 +177,7 @@ test "the last caller to leave stops the command, and the next one starts afresh
 
     wait(100ms)
     expect Exec.signals.has(:term)
-    expect run_command("run check") == whole and Exec.calls.size == 2
+    expect run_command("run check") == whole and commands().size == 2
   })
 }
 
@@ -187,6 +197,7 @@ test "a caller whose daemon ends doesn't take part of the output for the whole" 
 test "each failure has its exit code" {
   with_daemon(_ => {
     Exec.only_scripts = true
+    Exec.register("/proc/self/exe", Script { is_main: true })
     Exec.register("notes.txt", Script { runnable: false })
     expect run_command("run nope")
       == CommandResult { exit_code: 127, stderr: "joinrun: nope: command not found\n" }
@@ -213,7 +224,7 @@ test "each caller has its own timeout" {
     expect hasty.exit_code() is none
     expect hasty.wait_for_exit(1500ms) == 124
     expect hasty.stdout() == "one\n" and hasty.stderr() == "joinrun: timed out\n"
-    expect result_of(patient) == whole and Exec.calls.size == 1
+    expect result_of(patient) == whole and commands().size == 1
   })
 }
 
@@ -275,7 +286,7 @@ test "a command isn't run if its output has nowhere to go, but one that's underw
     refused = run_command("run check more")
     expect refused.exit_code == 125 and refused.stderr.contains("its output can't be stored")
     expect run_command("run check") == whole and result_of(first) == whole
-    expect Exec.calls.size == 1
+    expect commands().size == 1
   })
 }
 
@@ -291,7 +302,7 @@ test "neither end talks to another user" {
     Sockets.peer_credentials.answer_next(:known(sockets.Credentials { ..stranger, user: 0 }))
     Sockets.peer_credentials.answer_next(:known(stranger))
     expect run_command("run check").stderr.contains("lost the daemon")
-    expect Exec.calls.is_empty()
+    expect commands().is_empty()
   })
 }
 
@@ -304,7 +315,7 @@ test "callers who ask at the same moment share one run, in any order of tasks" {
     }))
 
     expect results[0] == whole and results[1].exit_code == 124 and results[2] == whole
-    expect Exec.calls.size == 1
+    expect commands().size == 1
   })
 }
 
@@ -323,10 +334,10 @@ test "callers who don't fit take turns, in any order of tasks, and leave all the
 
     // However low the limit is, there's room for one run.
     wait(1m)
-    earlier = Exec.calls.size
+    earlier = commands().size
     for name in ["a", "b", "c"] { _ = start_command("run check {name}") }
     wait(1s)
-    expect Exec.calls.size - earlier == if limit == 30 { 2 } else { 1 }
+    expect commands().size - earlier == if limit == 30 { 2 } else { 1 }
   })
 }
 
@@ -341,7 +352,7 @@ test "whatever fails, the command's exit code only comes with all of its output"
     // One fault makes the command itself give up halfway, and callers have to agree on that too.
     // The other codes are for a caller that timed out, was cut off, or got SIGKILL or SIGTERM.
     stayed = results.filter(result => result.exit_code is not 124 | 125 | 137 | 143)
-    if Exec.calls.size == 1 { expect stayed.all(result => result == stayed[0]) }
+    if commands().size == 1 { expect stayed.all(result => result == stayed[0]) }
     expect stayed.all(result => result.exit_code is 1 | 3)
   })
 }

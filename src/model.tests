@@ -139,11 +139,13 @@ fn Model.check_callers(self) {
 }
 
 fn Model.check_commands(self) {
-  expect Exec.calls.size == @runs.size
+  starts = List.filled_by(Exec.calls.size, n => n).filter(n => Exec.calls[n][0] != "/proc/self/exe")
+  expect starts.size == @runs.size
   var stopped = 0
   for at, run in @runs {
-    start = Exec.start_settings[at]
-    expect Exec.calls[at].join(" ") == if run.ask is :argument { "check lint" } else { "check" }
+    start = Exec.start_settings[starts[at]]
+    expect Exec.calls[starts[at]].join(" ")
+      == if run.ask is :argument { "check lint" } else { "check" }
     expect start.folder?.display() == run.ask.folder
     expect start.settings.first_where(setting => setting.name == "CC")?.value == run.ask.compiler
     if not @is_wanted_at(at, min(@now - 1ms, @ends(at))) { stopped += 1 }
@@ -157,16 +159,23 @@ with scenarios
 fn check_against_model(events: [Event]) {
   settings: [Str] = ["HOME=/home/ann", "PATH=/bin"]
   files: [(Str, [u8])] = [("a.c", ""), ("sub/b.c", ""), ("notes", "")]
-  scenarios.run(main.main, autostart: false, settings: settings, files: files, () => {
-    _ = start_command("serve")
-    wait(1s)
-    var model = Model {}
-    for event in events + [:idle, :idle] {
-      model.play(event)
-      model.check_commands()
-      model.check_callers()
-    }
-  })
+  scenarios.run(
+    main.main,
+    autostart: false,
+    settings: settings,
+    files: files,
+    other_programs: _ => main.main(),
+    () => {
+      _ = start_command("serve")
+      wait(1s)
+      var model = Model {}
+      for event in events + [:idle, :idle] {
+        model.play(event)
+        model.check_commands()
+        model.check_callers()
+      }
+    },
+  )
 }
 
 test "callers come and go as a plain model says" (events: Events) { check_against_model(events) }
