@@ -29,10 +29,16 @@ pub fn ErrorStream.write(self, bytes: [u8]) -> Bool {
   if @conn is some(conn) { Net.write(conn, bytes) is :sent } else { Stderr.write(bytes) is :done }
 }
 
-// Returns the run's ending, once all of its output has been written.
-pub fn follow(folder: Path, request: wire.Request, errors: ErrorStream) -> Ending fails Trouble {
-  began = Clock.monotonic()
-  tasks.limit_waits(request.timeout(), () => ask(folder, request, errors)) catch trouble {
+// Returns the run's ending, once all of its output has been written. The timeout counts from
+// `began`.
+pub fn follow(
+  folder: Path,
+  request: wire.Request,
+  began: MonotonicTime,
+  errors: ErrorStream,
+) -> Ending fails Trouble {
+  time_left = request.timeout() - (Clock.monotonic() - began)
+  tasks.limit_waits(time_left, () => ask(folder, request, errors)) catch trouble {
     // A timeout shows up as a failure of whatever it interrupted, or as the daemon hanging up.
     fail if Clock.monotonic() - began >= request.timeout() { Trouble.timed_out } else { trouble }
   }

@@ -3,6 +3,7 @@
 //
 // Lets callers who ask for the same command share one execution of it.
 import cli
+import cores
 import exec
 import io
 import net
@@ -121,7 +122,7 @@ fn job_of(options: Run) -> Job {
   for argument in options.arguments.texts() { command.push(argument) }
   Job {
     command,
-    folder: inputs.real_folder(options.folder),
+    folder: cores.without_blocking(() => inputs.real_folder(options.folder)),
     variables: environment(options.variables),
     inputs: options.inputs,
   }
@@ -129,6 +130,8 @@ fn job_of(options: Run) -> Job {
 
 // How a caller exits, and what it has to say first.
 data Exit { code: u8, message: Text? = none }
+
+const timed_out = Exit { code: 124, message: "timed out" }
 
 fn failure(message: Str) -> Exit { Exit { code: failed_code, message } }
 
@@ -149,7 +152,7 @@ fn run(folder: Path, options: Run) -> u8 {
 
   began = Clock.monotonic()
   errors = client.ErrorStream.open()
-  exit = follow_job(folder, options, errors)
+  exit = follow_job(folder, options, began, errors)
   if exit.message is some(message) {
     // Even a caller that's out of time gets a moment to say so.
     time_left = max((options.timeout else forever) - (Clock.monotonic() - began), 100ms)
@@ -160,7 +163,12 @@ fn run(folder: Path, options: Run) -> u8 {
   exit.code
 }
 
-fn follow_job(folder: Path, options: Run, errors: client.ErrorStream) -> Exit {
+fn follow_job(
+  folder: Path,
+  options: Run,
+  began: MonotonicTime,
+  errors: client.ErrorStream,
+) -> Exit {
   // The daemon is sent the job that the options describe.
   claim before net.Conn.add(_, line) {
     last job_of returned job and any wire.Request.line(request) returned encoded {
@@ -168,13 +176,16 @@ fn follow_job(folder: Path, options: Run, errors: client.ErrorStream) -> Exit {
     }
   }
 
-  job = job_of(options) catch e { return failure("{e}") }
+  job = tasks.limit_waits(options.timeout else forever, () => job_of(options)) catch e {
+    return if e is cores.Interrupted(_) { timed_out } else { failure("{e}") }
+  }
+
   request = wire.Request { job, timeout_ms: options.timeout?.ms() }
-  ending = client.follow(folder, request, errors) catch trouble {
+  ending = client.follow(folder, request, began, errors) catch trouble {
     return match trouble {
       :no_daemon(why) => failure("can't reach the daemon, which `joinrun serve` starts: {why}")
       :other_user => failure("the daemon is another user's")
-      :timed_out => Exit { code: 124, message: "timed out" }
+      :timed_out => timed_out
       :disconnected => failure("lost the daemon before the end of the output")
       :output_closed => Exit { code: 141 }  // This is how SIGPIPE would have ended the command.
       :output_lost(why) => failure("couldn't write the output: {why}")
