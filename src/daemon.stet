@@ -30,7 +30,7 @@ pub fn serve(folder: Path, max_output: Size) {
     hub.State.next_piece,
     room.free_files,
     runner.fault_in_command,
-    runner.start,
+    runner.start_while_wanted,
     reader.ask,
   ]
 

@@ -1,6 +1,8 @@
 // Runs each run's command, and stores what it writes, until it ends or nobody wants it.
 import children
+import cores
 import exec
+import file_details
 import io
 import system
 import tasks
@@ -59,7 +61,7 @@ fn execute(id: RunId, job: Job) -> Ending {
   // Nobody can join a command that's being stopped.
   claim before children.Children.stop_all(_) { Hub.advance(id, :settled) called }
 
-  started = start(job)
+  started = start_while_wanted(id, job)
   if started is :failed(reason) and fault_in_command(reason) is some(fault) {
     return :not_runnable("{job.command[0]}: {fault}")
   }
@@ -78,6 +80,21 @@ fn execute(id: RunId, job: Job) -> Ending {
   Hub.advance(id, :settled)
   command.stop_all()
   ending
+}
+
+// The folder or the program may be on a disk that has stopped answering since the inputs were read.
+fn start_while_wanted(id: RunId, job: Job) -> exec.StartResult {
+  tasks.cancel_when(
+    () => cores.without_blocking(() => {
+      // To check its limits, Stet looks the folder up once on the daemon's own thread, even here.
+      // So wait until the folder answers. If it's gone, the start says so.
+      _ = file_details.metadata(inputs.path_of(job.folder), true) catch _ { none }
+      start(job)
+    }),
+    () => hub.wait_until_abandoned(id),
+  ) catch cores.Interrupted(_) {
+    :failed(:canceled)
+  }
 }
 
 fn start(job: Job) -> exec.StartResult {
