@@ -143,3 +143,41 @@ test "a caller who may be part of a command that's starting waits to see if it i
 
   expect may_wait == (watcher != 6)
 }
+
+fn join_job(name: jobs.Word) -> Ticket {
+  wait_for_seat(Job { ..make, command: [name] }, unchanged) else panic("nothing cancels it")
+}
+
+// Has a run's command be this process, whose watcher's number is one less.
+fn mark_running(ticket: Ticket, process: runs.ProcessId) {
+  Process.live_pids.push(process)
+  Machine.processes[process] = unix.ProcessInfo { name: "make", parent: process - 1, memory: none }
+  Hub.advance(ticket.seat.run, :running(process))
+}
+
+test "a start only holds up callers whose runs need it, and a ring through it is still refused" {
+  running = join_job("running")
+  _ = Hub.take_unstarted()
+  mark_running(running, 11)
+
+  // The command of `starting` asks for `running`, before its own process is known.
+  (starting, between) = (join_job("starting"), join_job("between"))
+  inner = join_job("starting")
+  _ = Hub.take_unstarted()
+  early = join_job("running")
+  expect Hub.allow_wait(early.seat, Set.of([20])) == true
+
+  // The command of `running` closes the ring, directly or by way of `between`.
+  is_direct = each(true, false)
+  if not is_direct {
+    _ = Hub.take_unstarted()
+    mark_running(between, 31)
+  }
+
+  last = join_job("between")
+  if not is_direct { expect Hub.allow_wait(last.seat, Set.of([10])) == true }
+  lineage = Set.of([if is_direct { 10 } else { 30 }])
+  expect Hub.allow_wait(inner.seat, lineage) is none
+  mark_running(starting, 21)
+  expect Hub.allow_wait(inner.seat, lineage) == false
+}

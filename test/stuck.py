@@ -6,7 +6,7 @@ import signal
 import time
 import unittest
 
-from harness import DaemonTest, finish, is_alive, wait_for
+from harness import PROGRAM, DaemonTest, finish, is_alive, wait_for
 
 # The system sends this to ask for a lease back.
 signal.signal(signal.SIGIO, lambda *_: None)
@@ -65,6 +65,16 @@ class Stuck(DaemonTest):
             wait_until_blocked()
             self.daemon.terminate()
             self.assertEqual((self.daemon.wait(1), finish(stuck)[0]), (-signal.SIGTERM, 125))
+
+    def test_a_start_that_is_stuck_does_not_hold_up_what_another_command_left_running(self):
+        (self.work / "held").write_text("#!/bin/sh\necho ran\n")
+        (self.work / "held").chmod(0o755)
+        with self.lease() as wait_until_blocked:
+            stuck = self.spawn("run", "./held")
+            wait_until_blocked()
+            other = self.shell(f"(sleep 0.1; '{PROGRAM}' run echo ok) &", "-e", "JOINRUN_DIR")
+            self.assertEqual(finish(other), (0, b"ok\n", b""))
+        self.assertEqual(finish(stuck), (0, b"ran\n", b""))
 
 
 unittest.main()
