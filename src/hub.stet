@@ -44,6 +44,8 @@ pub type State {
   commands: Set<RunId> = Set(),
   spools: Map<RunId, io.File> = Map(),
   waits: Waits = Waits.new(),
+  // The lineages of callers who may be part of a command whose process isn't known yet.
+  unplaced: Map<Seat, Set<Int>> = Map(),
 }
   // Each run has a spool from its start, and that goes when the run does.
   claim every id: RunId { @spools.has(id) == @runs.by_id.has(id) }
@@ -162,16 +164,19 @@ fn State.enter(edit self, job: Job, inputs: Fingerprint?) -> Ticket? fails io.Er
 }
 
 // Returns false if the caller is part of a command that its run is waiting for. Returns none while
-// it may be part of one that's starting, whose process isn't known yet.
+// one of those is starting, since its process, and so what it waits for, isn't known yet.
 fn State.allow_wait(edit self, seat: Seat, lineage: Set<Int>) -> Bool? {
   if lineage.is_empty() { return true }
+  needed = @waits.needed_by(seat.run)
+  if @runs.by_id.any((id, run) => run.stage is :starting and needed.has(id)) { return none }
   for id, run in @runs.by_id {
     if run.stage is :running(process) and nesting.is_part_of(lineage, process) {
       return @waits.add(seat, id)
     }
   }
 
-  if @runs.by_id.any((_, run) => run.stage is :starting) { none } else { true }
+  @unplaced[seat] = lineage
+  true
 }
 
 fn State.leave(edit self, seat: Seat) {
@@ -179,6 +184,7 @@ fn State.leave(edit self, seat: Seat) {
 
   @runs.leave(seat)
   @waits.remove(seat)
+  @unplaced.swap_remove(seat)
   if @runs.by_id.has(seat.run) { return }
   _ = @spools.swap_remove(seat.run)
   files_freed.wake_all()
@@ -206,6 +212,13 @@ fn State.take_unstarted(edit self) -> Assignment? {
 
 fn State.advance(edit self, id: RunId, stage: Stage) {
   @runs.advance(id, stage)
+  if stage is :running(process) {
+    for seat, lineage in @unplaced {
+      // This closes no ring, since nobody was let in to wait for this run while it was starting.
+      if nesting.is_part_of(lineage, process) { _ = @waits.add(seat, id) }
+    }
+  }
+
   stage_changed.wake_all()
 }
 

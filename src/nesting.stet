@@ -20,7 +20,7 @@ pub fn Waits.add(edit self, seat: Seat, holder: RunId) -> Bool {
 pub fn Waits.remove(edit self, seat: Seat) { @holders.swap_remove(seat) }
 
 // Returns this run and all that it waits for, directly or by way of others.
-fn Waits.needed_by(self, first: RunId) -> Set<RunId> {
+pub fn Waits.needed_by(self, first: RunId) -> Set<RunId> {
   var found = Set.of([first]), pending: List<RunId> = [first]
   while pending.pop() is some(run) {
     for seat, holder in @holders {
