@@ -2,11 +2,12 @@
 """Inputs that block. A write lease holds up a read, as a dead mount does."""
 import contextlib
 import fcntl
+import mmap
 import signal
 import time
 import unittest
 
-from harness import PROGRAM, DaemonTest, finish, is_alive, wait_for
+from harness import HOLD, PROGRAM, DaemonTest, finish, is_alive, wait_for
 
 # The system sends this to ask for a lease back.
 signal.signal(signal.SIGIO, lambda *_: None)
@@ -65,6 +66,23 @@ class Stuck(DaemonTest):
             wait_until_blocked()
             self.daemon.terminate()
             self.assertEqual((self.daemon.wait(1), finish(stuck)[0]), (-signal.SIGTERM, 125))
+
+    def test_a_change_while_callers_wait_parts_them_from_the_old_run_but_not_from_each_other(self):
+        def ask():
+            return self.shell(f"cat source; echo $$; {HOLD}", "-i", "held", "-i", "source")
+
+        # The second write to a mapped page leaves the file's times as they were.
+        (self.work / "source").write_text("...")
+        with (self.work / "source").open("r+b") as file, mmap.mmap(file.fileno(), 0) as mapping:
+            mapping[:] = b"old"
+            self.assertEqual(ask().stdout.readline()[:3], b"old")
+            with self.lease() as wait_until_blocked:
+                waiting = [ask(), ask()]
+                wait_until_blocked()
+                time.sleep(1)
+                mapping[:] = b"new"
+            first, second = [caller.stdout.readline() for caller in waiting]
+        self.assertEqual((first[:3], second), (b"new", first))
 
     def test_a_start_that_is_stuck_does_not_hold_up_what_another_command_left_running(self):
         (self.work / "held").write_text("#!/bin/sh\necho ran\n")
