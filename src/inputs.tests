@@ -166,3 +166,18 @@ test "a file isn't taken for missing because the way to it is too long, or has t
   io.save("50", "")
   expect record(Job { ..check, inputs: ["0"] }) fails io.Error { reason: :invalid, .. }
 }
+
+test "a call that the library gives up on is made again, however often that happens" {
+  set_up()
+  expected = record(check)
+  is_listing = each(true, false)
+  for _ in 0..each(1, 10) {
+    if is_listing {
+      Fs.list.answer_next(:timed_out)
+    } else {
+      Disk.read_at_yielding.answer_next(:timed_out)
+    }
+  }
+
+  expect record(check) == expected
+}

@@ -7,7 +7,7 @@ import time
 import unittest
 
 from hanging import Hang
-from harness import DaemonTest, ending, finish, wait_for
+from harness import HOLD, DaemonTest, ending, finish, wait_for
 
 
 class HungFolder(DaemonTest):
@@ -64,6 +64,27 @@ class HungFolder(DaemonTest):
             self.assertEqual(self.daemon.wait(1), -signal.SIGTERM)
             caller.kill()
             self.start_daemon()
+
+    def test_its_caller_never_joins_a_run_whose_inputs_changed_while_it_waited(self):
+        source = self.work / "was-read-first"
+
+        def ask():
+            return self.shell(f"cat {source}; {HOLD}", "-C", self.mount, "-i", "a", "-i", source)
+
+        for after in itertools.count():
+            source.write_text("old\n")
+            first = ask()
+            self.assertEqual(first.stdout.readline(), b"old\n")
+            with Hang("the-mount", after) as hang:
+                late = ask()
+                wait_for(lambda: hang.held or "joined" in self.log.read_text())
+                if not hang.held:
+                    return self.assertGreater(after, 5)
+                time.sleep(0.6)
+                source.write_text("new\n")
+            self.assertEqual(late.stdout.readline(), b"new\n", f"it hung after {after} calls")
+            first.kill()
+            late.kill()
 
     def test_callers_who_have_left_keep_no_files_or_processes(self):
         def usage():
