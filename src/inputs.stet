@@ -10,8 +10,13 @@ import sha256
 import system
 import unix
 import ./jobs { AbsolutePath, Fingerprint, Job }
+import ./pace { Pace }
 
-// A normalized job. It has no fingerprint if its inputs changed while they were being read.
+// How often to read inputs that keep being held up, before doing without a fingerprint.
+const max_readings = 3
+
+// A normalized job. It has no fingerprint if its inputs changed, or may have, while they were being
+// read.
 pub data Recorded { job: Job, fingerprint: Fingerprint? }
 
 // All that the system says of a file, apart from what changes when it's only read.
@@ -38,18 +43,44 @@ Survey is Json
 // Fails if the folder isn't one, or an input is there but can't be read.
 pub fn record(asked: Job) -> Recorded {
   claim if succeeds {
+    last read_once(job, _) returned latest
+      and identical(job, asked)
+      and identical(result.job, latest.job)
+      and (result.fingerprint is none or result.fingerprint == latest.fingerprint)
+  }
+
+  var readings = 0
+  loop {
+    var pace = Pace.start()
+    recorded = read_once(asked, edit pace) catch e {
+      // The library gives up on a call after 30 s or more, but a caller has its own timeout.
+      pace.step()
+      if e.reason is :busy and pace.longest_step > 20s { continue }
+      fail e
+    }
+
+    // What was read before a hold-up may have changed during it.
+    pace.step()
+    if not pace.was_held_up() { return recorded }
+    readings += 1
+    if readings == max_readings { return Recorded { ..recorded, fingerprint: none } }
+  }
+}
+
+fn read_once(asked: Job, edit pace: Pace) -> Recorded {
+  claim if succeeds {
     last real_folder(name) returned folder
       and name == asked.folder
       and jobs.stands_for(result.job, asked, folder)
   }
 
   // A fingerprint is the digest of a survey of that job, which was the same when it was repeated.
-  claim before survey(surveyed) {
+  claim before survey(surveyed, _) {
     last real_folder returned folder and jobs.stands_for(surveyed, asked, folder)
   }
 
   claim if succeeds and result.fingerprint is some(fingerprint) {
-    last digest(digested) returned hash
+    last digest(digested, _) returned hash
       and hash == fingerprint
       and last survey returned again
       and again == digested
@@ -57,19 +88,19 @@ pub fn record(asked: Job) -> Recorded {
   }
 
   // The files are read between the two surveys.
-  claim before digest(_) { survey.calls.size == 1 }
+  claim before digest(_, _) { survey.calls.size == 1 }
 
   job = asked.normalized(real_folder(asked.folder))
 
   // Reading takes time, in which a file that has been read could change. If the stamps are the same
   // before and after, there was a moment when all the files were as they're recorded.
-  before = survey(job)
-  fingerprint = digest(before) catch e {
-    if survey(job) == before { fail e }
+  before = survey(job, edit pace)
+  fingerprint = digest(before, edit pace) catch e {
+    if survey(job, edit pace) == before { fail e }
     return Recorded { job, fingerprint: none }
   }
 
-  Recorded { job, fingerprint: if survey(job) == before { fingerprint } else { none } }
+  Recorded { job, fingerprint: if survey(job, edit pace) == before { fingerprint } else { none } }
 }
 
 pub fn real_folder(name: Str) -> AbsolutePath {
@@ -82,7 +113,7 @@ pub fn real_folder(name: Str) -> AbsolutePath {
 // A caller is this same user, and may name any file.
 pub fn path_of(text: Str) -> Path { system.any_path(text) }
 
-fn survey(job: Job) -> Survey {
+fn survey(job: Job, edit pace: Pace) -> Survey {
   // No input is left out, even if it's missing.
   claim if succeeds {
     every input in job.inputs {
@@ -93,17 +124,22 @@ fn survey(job: Job) -> Survey {
   path = path_of(job.folder)
   folder = file_details.metadata(path, true) else fail io.error(path, :missing)
   if folder.kind is not :folder { fail io.error(path, :not_folder) }
-  Survey { folder_device: folder.device, folder_inode: folder.inode, entries: walk(job.inputs) }
+  Survey {
+    folder_device: folder.device,
+    folder_inode: folder.inode,
+    entries: walk(job.inputs, edit pace),
+  }
 }
 
 // Lists the inputs and everything below them. It follows links, as the command would.
-fn walk(inputs: [Text]) -> List<Entry> {
+fn walk(inputs: [Text], edit pace: Pace) -> List<Entry> {
   var entries = List<Entry>(), pending = copy inputs, folders_seen = Set<(Int, Int)>()
   while pending.pop() is some(name) {
     invariant every input in inputs {
       pending.has(input) or any entry in entries { entry.path == input }
     }
 
+    pace.step()
     path = path_of(name)
     link = look_up(name, follow: false)
     is_link = link?.kind is some(:link)
@@ -161,7 +197,7 @@ fn stamp_of(metadata: unix.Metadata) -> Stamp {
   Stamp { device, inode, mode, size, modified, changed }
 }
 
-fn digest(files: Survey) -> Fingerprint {
+fn digest(files: Survey, edit pace: Pace) -> Fingerprint {
   // Every file is opened. What the hashes then make of it is only tested.
   claim if succeeds {
     every entry in files.entries {
@@ -176,8 +212,12 @@ fn digest(files: Survey) -> Fingerprint {
   for entry in files.entries {
     if not entry.is_file { continue }
     var contents = sha256.Sha256.new()
-    path = path_of(entry.path)
-    file_details.open_regular_file(path).read_with(chunk => contents.add(chunk))
+    pace.step()
+    file_details.open_regular_file(path_of(entry.path)).read_with(chunk => {
+      contents.add(chunk)
+      pace.step()
+    })
+
     whole.add(contents.digest())
   }
 

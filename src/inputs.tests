@@ -1,4 +1,5 @@
 import system { FakeDisk }
+import tasks
 
 with Fs, Disk, FileInfo, FileControl = FakeDisk.new()
 
@@ -65,10 +66,11 @@ test "every kind of change to an input is noticed" {
 
 test "a change that leaves the stamps alone is noticed" {
   set_up()
-  files = survey(check.normalized("/here"))
-  before = digest(files)
+  var pace = Pace.start()
+  files = survey(check.normalized("/here"), edit pace)
+  before = digest(files, edit pace)
   overwrite("a", "two")
-  expect digest(files) != before
+  expect digest(files, edit pace) != before
 }
 
 test "every part of a large file counts, in any of the inputs" {
@@ -76,10 +78,11 @@ test "every part of a large file counts, in any of the inputs" {
   size = 3 << 20
   path: Path = each("a", "src/deep/b", "target")
   io.save(path, List.filled(size, u8(0)))
-  files = survey(check.normalized("/here"))
-  before = digest(files)
+  var pace = Pace.start()
+  files = survey(check.normalized("/here"), edit pace)
+  before = digest(files, edit pace)
   io.open_to_write(path).write_at(each(0, size / 2, size - 1), "x")
-  expect digest(files) != before
+  expect digest(files, edit pace) != before
 }
 
 test "reading an input, or changing another file, is no change" {
@@ -167,17 +170,55 @@ test "a file isn't taken for missing because the way to it is too long, or has t
   expect record(Job { ..check, inputs: ["0"] }) fails io.Error { reason: :invalid, .. }
 }
 
+// Its first listings each take this long, and time out after 30 s.
+type SlowListings { left: Int, time: Duration }
+
+SlowListings is Fs {
+  fn list(edit self, at: system.At) -> Fs.list {
+    if @left > 0 {
+      @left -= 1
+      _ = tasks.sleep(@time)
+      if @time >= 30s { return :timed_out }
+    }
+
+    Fs.list(at)
+  }
+
+  forward begin,
+    read,
+    write,
+    list_with_stat,
+    stat_path,
+    prefetch,
+    mkdir,
+    mkdir_above,
+    rename,
+    remove
+}
+
 test "a call that the library gives up on is made again, however often that happens" {
   set_up()
   expected = record(check)
-  is_listing = each(true, false)
-  for _ in 0..each(1, 10) {
-    if is_listing {
-      Fs.list.answer_next(:timed_out)
-    } else {
-      Disk.read_at_yielding.answer_next(:timed_out)
-    }
-  }
+  with Fs = SlowListings { left: each(1, 10), time: 30s } { expect record(check) == expected }
+}
 
-  expect record(check) == expected
+test "inputs that are held up at every reading get no fingerprint" {
+  set_up()
+  with Fs = SlowListings { left: 1000, time: 1s } { expect record(check).fingerprint is none }
+  with Fs = SlowListings { left: 1000, time: 400ms } {
+    expect record(check).fingerprint is not none
+  }
+}
+
+test "what's busy without any wait is refused" {
+  set_up()
+  Fs.list.answer_next(:failed(:busy))
+  expect record(check) fails io.Error { reason: :busy, .. }
+}
+
+test "a disk that's slow all along still gives a fingerprint" {
+  set_up()
+  for n in 0..10 { io.make_folders("src/{n}") }
+  expected = record(check)
+  with Fs = SlowListings { left: 1000, time: 1s } { expect record(check) == expected }
 }
