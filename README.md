@@ -40,12 +40,22 @@ is the command's, or 128 plus the signal that killed it, or one of these:
 | 126, 127 | The program can't be run, or wasn't found |
 | 141 | Whoever was reading this caller's output closed the pipe |
 
+What a command leaves running gets 1 s, and is then stopped. Callers get a warning and the command's
+own exit code. So a slow background filter, as in `exec > >(sort)`, can lose output though the code
+is 0. A script avoids this by waiting for its filter, as by ending with `exec >&-; wait $!`.
+
 ## The daemon
 `joinrun serve` stays in the foreground and logs to standard error. It serves only its own user. Its
 socket is in `$JOINRUN_DIR`, or else ~/.local/state/joinrun. Each run's output is kept on that disk, in
 a file with no name, until its callers have read it. A command that writes more than `--max-output`,
 4G by default, is stopped. Callers wait their turn if the daemon is short of open files, which with
-a hard limit of 1,024 takes about 100 runs or 1,000 callers.
+a hard limit of 1,024 takes about 100 runs, 100 callers whose inputs are still being read, or 1,000
+other callers.
+
+An input or a job's folder that blocks, as on a dead mount, holds up only the callers who named it,
+until it answers or they time out or leave. That's because a process of its own, `--read-inputs`,
+reads each caller's inputs. The daemon's own folder is assumed to answer, and so is the disk that
+joinrun itself is on. NOTES.md begins with two limits on this.
 
 An editor can also talk to the file `socket` there directly. Send one line like this, in which only
 `command` and `folder` are required, and keep the connection open in both directions, since closing
@@ -66,8 +76,13 @@ way from one process to another.
 The daemon seats you by the request's command and variables, its real folder and every input that it
 named, and starts the command with those. The fingerprint is taken for your request, from a survey
 that lists every named input and was the same when it was repeated.
-Only tested: turning `-e` into variables, the JSON, making a path absolute, walking a folder, that a
-changed file changes the fingerprint, and that the command gets no terminal and no other variables.
+Only tested: turning `-e` into variables, the JSON, what passes between the daemon and its reader,
+making a path absolute, walking a folder, that a changed file changes the fingerprint, that inputs
+are read again after a hold-up, and that the command gets no terminal and no other variables.
+
+**The daemon's own process never reads your inputs.** The compiler checks that it only uses files in
+the functions that keep its own folder, count its open files, and start a reader or a command.
+Only tested: that those don't wait on your disk, and so that one which hangs holds up nobody else.
 
 **You join the right run.** It has your job and fingerprint, and no ending. Its command is yet to
 start, or the system has just found its process running, and the daemon hasn't begun to stop it. If
@@ -99,4 +114,5 @@ run's file isn't shorter than what was stored.
 The tests in src/ run the whole program on a simulated machine, with injected faults, and against a
 model of callers with different commands, folders, variables, inputs and timeouts, in which no two
 runs write the same bytes. Those in test/, which need Python 3.11, use real processes, signals and
-terminals, 300 callers, 500 MB of output, and a daemon that may open only 64 files.
+terminals, 300 callers, 500 MB of output, a daemon that may open only 64 files, file leases, and a
+seccomp filter that makes a folder hang.

@@ -67,6 +67,11 @@ class Leaving(DaemonTest):
         for caller in [self.shell(f"{leftover} & exit 3") for leftover in leftovers]:
             self.assertEqual(finish(caller), (3, b"", CUT_SHORT))
 
+    def test_a_script_that_waits_for_its_filter_loses_nothing(self):
+        script = "exec > >(sleep 2; sort); echo b; echo a"
+        callers = [self.spawn("run", "bash", "-c", script + end) for end in ["", "; exec >&-; wait $!"]]
+        self.assertEqual([finish(caller) for caller in callers], [(0, b"", CUT_SHORT), (0, b"a\nb\n", b"")])
+
     def test_a_timeout_is_one_callers_own(self):
         script = f"echo a; {HOLD}; echo b"
         patient = self.shell(script)
