@@ -9,7 +9,8 @@
   the command may have run. For the same reason a start that everyone has left may still begin, and
   is then killed at once. Stet also looks the folder up once on the daemon's own thread. We wait
   for the folder to answer just before that, so it would have to hang within microseconds to stop
-  everyone. `Start.in_folder` would close that gap, but refuses programs in a relative folder of PATH.
+  everyone. `Start.in_folder` would close that gap, but refuses programs that are in a relative
+  folder of PATH.
 
 ## Rules that must always hold
 1. If I stay to the end, I get the same output bytes and exit status as everyone else who did,
@@ -20,9 +21,9 @@
 4. Someone else's coming, leaving or timing out never stops my command.
 5. When the last caller leaves, the command stops, with everything that it started.
 6. I'm never handed a result that was finished before I asked, and none is kept.
-7. If I didn't get all that the command wrote before it ended, I'm told so, and never given its exit
-   status. If what it left running was stopped, and so may have had more to write, I get a warning
-   and then the command's own status.
+7. If I didn't get all of the output that reached the daemon, I'm told so, and never given the
+   command's exit status. If what the command left running was stopped, and so may have had more to
+   write, I get a warning and then the command's own status.
 8. Another caller's stuck input never holds up my command, my output, or the stopping of a command
    that I've left.
 
@@ -37,8 +38,11 @@
 - A read that blocks, of an input or of a job's folder, holds up only the callers who named it. They
   wait until it answers, or they time out or leave. Nothing is started later for one who has left,
   and it takes up no room. The daemon stops as promptly as usual.
-- If one step of reading the inputs takes over 500 ms, and over a tenth of the whole, they're all read
-  again. If that happens three times, the caller gets a run that nobody can join: rule 2 outranks 3.
+- If one step of reading the inputs takes over 500 ms, and over a tenth of the whole, they're all
+  read again. If that happens three times, the caller gets a run that nobody can join, since a stale
+  run is worse than a second one.
+- A caller who asks while its run's command is starting is matched by its inputs as they are then,
+  however long the start takes.
 - If inputs change while the daemon is reading them, the caller gets a run that nobody can join.
 - A run whose inputs have changed goes on for the callers that it already has.
 - An input that can't be read, or that's a pipe, a socket or a device, is refused. Inside a folder,

@@ -46,11 +46,11 @@ is 0. A script avoids this by waiting for its filter, as by ending with `exec >&
 
 ## The daemon
 `joinrun serve` stays in the foreground and logs to standard error. It serves only its own user. Its
-socket is in `$JOINRUN_DIR`, or else ~/.local/state/joinrun. Each run's output is kept on that disk, in
-a file with no name, until its callers have read it. A command that writes more than `--max-output`,
-4G by default, is stopped. Callers wait their turn if the daemon is short of open files, which with
-a hard limit of 1,024 takes about 100 runs, 100 callers whose inputs are still being read, or 1,000
-other callers.
+socket is in `$JOINRUN_DIR`, or else ~/.local/state/joinrun. Each run's output is kept on that disk,
+in a file with no name, until its callers have read it. A command that writes more than
+`--max-output`, 4G by default, is stopped. Callers wait their turn if the daemon is short of open
+files, which with a hard limit of 1,024 takes about 100 runs, 100 callers whose inputs are still
+being read, or 1,000 other callers.
 
 An input or a job's folder that blocks, as on a dead mount, holds up only the callers who named it,
 until it answers or they time out or leave. That's because a process of its own, `--read-inputs`,

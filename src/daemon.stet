@@ -21,7 +21,8 @@ pub data AlreadyRunning {}
 
 // Serves callers until the task is canceled, and then stops their commands.
 pub fn serve(folder: Path, max_output: Size) {
-  // A call on a file can block every task. These only touch the daemon's own folder, or no disk.
+  // A call on a file can block every task. The last two leave theirs to another thread or process,
+  // and the rest only touch the daemon's own folder, or no disk.
   claim never uses files except [
     io.make_private_folders,
     io.lock,

@@ -67,6 +67,7 @@ pub fn record(asked: Job) -> Recorded {
   }
 }
 
+// Takes one reading, however long that is.
 fn read_once(asked: Job, edit pace: Pace) -> Recorded {
   claim if succeeds {
     last real_folder(name) returned folder

@@ -51,7 +51,7 @@ class HungFolder(DaemonTest):
             self.assertEqual(finish(caller), (0, b"", b""))
 
     def test_its_caller_times_out_and_nothing_is_started_later(self):
-        for caller, hang in self.each_hang("-t", "500ms"):
+        for caller, hang in self.each_hang("-t", "1s"):
             self.assertEqual(caller.wait(5), 124)
             self.check_that_others_are_served()
             hang.end()
