@@ -1,16 +1,12 @@
 # Notes
 
 ## Open questions about the spec
-- **May callers who are still waiting on a stuck input fill the daemon?** We say yes, since each is
-  a caller who has no run yet, and those who don't fit wait outside. That takes about 100 of them
-  with a hard limit of 1,024, and is the exception to rule 8. Hooks that pass `-t` don't pile up.
-- **What if a job's folder or program hangs just as its command is starting?** Others are served,
-  but Stet gives up on a start after 30 s, and its callers exit with 125. We don't try again, since
-  the command may have run. For the same reason a start that everyone has left may still begin, and
-  is then killed at once. Stet also looks the folder up once on the daemon's own thread. We wait
-  for the folder to answer just before that, so it would have to hang within microseconds to stop
-  everyone. `Start.in_folder` would close that gap, but refuses programs that are in a relative
-  folder of PATH.
+- **Is `-x '#*#'` a comment, as that line of a `.gitignore` is?** We say no, since only files are
+  said to have comments, and git's own `--exclude` has none. Spaces at its end are dropped, though,
+  as in a file.
+- **Does `a**/b` span folders?** We say no, as git's manual does: stars that share a name with
+  anything else are one `*`. Git 2.39 itself lets them span folders if they end a name and are the
+  first wildcard.
 
 ## Rules that must always hold
 1. If I stay to the end, I get the same output bytes and exit status as everyone else who did,
@@ -25,13 +21,26 @@
    command's exit status. If what the command left running was stopped, and so may have had more to
    write, I get a warning and then the command's own status.
 8. Another caller's stuck input never holds up my command, my output, or the stopping of a command
-   that I've left.
+   that I've left. The exception is a daemon that's full of waiting callers, which I wait outside.
+9. I never join a run if anything that I keep differs from when that run began, whatever anyone else
+   leaves out.
+10. What happens only to paths that I leave out never keeps me from joining.
 
 ## Other rules that a user would notice
 - A caller doesn't start the daemon. Without one, it exits with 125, as it does for a wrong option.
 - An input has changed if its contents, times, mode or inode have, so a save with the same bytes is
   a change. For a folder, that covers all that's below it, hidden files included, and links are
-  followed. So a command that writes among its own inputs isn't joined once it has done so.
+  followed. So a command that writes among the inputs that it keeps isn't joined once it has done so.
+- With `-x` or `-X`, even of a missing file, a folder is compared by its inode, mode, owner and what's
+  kept in it. So an empty one that's removed and made again with the same inode hasn't changed.
+- What's left out is never opened or listed, so it can't refuse or hold up a caller. But making or
+  removing a hard link to a kept file changes that file's times, even if the link is left out.
+- Patterns match bytes, as git's do, so `?` doesn't match `é`, and case matters. A set with an
+  unknown class, such as `[[:foo:]]`, matches nothing. A `.gitignore` is only read if `-X` names it.
+- A tied pattern goes by how an input is spelled from the job's real folder. So it applies below
+  `-i /real/folder/src`, but not below a name for `src` that has `..` or starts at a link outside.
+- A file of patterns is an input, even if a pattern matches it. Two names for it that differ only in
+  `./`, or in being absolute, are the same. Patterns are the same only if they're spelled the same.
 - A missing input is recorded as missing, so a misspelled one isn't reported.
 - An input that came and went during a run hasn't changed. Nor has one if a folder or a link on the
   way to it was swapped and swapped back.
@@ -41,13 +50,20 @@
 - If one step of reading the inputs takes over 500 ms, and over a tenth of the whole, they're all
   read again. If that happens three times, the caller gets a run that nobody can join, since a stale
   run is worse than a second one.
+- Callers who are still waiting on a stuck input take room, and about 100 of them fill a daemon with
+  a hard limit of 1,024. Hooks that pass `-t` don't pile up.
+- If a job's folder or program hangs just as its command is starting, others are served, and after
+  30 s its callers exit with 125. It isn't tried again, since the command may have run. A start that
+  everyone has left may still begin, and is then killed at once.
+- A job's folder that hangs within microseconds of answering, just as its command is starting, can
+  stop everyone, since Stet then looks it up once on the daemon's own thread.
 - A caller who asks while its run's command is starting is matched by its inputs as they are then,
   however long the start takes.
-- If inputs change while the daemon is reading them, the caller gets a run that nobody can join.
+- If kept inputs change while the daemon is reading them, the caller gets a run that nobody can join.
 - A run whose inputs have changed goes on for the callers that it already has.
 - An input that can't be read, or that's a pipe, a socket or a device, is refused. Inside a folder,
-  those three are compared by their metadata alone. A folder can't be read if anything below it
-  can't.
+  those three are compared by their metadata alone. A folder can't be read if anything that's kept
+  below it can't.
 - A link that loops, or that points to too long a name, counts as dangling. The link itself is
   recorded, and whatever is named through it is missing.
 - A command gets only the named variables, PATH and HOME, and none of the daemon's.

@@ -55,7 +55,7 @@ being read, or 1,000 other callers.
 An input or a job's folder that blocks, as on a dead mount, holds up only the callers who named it,
 until it answers or they time out or leave. That's because a process of its own, `--read-inputs`,
 reads each caller's inputs. The daemon's own folder is assumed to answer, and so is the disk that
-joinrun itself is on. NOTES.md begins with two limits on this.
+joinrun itself is on. NOTES.md has the limits on this: a full daemon, and a hang during a start.
 
 An editor can also talk to the file `socket` there directly. Send one line like this, in which only
 `command` and `folder` are required, and keep the connection open in both directions, since closing
