@@ -73,6 +73,12 @@ pub fn Exclusions.leaves_out(self, scope: Scope, name: [u8], is_folder: Bool) ->
   is_left_out
 }
 
+// The same for a folder's absolute path.
+pub fn Exclusions.leaves_out_folder(self, path: Str) -> Bool {
+  (above, some(name)) = path.cut_last('/') else panic("the path is absolute")
+  @leaves_out(@scope_of(above), system.raw_name_bytes(name), true)
+}
+
 // True only if all that `other` keeps below a folder, at any depth, `scope` keeps too. Every scope
 // covers itself unless it's above the job's folder, so a walk that skips those that are covered
 // ends, however its links loop.

@@ -9,8 +9,10 @@ import json { Json }
 import sha256
 import system
 import unix
+import ./exclusions { Exclusions, Scope }
 import ./jobs { AbsolutePath, Fingerprint, Job }
 import ./pace { Pace }
+import ./patterns
 
 // How often to read inputs that keep being held up, before doing without a fingerprint.
 const max_readings = 3
@@ -24,10 +26,13 @@ data Stamp {
   device: Int,
   inode: Int,
   mode: Int,
-  size: Int,
-  modified: system.FileTime,
-  changed: system.FileTime,
+  user: Int,
+  group: Int,
+  // This is none for a folder if the job leaves things out, since those change it too.
+  writes: Writes?,
 }
+
+data Writes { size: Int, modified: system.FileTime, changed: system.FileTime }
 
 data Entry {
   path: Text,
@@ -40,7 +45,15 @@ data Survey { folder_device: Int, folder_inode: Int, entries: List<Entry> }
 
 Survey is Json
 
-// Fails if the folder isn't one, or an input is there but can't be read.
+pub data BadPattern { pattern: Text, fault: patterns.Fault }
+
+pub BadPattern is Shown {
+  fn text(self) -> LogLine {
+    system.unquoted_line("the pattern \"{@pattern}\" {@fault.message}")
+  }
+}
+
+// Fails if the folder isn't one, a pattern is bad, or an input is there but can't be read.
 pub fn record(asked: Job) -> Recorded {
   claim if succeeds {
     last read_once(job, _) returned latest
@@ -55,7 +68,7 @@ pub fn record(asked: Job) -> Recorded {
     recorded = read_once(asked, edit pace) catch e {
       // The library gives up on a call after 30 s or more, but a caller has its own timeout.
       pace.step()
-      if e.reason is :busy and pace.longest_step > 20s { continue }
+      if e is io.Error { reason: :busy, .. } and pace.longest_step > 20s { continue }
       fail e
     }
 
@@ -128,13 +141,26 @@ fn survey(job: Job, edit pace: Pace) -> Survey {
   Survey {
     folder_device: folder.device,
     folder_inode: folder.inode,
-    entries: walk(job.inputs, edit pace),
+    entries: walk(job.inputs, exclusions_of(job), edit pace),
   }
 }
 
-// Lists the inputs and everything below them. It follows links, as the command would.
-fn walk(inputs: [Text], edit pace: Pace) -> List<Entry> {
+fn exclusions_of(job: Job) -> Exclusions? {
+  if not job.has_exclusions() { return none }
+  var exclusions = Exclusions.new(job.folder)
+  for text in job.exclude {
+    exclusions.add(patterns.parse(system.raw_name_bytes(text)) catch fault {
+      fail BadPattern { pattern: text, fault }
+    })
+  }
+
+  exclusions
+}
+
+// Lists the inputs and everything that's kept below them. It follows links, as the command would.
+fn walk(inputs: [Text], exclusions: Exclusions?, edit pace: Pace) -> List<Entry> {
   var entries = List<Entry>(), pending = copy inputs, folders_seen = Set<(Int, Int)>()
+  var scopes_seen = Map<(Int, Int), List<Scope>>()
   while pending.pop() is some(name) {
     invariant every input in inputs {
       pending.has(input) or any entry in entries { entry.path == input }
@@ -147,18 +173,28 @@ fn walk(inputs: [Text], edit pace: Pace) -> List<Entry> {
     target = if is_link { look_up(name, follow: true) } else { link }
     entries.push(Entry {
       path: name,
-      link: if is_link { link.map(stamp_of) } else { none },
-      target: target.map(stamp_of),
+      link: if is_link { link.map(found => stamp_of(found, exclusions is none)) } else { none },
+      target: target.map(found => stamp_of(found, exclusions is none)),
       is_file: target?.kind is some(:file),
     })
 
     found = target else continue
     match found.kind {
       :file => {}
-      :folder => if folders_seen.add((found.device, found.inode)) {
-        // If it has just been removed, the next survey will differ.
-        below = io.list_names(path) catch io.Error { reason: :missing | :not_folder, .. } { [] }
-        for child in below { pending.push("{name}/{child}") }
+      :folder => {
+        id = (found.device, found.inode)
+        below = if exclusions is some(rules) {
+          // It may have replaced a file that was kept, since the folder above was listed.
+          if not is_link and rules.leaves_out_folder(name) and not inputs.has(name) { continue }
+          newly_kept_names(name, rules, edit scopes_seen.get_or_insert(id, []), edit pace)
+        } else if folders_seen.add(id) {
+          // If it has just been removed, the next survey will differ.
+          io.list_names(path) catch io.Error { reason: :missing | :not_folder, .. } { [] }
+        } else {
+          continue
+        }
+
+        for child in below { pending.push("{name.trim_suffix("/")}/{child}") }
       }
       // What a pipe or a device will give can't be compared. One that just happens to be in a
       // folder is unlikely to be read.
@@ -167,6 +203,60 @@ fn walk(inputs: [Text], edit pace: Pace) -> List<Entry> {
   }
 
   entries
+}
+
+// Returns the names in a folder that are kept, sorted. Links can lead to it again by a path that
+// keeps more, so `earlier` has the scopes in which it has been listed. Their files aren't repeated.
+fn newly_kept_names(
+  folder: Str,
+  exclusions: Exclusions,
+  edit earlier: List<Scope>,
+  edit pace: Pace,
+) -> List<Text> {
+  scope = exclusions.scope_of(folder)
+  if earlier.any(seen => exclusions.covers(seen, scope)) { return [] }
+
+  var kept = List<Text>()
+  for_each_name(folder, entry => {
+    pace.step()
+    name = entry.name
+    var kind = entry.kind
+    if kind is :unknown {
+      if exclusions.leaves_out(scope, name, true) and exclusions.leaves_out(scope, name, false) {
+        return
+      }
+
+      kind = look_up("{folder}/{entry.text()}", follow: false)?.kind else return
+    }
+
+    if exclusions.leaves_out(scope, name, kind is :folder) { return }
+    if kind is :file and earlier.any(seen => not exclusions.leaves_out(seen, name, false)) {
+      return
+    }
+
+    kept.push(entry.text())
+  }) catch io.Error { reason: :missing | :not_folder, .. } {
+    return []  // It has just been removed, and the next survey will differ.
+  }
+
+  earlier.push(scope)
+  kept.sorted()
+}
+
+// Unlike `io.list`, this learns each name's kind without looking it up, which could hang or fail.
+// It also reads a few at a time, so that millions which are left out don't look like a hold-up.
+fn for_each_name(path: Str, visit: fn(unix.Entry) fails io.Error) {
+  folder = io.Folder.open_to_read(path_of(path))
+  var is_first = true
+  loop {
+    match FileInfo.read_names(folder.handle, is_first) {
+      :ok([]) => return
+      :ok(entries) => for entry in entries { visit(entry) }
+      :failed(reason) => fail io.error(path_of(path), reason)
+    }
+
+    is_first = false
+  }
 }
 
 // Returns none if nothing is there, as when the path goes through a link that leads nowhere.
@@ -193,9 +283,11 @@ fn has_bad_link(path: Str) -> Bool {
   false
 }
 
-fn stamp_of(metadata: unix.Metadata) -> Stamp {
-  unix.Metadata { device, inode, mode, size, modified, changed, .. } = metadata
-  Stamp { device, inode, mode, size, modified, changed }
+fn stamp_of(metadata: unix.Metadata, counts_folder_writes: Bool) -> Stamp {
+  unix.Metadata { kind, device, inode, mode, user, group, size, modified, changed, .. } = metadata
+  counts = counts_folder_writes or kind is not :folder
+  writes = if counts { Writes { size, modified, changed } } else { none }
+  Stamp { device, inode, mode, user, group, writes }
 }
 
 fn digest(files: Survey, edit pace: Pace) -> Fingerprint {

@@ -20,9 +20,14 @@ pub data Job {
   variables: Map<VariableName, Word> = Map(),
   // Files and folders, named from `folder`.
   inputs: List<Word> = [],
+  // Patterns for what to leave out below the inputs, in which the last match decides.
+  exclude: List<Word> = [],
 }
 
-pub Job is Json
+// A daemon from before an option was added can still read a job that doesn't use it.
+pub Job is Json { omits_defaults = true }
+
+pub fn Job.has_exclusions(self) -> Bool { not @exclude.is_empty() }
 
 // Returns the job with its inputs as sorted absolute paths, so that neither their order nor a
 // leading ./ keeps two callers apart. `real_folder` is its folder with the links resolved.
@@ -35,11 +40,12 @@ pub fn Job.normalized(self, real_folder: AbsolutePath) -> Job {
   Job { ..self, folder: real_folder, inputs }
 }
 
-// Whether `job` is what a caller meant by `asked`: the same command and variables, in the real
-// folder, with every input that it named and no others.
+// Whether `job` is what a caller meant by `asked`: the same command, variables and patterns, in the
+// real folder, with every input that it named and no others.
 pub spec fn stands_for(job: Job, asked: Job, real_folder: Str) -> Bool {
   job.command == asked.command
     and identical(job.variables, asked.variables)
+    and job.exclude == asked.exclude
     and job.folder == real_folder
     and (every name in asked.inputs { job.inputs.has(absolute(real_folder, name)) })
     and (every path in job.inputs {

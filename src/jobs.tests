@@ -25,6 +25,10 @@ test "the order of variables doesn't matter, but their values do" {
   expect job != Job { ..job, variables: Map.of_pairs([("A", "2"), ("B", "")]) }
 }
 
+test "a job that leaves nothing out is sent as an older daemon expects" {
+  expect not json.encode(Job { command: ["make"], folder: "/" }).contains("exclude")
+}
+
 test "a job that no program could be given isn't read" {
   text = each(
     `{"command":[],"folder":"/"}`,

@@ -37,6 +37,7 @@ data Run {
   folder: Word = ".",        // where to run the command
   variables: List<Binding>,  // give it this variable, besides PATH and HOME
   inputs: List<Word>,        // a file or folder that it reads, named from its folder
+  exclude: List<Word>,       // leave this out of the input folders, as a .gitignore would
   timeout: Timeout?,         // leave after this long, as in 30s, and exit with 124
   program: Word,
   arguments: cli.Rest,
@@ -53,6 +54,7 @@ Run is cli.Cli {
   folder as "-C --folder FOLDER"
   variables as "-e --env NAME[=VALUE]"
   inputs as "-i --input PATH"
+  exclude as "-x --exclude PATTERN"
   timeout as "-t --timeout DURATION"
   program as "PROGRAM"
   arguments as "ARGUMENT"
@@ -115,6 +117,7 @@ fn job_of(options: Run) -> Job {
   claim if succeeds {
     result.command == [options.program] + options.arguments.texts()
       and result.inputs == options.inputs
+      and result.exclude == options.exclude
       and inputs.real_folder(options.folder) returned result.folder
   }
 
@@ -125,6 +128,7 @@ fn job_of(options: Run) -> Job {
     folder: cores.without_blocking(() => inputs.real_folder(options.folder)),
     variables: environment(options.variables),
     inputs: options.inputs,
+    exclude: options.exclude,
   }
 }
 

@@ -139,6 +139,7 @@ table Second       | line: Str                          | joins: Bool {
   other_argument   | "CC=gcc run -e CC check -e"        | false
   other_folder     | "CC=gcc run -e CC -C /tmp check"   | false
   other_inputs     | "CC=gcc run -e CC -i a.c check"    | false
+  other_patterns   | "CC=gcc run -e CC -x a.o check"    | false
 }
 
 test "a caller joins only if it asks for the same thing" {
@@ -147,6 +148,32 @@ test "a caller joins only if it asks for the same thing" {
     first = start_command("CC=gcc run -e CC check")
     expect run_command(second.line) == whole and result_of(first) == whole
     expect commands().size == if second.joins { 1 } else { 2 }
+  })
+}
+
+test "callers share only if they gave the same patterns in the same order, on the socket too" {
+  with_daemon(_ => {
+    lines = ["-x *.o", "-x *.o -x *.a", "-x *.a -x *.o", "--exclude *.o -x *.a"]
+    for line in lines { _ = start_command("run -i . {line} check") }
+    wait(1s)
+    write_file("a.o", "")
+    reply = ask(
+      `{"job":{"command":["check"],"folder":"/here","inputs":["."],"exclude":["*.o"],`
+        + `"variables":{"PATH":"/bin","HOME":"/home/ann"}}}`
+    )
+
+    expect reply.ends_with(wire.ending_frame(:exited(3))) and commands().size == 3
+  })
+}
+
+test "a bad pattern is quoted, and runs nothing" {
+  with_daemon(_ => {
+    expect run_command("run -i . -x a[b check") == CommandResult {
+      exit_code: 125,
+      stderr: "joinrun: the pattern \"a[b\" has an unclosed [\n",
+    }
+
+    expect commands().is_empty()
   })
 }
 

@@ -1,0 +1,133 @@
+// What a fingerprint covers when a job leaves paths out.
+import file_details
+import io
+import system { FakeDisk }
+import unix
+import ./inputs { BadPattern, path_of, record }
+import ./jobs { Fingerprint, Job, Word }
+
+with Fs, Disk, FileInfo, FileControl = FakeDisk.new()
+
+fn leaving_out(exclude: List<Word>, inputs: List<Word> = ["."]) -> Job {
+  Job { command: ["check"], folder: "/here", inputs, exclude }
+}
+
+fn write(name: Str, text: Str = "two") {
+  Fs.time += 1_000_000_000
+  io.make_folders(path_of("./{name}".cut_last('/').0))
+  io.save(path_of(name), text)
+}
+
+fn set_up(names: [Str]) {
+  for name in names { write(name, "one") }
+}
+
+fn link(name: Str, target: Str) { file_details.make_symlink(path_of(target), path_of(name)) }
+
+fn fingerprint_of(job: Job) -> Fingerprint {
+  record(job).fingerprint else panic("nothing is changing")
+}
+
+fn notices<E>(job: Job, change: fn() fails E) -> Bool {
+  before = fingerprint_of(job)
+  Fs.time += 1_000_000_000
+  change()
+  fingerprint_of(job) != before
+}
+
+fn compares(job: Job, name: Str) -> Bool { notices(job, () => write(name)) }
+
+test "what a command writes among its inputs can be left out" {
+  set_up(["m.c"])
+  job = leaving_out(["__pycache__/", "*.o"])
+  expect not compares(job, "__pycache__/a") and not compares(job, "m.o")
+  expect not notices(job, () => io.remove_tree("__pycache__"))
+  expect compares(job, "m.c")
+  expect compares(leaving_out([]), "m.o")
+}
+
+test "a named path is always kept, but a ! can't keep what's in a folder that's left out" {
+  set_up(["build/a.o", "build/config.h"])
+  named = leaving_out(["build"], [".", "build/config.h"])
+  expect not compares(named, "build/a.o") and compares(named, "build/config.h")
+  expect not compares(
+    leaving_out(["build", "!build/config.h"]),
+    each("build/a.o", "build/config.h"),
+  )
+
+  folder = leaving_out([each("build", "/build/"), "*.o"], [".", "build"])
+  expect not compares(folder, "build/a.o") and compares(folder, "build/config.h")
+  expect compares(leaving_out(["*.o"], ["build/a.o"]), "build/a.o")
+}
+
+test "a file is compared if any path to it is kept" {
+  set_up(["gen/a.c"])
+  job = leaving_out(["gen/*.c"])
+  expect not compares(job, "gen/a.c")
+  (name, target) = each(("alias", "gen"), ("lib", "gen"), ("self", "."), ("a.c", "gen/a.c"))
+  link(name, target)
+  expect compares(job, "gen/a.c")
+}
+
+test "a pattern for folders doesn't match a link to one" {
+  set_up(["build/a"])
+  expect not compares(leaving_out(["build/", "out/"]), "build/a")
+  link("out", "build")
+  expect compares(leaving_out(["build/", "out/"]), "build/a")
+  expect not compares(leaving_out(["build/", "out"]), "build/a")
+}
+
+test "a tied pattern only applies below the job's folder, however that's reached" {
+  set_up(["sub/a", "a"])
+  job = Job { ..leaving_out(["/a"], [each("/here", "/")]), folder: "/here/sub" }
+  expect not compares(job, "sub/a") and compares(job, "a")
+  expect compares(Job { ..job, inputs: [".."] }, "sub/a")
+  expect not compares(Job { ..job, inputs: [".."], exclude: ["a"] }, "sub/a")
+  expect compares(Job { ..job, inputs: ["/here", ".."], exclude: ["a", "!/a"] }, "sub/a")
+}
+
+test "a folder's times don't count, but a new folder does, and so do its mode and owner" {
+  set_up(["src/a"])
+  link("alias", "src")
+  job = leaving_out(["*.swp"], [each(".", "src", "alias")])
+  expect not notices(job, () => {
+    write("src/note.txt")
+    io.remove("src/note.txt")
+  })
+
+  expect notices(job, () => io.make_folders("src/new"))
+  expect notices(job, () => file_details.chmod("src", 0o700))
+  expect notices(job, () => file_details.chown("src", 1234, none))
+}
+
+test "what's left out can't get a caller refused" {
+  set_up(["vendor/a", "secret"])
+  for path in ["vendor", "secret"] { file_details.chmod(path_of(path), 0) }
+  expect record(leaving_out(["vendor/", "secret"])).fingerprint is not none
+  expect record(leaving_out([each("vendor/", "secret")])) fails io.Error { reason: :denied, .. }
+}
+
+test "a listing that has no kinds, or old ones, leaves out the same" {
+  set_up(["build/a", "b", "c.o"])
+  file_details.chmod("build", 0)
+  job = leaving_out(["b*/", "*.o"])
+  expected = record(job)
+  listing = ["c.o", "build.gone", "build", "b"].map(name => {
+    unix.Entry { name: copy name.bytes, kind: :unknown }
+  })
+
+  for _ in 0..2 {
+    FileInfo.read_names.answer_next(:ok(listing))
+    FileInfo.read_names.answer_next(:ok([]))
+  }
+
+  expect record(job) == expected
+  FileInfo.read_names.answer_next(:ok([unix.Entry { name: copy "build".bytes, kind: :file }]))
+  FileInfo.read_names.answer_next(:ok([]))
+  expect record(job).fingerprint is none
+}
+
+test "a bad pattern is refused, even with no inputs" {
+  pattern = each("", "a[b", `a\`)
+  expect record(leaving_out(["*.o", pattern], [])) fails BadPattern { pattern, .. }
+}
