@@ -41,7 +41,14 @@ data Entry {
   is_file: Bool,
 }
 
-data Survey { folder_device: Int, folder_inode: Int, entries: List<Entry> }
+data Survey {
+  folder_device: Int,
+  folder_inode: Int,
+  // What the files of patterns held just before the walk. It's here so that two surveys differ if
+  // one of them went by patterns that were about to change.
+  pattern_files: List<List<u8>>,
+  entries: List<Entry>,
+}
 
 Survey is Json
 
@@ -128,9 +135,9 @@ pub fn real_folder(name: Str) -> AbsolutePath {
 pub fn path_of(text: Str) -> Path { system.any_path(text) }
 
 fn survey(job: Job, edit pace: Pace) -> Survey {
-  // No input is left out, even if it's missing.
+  // No named input or file of patterns is left out, even if it's missing or a pattern matches it.
   claim if succeeds {
-    every input in job.inputs {
+    every input in job.inputs + job.exclude_from {
       any entry in result.entries { entry.path == input }
     }
   }
@@ -138,23 +145,43 @@ fn survey(job: Job, edit pace: Pace) -> Survey {
   path = path_of(job.folder)
   folder = file_details.metadata(path, true) else fail io.error(path, :missing)
   if folder.kind is not :folder { fail io.error(path, :not_folder) }
-  Survey {
-    folder_device: folder.device,
-    folder_inode: folder.inode,
-    entries: walk(job.inputs, exclusions_of(job), edit pace),
+  var pattern_files = List<List<u8>>()
+  for name in job.exclude_from {
+    pace.step()
+    pattern_files.push(read_pattern_file(name))
+  }
+
+  entries = walk(job.inputs + job.exclude_from, exclusions_of(job, pattern_files), edit pace)
+  Survey { folder_device: folder.device, folder_inode: folder.inode, pattern_files, entries }
+}
+
+fn read_pattern_file(name: Str) -> List<u8> {
+  if look_up(name, follow: true) is none { return [] }
+
+  // If it has just been removed or is being rewritten, the next survey will differ.
+  file_details.open_regular_file(path_of(name)).read_all() catch io.Error {
+    reason: :missing | :changed,
+    ..,
+  } {
+    []
   }
 }
 
-fn exclusions_of(job: Job) -> Exclusions? {
+fn exclusions_of(job: Job, pattern_files: [List<u8>]) -> Exclusions? {
   if not job.has_exclusions() { return none }
   var exclusions = Exclusions.new(job.folder)
-  for text in job.exclude {
-    exclusions.add(patterns.parse(system.raw_name_bytes(text)) catch fault {
-      fail BadPattern { pattern: text, fault }
-    })
+  for file in pattern_files {
+    for line in patterns.lines_of(file) { exclusions.add(parse_pattern(line)) }
   }
 
+  for text in job.exclude { exclusions.add(parse_pattern(system.raw_name_bytes(text))) }
   exclusions
+}
+
+fn parse_pattern(line: [u8]) -> patterns.Pattern {
+  patterns.parse(line) catch fault {
+    fail BadPattern { pattern: system.decode_file_name(line), fault }
+  }
 }
 
 // Lists the inputs and everything that's kept below them. It follows links, as the command would.

@@ -22,22 +22,26 @@ pub data Job {
   inputs: List<Word> = [],
   // Patterns for what to leave out below the inputs, in which the last match decides.
   exclude: List<Word> = [],
+  // Files of patterns that come before those, named from `folder`. They're inputs too.
+  exclude_from: List<Word> = [],
 }
 
 // A daemon from before an option was added can still read a job that doesn't use it.
 pub Job is Json { omits_defaults = true }
 
-pub fn Job.has_exclusions(self) -> Bool { not @exclude.is_empty() }
+pub fn Job.has_exclusions(self) -> Bool { not @exclude.is_empty() or not @exclude_from.is_empty() }
 
 // Returns the job with its inputs as sorted absolute paths, so that neither their order nor a
-// leading ./ keeps two callers apart. `real_folder` is its folder with the links resolved.
+// leading ./ keeps two callers apart. Its files of patterns are absolute too, but keep their order.
+// `real_folder` is its folder with the links resolved.
 pub fn Job.normalized(self, real_folder: AbsolutePath) -> Job {
   claim stands_for(result, self, real_folder)
 
   var inputs: List<Word> = @inputs.map(input => absolute(real_folder, input))
   inputs.sort()
   inputs.dedup()
-  Job { ..self, folder: real_folder, inputs }
+  exclude_from: List<Word> = @exclude_from.map(file => absolute(real_folder, file))
+  Job { ..self, folder: real_folder, inputs, exclude_from }
 }
 
 // Whether `job` is what a caller meant by `asked`: the same command, variables and patterns, in the
@@ -46,6 +50,7 @@ pub spec fn stands_for(job: Job, asked: Job, real_folder: Str) -> Bool {
   job.command == asked.command
     and identical(job.variables, asked.variables)
     and job.exclude == asked.exclude
+    and job.exclude_from == asked.exclude_from.map(file => absolute(real_folder, file))
     and job.folder == real_folder
     and (every name in asked.inputs { job.inputs.has(absolute(real_folder, name)) })
     and (every path in job.inputs {

@@ -18,6 +18,11 @@ test "the order and spelling of inputs don't matter" {
   expect one.normalized("/work").inputs == ["/work/a", "/work/b"]
 }
 
+test "files of patterns keep their order, but not their spelling" {
+  job = Job { command: ["make"], folder: "/work", exclude_from: ["b", "./a", "/work/b"] }
+  expect job.normalized("/work").exclude_from == ["/work/b", "/work/a", "/work/b"]
+}
+
 test "the order of variables doesn't matter, but their values do" {
   job = json.decode<Job>(`{"command":["make"],"folder":"/","variables":{"A":"1","B":""}}`)
   expect job == Job { ..job, variables: Map.of_pairs([("B", ""), ("A", "1")]) }

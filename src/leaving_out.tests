@@ -131,3 +131,52 @@ test "a bad pattern is refused, even with no inputs" {
   pattern = each("", "a[b", `a\`)
   expect record(leaving_out(["*.o", pattern], [])) fails BadPattern { pattern, .. }
 }
+
+fn with_files(exclude_from: List<Word>, exclude: List<Word> = []) -> Job {
+  Job { ..leaving_out(exclude), exclude_from }
+}
+
+test "a project's .gitignore says what to leave out, and each -x comes after it" {
+  set_up([".git/index", "build/a", "src/build/a", "src/x.log", "src/keep.log"])
+  write(".gitignore", "# built\n/build/\n*.log\n!keep.log\n")
+  job = with_files([".gitignore"], [".git"])
+  expect not compares(with_files([".gitignore"], [".git", "keep.log"]), "src/keep.log")
+  expect not compares(job, each(".git/index", "build/a", "src/x.log"))
+  expect compares(job, each("src/build/a", "src/keep.log", ".gitignore"))
+}
+
+test "files count in the order given, and from the job's folder wherever they are" {
+  set_up(["a", "rules/a"])
+  write("rules/drop", "/a")
+  write("rules/keep", "!a")
+  expect not compares(with_files(["rules/keep", "rules/drop"]), "a")
+  expect compares(with_files(["rules/drop", "rules/keep"]), "a")
+  expect compares(with_files(["rules/drop"]), "rules/a")
+}
+
+test "a file of patterns is an input, even if it's missing or matches" {
+  write("rules", "*")
+  link("dangling", "nothing")
+  link("loop", "loop")
+  job = with_files(["rules", "absent", "dangling", "loop", "rules/below"], ["*"])
+  expect not compares(job, "other")
+  expect notices(job, () => write(each("rules", "absent", "nothing"), "*"))
+}
+
+test "a missing file of patterns still keeps a folder's times from counting" {
+  expect not notices(with_files(["nothing"]), () => {
+    write("note.txt")
+    io.remove("note.txt")
+  })
+}
+
+test "a file of patterns that can't be used is refused" {
+  set_up(["src/a", "secret"])
+  write("bad", "# [\n*.o\na[b\n")
+  file_details.chmod("secret", 0)
+  file_details.make_pipe("pipe", 0o600)
+  expect record(with_files(["bad"], ["*"])) fails BadPattern { pattern: "a[b", .. }
+  expect record(with_files(["src"], ["*"])) fails io.Error { reason: :is_folder, .. }
+  expect record(with_files(["pipe"], ["*"])) fails io.Error { reason: :not_file, .. }
+  expect record(with_files(["secret"], ["*"])) fails io.Error { reason: :denied, .. }
+}

@@ -38,6 +38,7 @@ data Run {
   variables: List<Binding>,  // give it this variable, besides PATH and HOME
   inputs: List<Word>,        // a file or folder that it reads, named from its folder
   exclude: List<Word>,       // leave this out of the input folders, as a .gitignore would
+  exclude_from: List<Word>,  // take such patterns from this file, named from its folder
   timeout: Timeout?,         // leave after this long, as in 30s, and exit with 124
   program: Word,
   arguments: cli.Rest,
@@ -55,6 +56,7 @@ Run is cli.Cli {
   variables as "-e --env NAME[=VALUE]"
   inputs as "-i --input PATH"
   exclude as "-x --exclude PATTERN"
+  exclude_from as "-X --exclude-from FILE"
   timeout as "-t --timeout DURATION"
   program as "PROGRAM"
   arguments as "ARGUMENT"
@@ -118,6 +120,7 @@ fn job_of(options: Run) -> Job {
     result.command == [options.program] + options.arguments.texts()
       and result.inputs == options.inputs
       and result.exclude == options.exclude
+      and result.exclude_from == options.exclude_from
       and inputs.real_folder(options.folder) returned result.folder
   }
 
@@ -129,6 +132,7 @@ fn job_of(options: Run) -> Job {
     variables: environment(options.variables),
     inputs: options.inputs,
     exclude: options.exclude,
+    exclude_from: options.exclude_from,
   }
 }
 

@@ -140,6 +140,7 @@ table Second       | line: Str                          | joins: Bool {
   other_folder     | "CC=gcc run -e CC -C /tmp check"   | false
   other_inputs     | "CC=gcc run -e CC -i a.c check"    | false
   other_patterns   | "CC=gcc run -e CC -x a.o check"    | false
+  pattern_file     | "CC=gcc run -e CC -X none check"   | false
 }
 
 test "a caller joins only if it asks for the same thing" {
