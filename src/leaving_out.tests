@@ -1,5 +1,6 @@
 // What a fingerprint covers when a job leaves paths out.
 import file_details
+import glob
 import io
 import system { FakeDisk }
 import unix
@@ -179,4 +180,65 @@ test "a file of patterns that can't be used is refused" {
   expect record(with_files(["src"], ["*"])) fails io.Error { reason: :is_folder, .. }
   expect record(with_files(["pipe"], ["*"])) fails io.Error { reason: :not_file, .. }
   expect record(with_files(["secret"], ["*"])) fails io.Error { reason: :denied, .. }
+}
+
+const folders: [Str] = ["/here", "/here/a", "/here/b", "/here/a/b"]
+
+// Each folder holds the file f, and may get links named a and b.
+table Name | text: Str {
+  a        | "a"
+  b        | "b"
+  f        | "f"
+  star     | "*"
+  folders  | "**"
+}
+
+type Folder = Int where 0 <= it < 4
+data Link { from: Folder, is_named_a: Bool, to: Folder }
+type Links = List<Link> where it.size <= 3
+type Names = List<Name> where 1 <= it.size <= 3
+data Line { keeps: Bool, is_rooted: Bool, names: Names, only_folders: Bool }
+type Lines = List<Line> where 1 <= it.size <= 4
+
+fn Line.text(self) -> Text {
+  names = @names.map(name => name.text).join("/")
+  start = (if @keeps { "!" } else { "" }) + if @is_rooted { "/" } else { "" }
+  start + names + if @only_folders { "/" } else { "" }
+}
+
+// Tries every path of up to `depth` more names, and adds the real paths of the files that it keeps.
+fn add_kept(rules: glob.Gitignore, above: Str, depth: Int, edit kept: Set<Text>) {
+  if depth == 0 { return }
+  for entry in io.list(path_of("./{above}")) {
+    path = above + entry.name
+    if rules.last_match(path, entry.stat.kind is :folder) is :ignored { continue }
+    if entry.name == "f" {
+      kept.add(io.real_path(path_of(path)))
+    } else {
+      add_kept(rules, "{path}/", depth - 1, edit kept)
+    }
+  }
+}
+
+test "a file is compared exactly if a plain search finds a kept path" (lines: Lines, links: Links) {
+  for folder in reverse folders { write("{folder}/f".trim_prefix("/here/")) }
+  for Link { from, is_named_a, to } in links {
+    name = folders[from] + if is_named_a { "/a" } else { "/b" }
+    if not io.exists(path_of(name)) { link(name, folders[to]) }
+  }
+
+  exclude: List<Word> = lines.map(line => line.text())
+  var kept = Set<Text>()
+  add_kept(glob.parse_gitignore(exclude.join("\n")), "", 9, edit kept)
+  for folder in folders {
+    file = "{folder}/f"
+    expect compares(leaving_out(exclude), file.trim_prefix("/here/")) == kept.has(file)
+  }
+}
+
+test "links that loop don't multiply the work, however many patterns name them" {
+  set_up(["a.c", "a.o"])
+  for n in 0..50 { link("link{n}", ".") }
+  job = leaving_out(List.filled_by(50, n => "**/link{n}/**/*.o") + ["/a.o"])
+  expect not compares(job, "a.o") and compares(job, "a.c")
 }

@@ -14,6 +14,7 @@ table Stuck | options: Str            | stalled: Str {
   folder_of | "-i mount"              | "mount"
   below     | "-i free -i mount"      | "mount/deep/b"
   both      | "-C mount/deep -i ../a" | "mount"
+  patterns  | "-X mount/a"            | "mount/a"
 }
 
 // Starts a daemon that has room for three runs.
@@ -41,6 +42,7 @@ fn has_started(program: Str) -> Bool { Exec.calls.any(call => call[0] == program
 
 fn check_that_others_are_served() {
   expect run_command("run -t 1s -i free quick") == CommandResult { stdout: "ok" }
+  expect run_command("run -t 1s -i . -x mount/ quick") == CommandResult { stdout: "ok" }
 }
 
 test "whatever is stuck, others are served, get their output and can stop their commands" {
