@@ -86,6 +86,12 @@ class HungFolder(DaemonTest):
             first.kill()
             late.kill()
 
+    def test_a_caller_who_leaves_it_out_never_touches_it(self):
+        with Hang("the-mount") as hang:
+            for pattern in ["the-mount", "the-mount/"]:
+                caller = self.shell("echo ok", "-t", "3s", "-i", ".", "-x", pattern)
+                self.assertEqual((finish(caller), hang.threads), ((0, b"ok\n", b""), []))
+
     def test_callers_who_have_left_keep_no_files_or_processes(self):
         def usage():
             tasks = f"/proc/{self.daemon.pid}/task"

@@ -1,0 +1,158 @@
+#!/usr/bin/env python3
+"""Leaving paths out with -x and -X, on real files, with git to say what patterns mean."""
+import fcntl
+import itertools
+import os
+import random
+import signal
+import subprocess
+import sys
+import time
+import unittest
+
+from harness import HOLD, DaemonTest, ending, finish, wait_for
+
+# The system sends this to ask for a lease back.
+signal.signal(signal.SIGIO, lambda *_: None)
+
+CHURN = """
+import os
+while True:
+    open(".a.swp", "w").close()
+    os.mkdir("tmp")
+    os.remove(".a.swp")
+    os.rmdir("tmp")
+"""
+
+
+class Excluding(DaemonTest):
+    def write(self, *names, text="new"):
+        for name in names:
+            path = self.work / name
+            path.parent.mkdir(parents=True, exist_ok=True)
+            path.write_text(text)
+
+    def git(self, *arguments, **how):
+        return subprocess.run(["git", *arguments], cwd=self.work, env=self.env, capture_output=True, **how)
+
+    def shares(self, options, between, prelude=""):
+        """Whether two callers get one run, if `between` is called, or names a file to write, between them."""
+        def ask():
+            caller = self.shell(f"{prelude}echo $$; {HOLD}", *options.split())
+            return caller, int(caller.stdout.readline())
+
+        first, pid = ask()
+        between() if callable(between) else self.write(between, text=str(pid))
+        second, other_pid = ask()
+        for caller in [first, second]:
+            caller.kill()
+            finish(caller)
+        wait_for(lambda: not os.path.exists(f"/proc/{pid}") and not os.path.exists(f"/proc/{other_pid}"))
+        return pid == other_pid
+
+    def test_a_command_that_writes_among_its_inputs(self):
+        self.write("m.c")
+        prelude = "mkdir -p __pycache__; touch __pycache__/a m.o; "
+        self.assertTrue(self.shares("-i . -x __pycache__/ -x *.o", lambda: None, prelude))
+        self.assertFalse(self.shares("-i . -x __pycache__/ -x *.o", "m.c", prelude))
+        self.assertFalse(self.shares("-i .", lambda: None, prelude))
+
+    def test_a_git_project(self):
+        self.write("build/a", "src/build/a", "src/x.log", "src/keep.log")
+        self.write(".gitignore", text="# built\n/build/\n*.log\n!keep.log\n")
+        self.git("init", check=True)
+        self.git("add", ".", check=True)
+        options = "-i . -X .gitignore -x .git"
+        for between in [lambda: self.git("status", check=True), "build/a", "src/x.log"]:
+            self.assertTrue(self.shares(options, between), between)
+        self.assertTrue(self.shares(f"-x keep.log {options}", "src/keep.log"))
+        for between in ["src/build/a", "src/keep.log", ".gitignore"]:
+            self.assertFalse(self.shares(options, between), between)
+
+    def test_left_out_paths_that_come_and_go_do_not_part_a_crowd(self):
+        self.write(*(f"{n}.c" for n in range(100)))
+        churn = self.enterContext(subprocess.Popen([sys.executable, "-c", CHURN], cwd=self.work))
+        self.addCleanup(churn.kill)
+        wait_for((self.work / ".a.swp").exists)
+        callers = [self.shell(f"echo $$; {HOLD}", "-i", ".", "-x", "*.swp", "-x", "tmp/") for _ in range(20)]
+        self.assertEqual(len({int(caller.stdout.readline()) for caller in callers}), 1)
+
+    def test_a_file_that_comes_and_goes_is_no_change_but_a_new_folder_is(self):
+        note = self.work / "note.txt"
+        self.assertTrue(self.shares("-i . -x *.swp", lambda: (note.touch(), note.unlink())))
+        self.assertFalse(self.shares("-i . -x *.swp", (self.work / "new").mkdir))
+
+    def test_a_stuck_file_of_patterns_holds_up_only_its_caller(self):
+        self.write("vendor/held")
+        with (self.work / "vendor/held").open() as file:
+            fcntl.fcntl(file, fcntl.F_SETLEASE, fcntl.F_WRLCK)
+            stuck = self.shell("echo ran", "-X", "vendor/held", "-t", "2s")
+            wait_for(lambda: fcntl.fcntl(file, fcntl.F_GETLEASE) != fcntl.F_WRLCK)
+            other = self.shell("echo ok", "-i", ".", "-x", "vendor", "-t", "1s")
+            self.assertEqual(finish(other), (0, b"ok\n", b""))
+            self.assertEqual(finish(stuck)[:2], (124, b""))
+
+    def test_what_is_refused_and_what_is_not(self):
+        self.write("src/a", "a" * 200)
+        self.write("bad", text="a[b\n")
+        for option, value, message in [
+            ("-x", "a[b", '"a[b"'), ("-X", "bad", '"a[b"'), ("-x", "a\\", '"a\\"'), ("-x", "", '""'),
+            ("-X", "src", "folder"), ("-X", "/dev/zero", "/dev/zero"),
+        ]:
+            code, output, errors = finish(self.shell("echo ran", "-i", ".", option, value))
+            self.assertEqual((code, output), (125, b""))
+            self.assertIn(message, errors.decode())
+        self.assertIn("a[b", ending(self.connect(command=["true"], exclude_from=["bad"]))["failed"])
+        self.assertEqual(self.starts(), 0)
+        for option in [["--exclude-from", "nothing"], ["-x", "*a" * 10 + "*b"]]:
+            self.assertEqual(finish(self.shell("echo ran", "-i", ".", "-t", "1s", *option)), (0, b"ran\n", b""))
+
+    def test_patterns_mean_what_they_do_to_git(self):
+        names = ["a", "b", "ab", ".a", "a ", "-", "]", "é", os.fsdecode(b"\xff")]
+        files = [f"{folder}{name}" for folder in ["", "c/", "c/d/", "d/c/"] for name in names]
+        self.write(*files)
+        self.git("init", check=True)
+        globs = names + [
+            "c", "d", "*", "**", "?", "??", "a*", "*b", "[a-c]", "[!a]", "[]-]", "[[:alpha:]]", "[a/c]", "a\\ "]
+
+        def ask():
+            caller = self.connect(
+                command=["/bin/sh", "-c", "echo $$; exec /bin/sleep 100"],
+                inputs=["."], exclude_from=[".gitignore"], exclude=[".git"])
+            return caller, int(caller.recv(100)[5:])
+
+        rng = random.Random(1)
+        for _ in range(40):
+            lines = [
+                rng.choice(["", "", "!"]) + rng.choice(["", "", "/", "**/", "c/", "*/"])
+                + "/".join(rng.choices(globs, k=rng.choice([1, 1, 2]))) + rng.choice(["", "", "", "/", " ", "\r"])
+                for _ in range(6)]
+            (self.work / ".gitignore").write_bytes(os.fsencode("\n".join(lines)))
+            listed = self.git("ls-files", "-z", "--others", "--exclude-standard", check=True).stdout
+            kept = set(os.fsdecode(listed).split("\0")) & set(files)
+            caller, pid = ask()
+            for name in files:
+                self.write(name)
+                with caller:
+                    caller, next_pid = ask()
+                self.assertEqual(next_pid != pid, name in kept, (lines, name))
+                pid = next_pid
+            caller.close()
+
+    def test_many_patterns_at_most_double_the_time_and_what_is_left_out_takes_none(self):
+        for folder, n in itertools.product(range(2000), range(25)):
+            self.write(f"vendor/package{folder // 50}/module{folder}/some_source_file_{n}.c")
+        kinds = ["*.ext{}", "name{}", "/build{}/", "**/cache{}/*.tmp", "vendor/**/out{}", "*draft{}*", "[Tt]mp{}?"]
+        patterns = [f"--exclude={kinds[n % len(kinds)].format(n)}" for n in range(200)]
+
+        def seconds(*options):
+            began = time.monotonic()
+            self.assertEqual(finish(self.shell("echo ok", "-i", ".", *options)), (0, b"ok\n", b""))
+            return time.monotonic() - began
+
+        plain, filtered = map(min, zip(*[(seconds(), seconds(*patterns)) for _ in range(3)]))
+        self.assertLess(filtered, 2 * plain)
+        self.assertLess(seconds("-x", "vendor"), plain / 4)
+
+
+unittest.main()
