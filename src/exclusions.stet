@@ -48,6 +48,14 @@ pub fn Exclusions.scope_of(self, path: Str) -> Scope {
   Scope { steps, is_above: folder != @folder and @folder.starts_with(folder) }
 }
 
+// Gives what `scope_of` does, but sooner, from the scope of the folder that `path` was listed in.
+pub fn Exclusions.scope_below(self, above: Scope, path: Str) -> Scope {
+  if above.is_above { return @scope_of(path) }
+  Scope { steps: @steps_below(above.steps, last_name(path)), is_above: false }
+}
+
+pub fn last_name(path: Str) -> List<u8> { system.raw_name_bytes(path.cut_last('/').1 else path) }
+
 fn Exclusions.steps_below(self, steps: BitSet, name: [u8]) -> BitSet {
   var below = BitSet.new()
   for at in steps.iter() {
@@ -71,12 +79,6 @@ pub fn Exclusions.leaves_out(self, scope: Scope, name: [u8], is_folder: Bool) ->
   }
 
   is_left_out
-}
-
-// The same for a folder's absolute path.
-pub fn Exclusions.leaves_out_folder(self, path: Str) -> Bool {
-  (above, some(name)) = path.cut_last('/') else panic("the path is absolute")
-  @leaves_out(@scope_of(above), system.raw_name_bytes(name), true)
 }
 
 // True only if all that `other` keeps below a folder, at any depth, `scope` keeps too. Every scope

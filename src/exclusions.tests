@@ -79,6 +79,17 @@ test "a path is decided as it is by lib/glob" (lines: List<Line>) {
   }
 }
 
+test "a scope is the same if it's worked out from the one above" (lines: List<Line>) {
+  exclusions = exclusions_of(text_of(lines), each("/", "/a", "/a/b"))
+  for folder in folders {
+    for name in ["a", "b"] {
+      stepped = exclusions.scope_below(exclusions.scope_of("/{folder}"), "/{folder}{name}")
+      whole = exclusions.scope_of("/{folder}{name}")
+      expect stepped.steps.list() == whole.steps.list() and stepped.is_above == whole.is_above
+    }
+  }
+}
+
 test "a scope that covers another keeps all that it does, at any depth" (lines: List<Line>) {
   exclusions = exclusions_of(text_of(lines), "/a")
   paths = folders.flat_map(folder => names.map(name => folder + name))

@@ -9,7 +9,7 @@ import json { Json }
 import sha256
 import system
 import unix
-import ./exclusions { Exclusions, Scope }
+import ./exclusions { Exclusions, Scope, last_name }
 import ./jobs { AbsolutePath, Fingerprint, Job }
 import ./pace { Pace }
 import ./patterns
@@ -151,7 +151,8 @@ fn survey(job: Job, edit pace: Pace) -> Survey {
     pattern_files.push(read_pattern_file(name))
   }
 
-  entries = walk(job.inputs + job.exclude_from, exclusions_of(job, pattern_files), edit pace)
+  exclusions = exclusions_of(job, pattern_files, edit pace)
+  entries = walk(job.inputs + job.exclude_from, exclusions, edit pace)
   Survey { folder_device: folder.device, folder_inode: folder.inode, pattern_files, entries }
 }
 
@@ -167,11 +168,14 @@ fn read_pattern_file(name: Str) -> List<u8> {
   }
 }
 
-fn exclusions_of(job: Job, pattern_files: [List<u8>]) -> Exclusions? {
+fn exclusions_of(job: Job, pattern_files: [List<u8>], edit pace: Pace) -> Exclusions? {
   if not job.has_exclusions() { return none }
   var exclusions = Exclusions.new(job.folder)
   for file in pattern_files {
-    for line in patterns.lines_of(file) { exclusions.add(parse_pattern(line)) }
+    for line in patterns.lines_of(file) {
+      pace.step()
+      exclusions.add(parse_pattern(line))
+    }
   }
 
   for text in job.exclude { exclusions.add(parse_pattern(system.raw_name_bytes(text))) }
@@ -184,16 +188,24 @@ fn parse_pattern(line: [u8]) -> patterns.Pattern {
   }
 }
 
+// A path that the walk has yet to look up.
+data Pending {
+  path: Text,
+  // The scope of the folder that listed it. It's none for a named input, or if nothing is left out.
+  above: Frozen<Scope>? = none,
+}
+
 // Lists the inputs and everything that's kept below them. It follows links, as the command would.
 fn walk(inputs: [Text], exclusions: Exclusions?, edit pace: Pace) -> List<Entry> {
-  var entries = List<Entry>(), pending = copy inputs, folders_seen = Set<(Int, Int)>()
-  var scopes_seen = Map<(Int, Int), List<Scope>>()
-  while pending.pop() is some(name) {
+  var entries = List<Entry>(), pending = inputs.map(path => Pending { path })
+  var folders_seen = Set<(Int, Int)>(), scopes_seen = Map<(Int, Int), List<Scope>>()
+  while pending.pop() is some(next) {
     invariant every input in inputs {
-      pending.has(input) or any entry in entries { entry.path == input }
+      (any later in pending { later.path == input }) or any entry in entries { entry.path == input }
     }
 
     pace.step()
+    name = next.path
     path = path_of(name)
     link = look_up(name, follow: false)
     is_link = link?.kind is some(:link)
@@ -206,22 +218,20 @@ fn walk(inputs: [Text], exclusions: Exclusions?, edit pace: Pace) -> List<Entry>
     })
 
     found = target else continue
+    id = (found.device, found.inode)
     match found.kind {
       :file => {}
-      :folder => {
-        id = (found.device, found.inode)
-        below = if exclusions is some(rules) {
-          // It may have replaced a file that was kept, since the folder above was listed.
-          if not is_link and rules.leaves_out_folder(name) and not inputs.has(name) { continue }
-          newly_kept_names(name, rules, edit scopes_seen.get_or_insert(id, []), edit pace)
-        } else if folders_seen.add(id) {
-          // If it has just been removed, the next survey will differ.
-          io.list_names(path) catch io.Error { reason: :missing | :not_folder, .. } { [] }
-        } else {
-          continue
+      :folder => if exclusions is some(rules) {
+        scope = Frozen.of(scope_to_enter(rules, next, is_link) else continue)
+        below =
+          newly_kept_names(name, rules, scope, edit scopes_seen.get_or_insert(id, []), edit pace)
+        for child in below {
+          pending.push(Pending { path: path_below(name, child), above: scope })
         }
-
-        for child in below { pending.push("{name.trim_suffix("/")}/{child}") }
+      } else if folders_seen.add(id) {
+        // If it has just been removed, the next survey will differ.
+        below = io.list_names(path) catch io.Error { reason: :missing | :not_folder, .. } { [] }
+        for child in below { pending.push(Pending { path: path_below(name, child) }) }
       }
       // What a pipe or a device will give can't be compared. One that just happens to be in a
       // folder is unlikely to be read.
@@ -232,15 +242,24 @@ fn walk(inputs: [Text], exclusions: Exclusions?, edit pace: Pace) -> List<Entry>
   entries
 }
 
+fn path_below(folder: Str, name: Str) -> Text { "{folder.trim_suffix("/")}/{name}" }
+
+// Returns none for a folder that's left out, but has replaced a kept file since that was listed.
+fn scope_to_enter(exclusions: Exclusions, next: Pending, is_link: Bool) -> Scope? {
+  above = next.above else return exclusions.scope_of(next.path)
+  if not is_link and exclusions.leaves_out(above, last_name(next.path), true) { return none }
+  exclusions.scope_below(above, next.path)
+}
+
 // Returns the names in a folder that are kept, sorted. Links can lead to it again by a path that
 // keeps more, so `earlier` has the scopes in which it has been listed. Their files aren't repeated.
 fn newly_kept_names(
   folder: Str,
   exclusions: Exclusions,
+  scope: Scope,
   edit earlier: List<Scope>,
   edit pace: Pace,
 ) -> List<Text> {
-  scope = exclusions.scope_of(folder)
   if earlier.any(seen => exclusions.covers(seen, scope)) { return [] }
 
   var kept = List<Text>()
@@ -253,7 +272,7 @@ fn newly_kept_names(
         return
       }
 
-      kind = look_up("{folder}/{entry.text()}", follow: false)?.kind else return
+      kind = look_up(path_below(folder, entry.text()), follow: false)?.kind else return
     }
 
     if exclusions.leaves_out(scope, name, kind is :folder) { return }

@@ -173,12 +173,21 @@ pub fn Glob.matches(self, name: [u8]) -> Bool {
   // Whatever is between two stars can go at the first place where it fits.
   var at: Int = @start.size
   for units in @after_stars[..@after_stars.size - 1] {
-    while at + units.size <= end and not fits(units, name, at) { at += 1 }
-    at += units.size
-    if at > end { return false }
+    at = (find(units, name[..end], at) else return false) + units.size
   }
 
   true
+}
+
+fn find(units: [Unit], name: [u8], from: Size) -> Size? {
+  var at = from
+  while at + units.size <= name.size {
+    if units.first() is some(:exactly(byte)) { at += try name[at..].find(byte) }
+    if fits(units, name, at) { return at }
+    at += 1
+  }
+
+  none
 }
 
 fn fits(units: [Unit], name: [u8], at: Size) -> Bool {
