@@ -71,22 +71,57 @@ fn Step.decides(self, name: [u8], is_folder: Bool) -> Bool {
   @is_last and (is_folder or not @only_folders) and @part.glob.matches(name)
 }
 
+spec fn Exclusions.applies(self, scope: Scope, at: Int, name: [u8], is_folder: Bool) -> Bool {
+  scope.steps.has(at)
+    and @steps.get(at) is some(step)
+    and step.is_last
+    and step.part.glob.matches(name)
+    and if step.only_folders { is_folder }
+}
+
 // Whether a name in a folder is left out. A link to a folder isn't one.
 pub fn Exclusions.leaves_out(self, scope: Scope, name: [u8], is_folder: Bool) -> Bool {
-  var is_left_out = false
-  for at in scope.steps.iter() {
-    if @steps[at].decides(name, is_folder) { is_left_out = not @steps[at].keeps }
+  // It's left out exactly if a pattern matches it, and no `!` from there on does.
+  claim result == any at in 0..@steps.size {
+    @applies(scope, at, name, is_folder) and every later in at..@steps.size {
+      not (@steps[later].keeps and @applies(scope, later, name, is_folder))
+    }
   }
 
-  is_left_out
+  for at, step in reverse @steps {
+    invariant every later in at..@steps.size { not @applies(scope, later, name, is_folder) }
+
+    if scope.steps.has(at) and step.decides(name, is_folder) { return not step.keeps }
+  }
+
+  false
 }
 
 // True only if all that `other` keeps below a folder, at any depth, `scope` keeps too. Every scope
 // covers itself unless it's above the job's folder, so a walk that skips those that are covered
 // ends, however its links loop.
 pub fn Exclusions.covers(self, scope: Scope, other: Scope) -> Bool {
-  not scope.is_above
-    and not other.is_above
-    and scope.steps.list().all(at => other.steps.has(at) or @steps[at].keeps)
-    and other.steps.list().all(at => scope.steps.has(at) or not @steps[at].keeps)
+  if scope.is_above or other.is_above { return false }
+
+  // Where they differ, `scope` has to have the steps that keep, and lack those that leave out.
+  for at, step in @steps {
+    if scope.steps.has(at) != other.steps.has(at) and scope.steps.has(at) != step.keeps {
+      return false
+    }
+  }
+
+  true
+}
+
+// A folder that's skipped as covered has no name that only this path to it would have kept.
+pub proof fn covering_loses_no_name(
+  exclusions: Exclusions,
+  scope: Scope,
+  other: Scope,
+  name: [u8],
+  is_folder: Bool,
+) {
+  claim if exclusions.covers(scope, other) and exclusions.leaves_out(scope, name, is_folder) {
+    exclusions.leaves_out(other, name, is_folder)
+  }
 }

@@ -50,7 +50,10 @@ pub spec fn stands_for(job: Job, asked: Job, real_folder: Str) -> Bool {
   job.command == asked.command
     and identical(job.variables, asked.variables)
     and job.exclude == asked.exclude
-    and job.exclude_from == asked.exclude_from.map(file => absolute(real_folder, file))
+    and job.exclude_from.size == asked.exclude_from.size
+    and (every at, name in asked.exclude_from {
+      job.exclude_from[at] == absolute(real_folder, name)
+    })
     and job.folder == real_folder
     and (every name in asked.inputs { job.inputs.has(absolute(real_folder, name)) })
     and (every path in job.inputs {

@@ -165,6 +165,8 @@ table Class | ranges: Str {
 
 // This never goes back, so it takes at most the name's size times the glob's.
 pub fn Glob.matches(self, name: [u8]) -> Bool {
+  claim never panics
+
   if not fits(@start, name, 0) { return false }
   ending = @after_stars.last() else return name.size == @start.size
   end = name.size - ending.size
