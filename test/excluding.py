@@ -69,6 +69,19 @@ class Excluding(DaemonTest):
         for between in ["src/build/a", "src/keep.log", ".gitignore"]:
             self.assertFalse(self.shares(options, between), between)
 
+    def test_a_file_is_compared_if_a_link_gives_it_a_path_that_is_kept(self):
+        self.write("gen/a.c")
+        self.assertTrue(self.shares("-i . -x gen/*.c", "gen/a.c"))
+        for name, target in [("alias", "gen"), ("lib", "gen"), ("self", ".")]:
+            (self.work / name).symlink_to(target)
+            self.assertFalse(self.shares("-i . -x gen/*.c", "gen/a.c"), name)
+            self.assertTrue(self.shares("-i . -x *.c", "gen/a.c"), name)
+            (self.work / name).unlink()
+
+    def test_a_pattern_may_be_any_bytes(self):
+        for name in ["-a", "#a#", os.fsdecode(b"\xff")]:
+            self.assertTrue(self.shares(f"-i . --exclude={name}", name), ascii(name))
+
     def test_left_out_paths_that_come_and_go_do_not_part_a_crowd(self):
         self.write(*(f"{n}.c" for n in range(100)))
         churn = self.enterContext(subprocess.Popen([sys.executable, "-c", CHURN], cwd=self.work))
