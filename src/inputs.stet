@@ -161,7 +161,7 @@ fn read_pattern_file(name: Str) -> List<u8> {
 
   // If it has just been removed or is being rewritten, the next survey will differ.
   file_details.open_regular_file(path_of(name)).read_all() catch io.Error {
-    reason: :missing | :changed,
+    reason: :missing | :not_folder | :changed,
     ..,
   } {
     []
