@@ -37,6 +37,7 @@
   removing a hard link to a kept file changes that file's times, even if the link is left out.
 - Patterns match bytes, as git's do, so `?` doesn't match `é`, and case matters. A set with an
   unknown class, such as `[[:foo:]]`, matches nothing. A `.gitignore` is only read if `-X` names it.
+- A pattern that starts with a dash is joined to its option, as any value is: `--exclude=-old`.
 - A tied pattern goes by how an input is spelled from the job's real folder. So it applies below
   `-i /real/folder/src`, but not below a name for `src` that has `..` or starts at a link outside.
 - A file of patterns is an input, even if a pattern matches it. Two names for it that differ only in

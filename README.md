@@ -22,13 +22,15 @@ folder. Both callers print the same process ID, and exit with 3.
 | `-C FOLDER` | Where to run it. The default is the current folder |
 | `-e NAME`, `-e NAME=VALUE` | A variable to give it. It gets these, PATH and HOME, and no others |
 | `-i PATH` | A file that it reads, or a folder of them, named from its own folder |
+| `-x PATTERN`, `--exclude` | Leave what matches out of the input folders |
+| `-X FILE`, `--exclude-from` | Take such patterns from a file, named from the command's folder |
 | `-t DURATION` | How long this caller will wait, as in `30s`. The default is forever |
 
-Repeat `-e` and `-i` as needed. A caller joins a run if the command, the folder, the variables and
-the list of inputs are all the same, and each input is as it was when that run began. A file that was
-changed and put back counts as changed, but one that was made and removed again doesn't. Only the
-files that you name are compared, so name the script too if it may change. An editor and a shell
-whose PATHs differ can share by both passing the same `-e PATH=…`.
+Repeat `-e`, `-i`, `-x` and `-X` as needed. A caller joins a run if the command, the folder, the
+variables, the list of inputs and the patterns are all the same, and each input is as it was when
+that run began. A file that was changed and put back counts as changed, but one that was made and
+removed again doesn't. Only the files that you name are compared, so name the script too if it may
+change. An editor and a shell whose PATHs differ can share by both passing the same `-e PATH=…`.
 
 The command has no input and no terminal. Its output and errors go to the caller's own. The exit code
 is the command's, or 128 plus the signal that killed it, or one of these:
@@ -43,6 +45,35 @@ is the command's, or 128 plus the signal that killed it, or one of these:
 What a command leaves running gets 1 s, and is then stopped. Callers get a warning and the command's
 own exit code. So a slow background filter, as in `exec > >(sort)`, can lose output though the code
 is 0. A script avoids this by waiting for its filter, as by ending with `exec >&-; wait $!`.
+
+## Leaving paths out
+With `-i .` alone, a build's own output, a `git status` or an editor's swap file is a change, and the
+next caller gets a new run. So leave those out. The first of these suits most projects.
+
+    joinrun run -i . -X .gitignore -x .git make check
+    joinrun run -i . -x __pycache__/ -x '*.swp' python3 -m unittest
+    joinrun run -i . -x /build/ -i build/config.h make check
+
+**A command that reads a left-out file can be joined after that file has changed,** and you then get
+a result for the old one. If it matters, name it with `-i`, as the last line does. A path that you
+name is always kept, and patterns only apply below it.
+
+Patterns mean what they would in a `.gitignore` in the command's folder, wherever their file is.
+
+| Pattern | Leaves out |
+|-|-|
+| `*.o`, `a?`, `[a-z]*` | Such a name below any input, with a leading dot too. `\` makes a character plain |
+| `build/` | Folders only, and not links to them |
+| `/build`, `./build`, `gen/*.c`, `doc/**/*.pdf` | Paths from the command's folder that have no `..`. `**` spans folders |
+| `!keep.log` | Nothing. It keeps what an earlier pattern matched, unless a folder above is left out |
+
+The last match decides. Files come first, in the order given, and then each `-x`. Callers only share
+if they give the same ones in the same order. An empty `-x`, an unclosed `[` or a lone `\` at the end
+gives 125. A file of patterns may have comments and blank lines, has none if it's missing, and is an
+input itself.
+
+What's left out is never opened or listed. Links are followed, and a file is compared if any path to
+it is kept. With either option, a folder's own times and size don't count, but a new folder does.
 
 ## The daemon
 `joinrun serve` stays in the foreground and logs to standard error. It serves only its own user. Its
@@ -63,6 +94,8 @@ it is how you leave:
 
     {"job":{"command":["make","check"],"folder":"/work","variables":{"PATH":"/usr/bin"},"inputs":["src"]},"timeout_ms":30000}
 
+The job may also have the lists `exclude` and `exclude_from`, for `-x` and `-X`.
+
 The reply is a series of frames, each a letter, a 32-bit big-endian size and that many bytes. `o` is
 output and `e` is errors. The last is `x`, which holds `{"exited":3}`, `{"killed":9}`, or a message
 under `not_found`, `not_runnable` or `failed`. If the connection ends without one, you timed out or
@@ -72,13 +105,21 @@ the daemon ended.
 Each proof is about one function or one type. They fit end to end, but no single proof covers the
 way from one process to another.
 
-**You get the job that you asked for.** `joinrun run` sends your command and inputs as you gave them.
-The daemon seats you by the request's command and variables, its real folder and every input that it
-named, and starts the command with those. The fingerprint is taken for your request, from a survey
-that lists every named input and was the same when it was repeated.
+**You get the job that you asked for.** `joinrun run` sends your command, inputs and patterns as you
+gave them. The daemon seats you by the request's command, variables and patterns, its real folder and
+every input and file of patterns that it named, and starts the command with those. The fingerprint is
+taken for your request, from a survey that lists every named input and file of patterns, whatever is
+left out, and was the same when it was repeated.
 Only tested: turning `-e` into variables, the JSON, what passes between the daemon and its reader,
 making a path absolute, walking a folder, that a changed file changes the fingerprint, that inputs
 are read again after a hold-up, and that the command gets no terminal and no other variables.
+
+**The last match decides.** Of the patterns that apply in a folder, the last that matches a name says
+whether it's left out. If a second path to a folder is skipped, the first keeps every name in it that
+the second would. Matching a name never panics.
+Only tested: what a pattern matches and in which folders it applies, which are compared with git and
+with a plain search through links, that the same holds further below a skipped path, that the walk
+acts on these answers, and that what's left out is never touched and never parts two callers.
 
 **The daemon's own process never reads your inputs.** The compiler checks that it only uses files in
 the functions that keep its own folder, count its open files, and start a reader or a command.
@@ -113,6 +154,6 @@ run's file isn't shorter than what was stored.
 
 The tests in src/ run the whole program on a simulated machine, with injected faults, and against a
 model of callers with different commands, folders, variables, inputs and timeouts, in which no two
-runs write the same bytes. Those in test/, which need Python 3.11, use real processes, signals and
-terminals, 300 callers, 500 MB of output, a daemon that may open only 64 files, file leases, and a
-seccomp filter that makes a folder hang.
+runs write the same bytes. Those in test/, which need Python 3.11 and git, use real processes, signals
+and terminals, 300 callers, 500 MB of output, 50,000 inputs with 200 patterns, a daemon that may open
+only 64 files, file leases, and a seccomp filter that makes a folder hang.
