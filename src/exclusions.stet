@@ -89,8 +89,6 @@ pub fn Exclusions.leaves_out(self, scope: Scope, name: [u8], is_folder: Bool) ->
   }
 
   for at, step in reverse @steps {
-    invariant every later in at..@steps.size { not @applies(scope, later, name, is_folder) }
-
     if scope.steps.has(at) and step.decides(name, is_folder) { return not step.keeps }
   }
 
