@@ -31,8 +31,9 @@
 - An input has changed if its contents, times, mode or inode have, so a save with the same bytes is
   a change. For a folder, that covers all that's below it, hidden files included, and links are
   followed. So a command that writes among the inputs that it keeps isn't joined once it has done so.
-- With `-x` or `-X`, even of a missing file, a folder is compared by its inode, mode, owner and what's
-  kept in it. So an empty one that's removed and made again with the same inode hasn't changed.
+- With `-x` or `-X`, even of a missing file, a folder is compared by its inode, mode, owner and
+  what's kept in it. So an empty one that's removed and made again with the same inode hasn't
+  changed.
 - What's left out is never opened or listed, so it can't refuse or hold up a caller. But making or
   removing a hard link to a kept file changes that file's times, even if the link is left out.
 - Patterns match bytes, as git's do, so `?` doesn't match `é`, and case matters. A set with an

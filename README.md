@@ -154,6 +154,6 @@ run's file isn't shorter than what was stored.
 
 The tests in src/ run the whole program on a simulated machine, with injected faults, and against a
 model of callers with different commands, folders, variables, inputs and timeouts, in which no two
-runs write the same bytes. Those in test/, which need Python 3.11 and git, use real processes, signals
-and terminals, 300 callers, 500 MB of output, 50,000 inputs with 200 patterns, a daemon that may open
-only 64 files, file leases, and a seccomp filter that makes a folder hang.
+runs write the same bytes. Those in test/, which need Python 3.11 and git, use real processes,
+signals and terminals, 300 callers, 500 MB of output, 50,000 inputs with 200 patterns, a daemon that
+may open only 64 files, file leases, and a seccomp filter that makes a folder hang.
