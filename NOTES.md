@@ -1,18 +1,17 @@
 # Notes
 
 ## Open questions about the spec
-- **Is `-x '#*#'` a comment, as that line of a `.gitignore` is?** We say no, since only files are
-  said to have comments, and git's own `--exclude` has none. Spaces at its end are dropped, though,
-  as in a file.
-- **Does `a**/b` span folders?** We say no, as git's manual does: stars that share a name with
-  anything else are one `*`. Git 2.39 itself lets them span folders if they end a name and are the
-  first wildcard.
+- **Does an empty `--stdin` share a run with a caller who has no `--stdin`?** We say no. Neither
+  command gets any bytes, but one has an empty file and the other /dev/null, and some tools, such as
+  ripgrep, go by that.
+- **Is base64 without its padding, or with line breaks, malformed?** We say yes, as RFC 4648 does,
+  and so is the URL-safe alphabet. Text that has lost its padding may have lost more.
 
 ## Rules that must always hold
 1. If I stay to the end, I get the same output bytes and exit status as everyone else who did,
    however late I joined and however slowly I read.
-2. I never join a run of another command, folder or variables, or one whose recorded inputs differ
-   from the current ones, however long mine took to read.
+2. I never join a run of another command, folder, variables or standard input, or one whose recorded
+   inputs differ from the current ones, however long mine took to read.
 3. If the run that I ask for is underway with the same inputs, I join it, and nothing runs twice.
 4. Someone else's coming, leaving or timing out never stops my command.
 5. When the last caller leaves, the command stops, with everything that it started.
@@ -25,6 +24,9 @@
 9. I never join a run if anything that I keep differs from when that run began, whatever anyone else
    leaves out.
 10. What happens only to paths that I leave out never keeps me from joining.
+11. A command is never given part of my standard input as if it were the whole, even while it's
+    being stopped, or after I or the daemon have gone.
+12. Without `--stdin`, joinrun never reads my standard input.
 
 ## Other rules that a user would notice
 - A caller doesn't start the daemon. Without one, it exits with 125, as it does for a wrong option.
@@ -38,6 +40,9 @@
   removing a hard link to a kept file changes that file's times, even if the link is left out.
 - Patterns match bytes, as git's do, so `?` doesn't match `é`, and case matters. A set with an
   unknown class, such as `[[:foo:]]`, matches nothing. A `.gitignore` is only read if `-X` names it.
+- `-x '#*#'` is a pattern, since only files have comments. Spaces at its end are dropped, though, as
+  in a file.
+- `a**/b` doesn't span folders: stars that share a name with anything else are one `*`.
 - A pattern that starts with a dash is joined to its option, as any value is: `--exclude=-old`.
 - A tied pattern goes by how an input is spelled from the job's real folder. So it applies below
   `-i /real/folder/src`, but not below a name for `src` that has `..` or starts at a link outside.
@@ -68,6 +73,12 @@
   below it can't.
 - A link that loops, or that points to too long a name, counts as dangling. The link itself is
   recorded, and whatever is named through it is missing.
+- With `--stdin`, a caller reads its standard input to the end before it looks up its folder or asks
+  the daemon. So it takes no room until then, and is matched by its inputs as they are afterward.
+- A pipe whose writer died has ended like any other, since the two can't be told apart. A terminal
+  that hangs up gives 125.
+- The command's standard input is a read-only file with no name, on the daemon's disk. If it can't
+  be stored, nothing runs, and the callers exit with 125. It doesn't count toward `--max-output`.
 - A command gets only the named variables, PATH and HOME, and none of the daemon's.
 - The order of `-e` and `-i` options doesn't matter, and nor do links in the folder's name. If a
   variable is named twice, the later one counts. One that's unset differs from one that's empty.
@@ -93,14 +104,17 @@
 - A program can't be run, and gives 126, if its path goes through a file, loops or is too long, if
   it's open for writing, or if its arguments are too large for the system. A name that no folder of
   PATH has a program for gives 127. The daemon's own troubles, such as a lack of files, give 125.
-- A timeout covers everything from looking up the folder to writing the last byte. A caller that's
+- A timeout covers everything from reading standard input to writing the last byte. A caller that's
   stuck in a write to its standard output may take 2 s more to exit. If joinrun can't write its own
   last message in time, it exits with the same code and no message.
+- If standard input is a file whose disk hangs, a timeout ends the reading, but not Stet's first
+  look at the file. Nor does it if the file is open for writing too, or has been partly read.
 - A caller whose standard error is a closed pipe exits with 125, and not 141.
 - Of the daemon's hard limit on open files, a run takes nine, and a caller ten until it has its run
   and one after that. A `timeout_ms` sent on the socket only counts from when the caller is let in.
 - Callers who don't fit wait outside, and rule 3 starts once they're in. That goes for commands that
   call `joinrun run` too, so if all that are in do so, nobody is served until a caller leaves.
 - If nobody reads the daemon's log, it keeps 1 MB of lines for later, and drops the rest.
-- A connection has 30 s to send its request, which can be at most 64 MiB.
+- A connection has 30 s to send its request, which can be at most 64 MiB. A longer one gets
+  `failed` once it has all been sent.
 - Large inputs don't hold up other callers.
