@@ -44,7 +44,7 @@ pub fn serve(folder: Path, max_output: Size) {
 
   listener = net.listen_at("{folder}/socket")
   with Hub = hub.State.new(folder, max_output, room.free_files()) {
-    tasks.all(() => attend_all(listener, folder), runner.run_all)
+    tasks.all(() => attend_all(listener, folder), () => runner.run_all(folder))
   }
 }
 

@@ -13,6 +13,10 @@ pub type AbsolutePath = Text
 pub type VariableName = Text
   where it.size > 0 and not it.bytes.has('=') and not it.bytes.has(0), "has to be a variable's name"
 
+pub const max_stdin_bytes = 16 << 20
+
+pub type StdinBytes = List<u8> where it.size <= max_stdin_bytes
+
 pub data Job {
   command: CommandLine,
   folder: AbsolutePath,
@@ -24,10 +28,16 @@ pub data Job {
   exclude: List<Word> = [],
   // Files of patterns that come before those, named from `folder`. They're inputs too.
   exclude_from: List<Word> = [],
+  // All of the command's standard input. With none, that's /dev/null.
+  stdin: Frozen<StdinBytes>? = none,
 }
 
-// A daemon from before an option was added can still read a job that doesn't use it.
-pub Job is Json { omits_defaults = true }
+// A daemon from before an option was added can still read a job that doesn't use it. A request
+// has `stdin` beside its job, and the process that reads the inputs has no need of it.
+pub Job is Json {
+  omits_defaults = true
+  skip stdin
+}
 
 pub fn Job.has_exclusions(self) -> Bool { not @exclude.is_empty() or not @exclude_from.is_empty() }
 
@@ -44,11 +54,12 @@ pub fn Job.normalized(self, real_folder: AbsolutePath) -> Job {
   Job { ..self, folder: real_folder, inputs, exclude_from }
 }
 
-// Whether `job` is what a caller meant by `asked`: the same command, variables and patterns, in the
-// real folder, with every input that it named and no others.
+// Whether `job` is what a caller meant by `asked`: the same command, variables, patterns and
+// standard input, in the real folder, with every input that it named and no others.
 pub spec fn stands_for(job: Job, asked: Job, real_folder: Str) -> Bool {
   job.command == asked.command
     and identical(job.variables, asked.variables)
+    and job.stdin == asked.stdin
     and job.exclude == asked.exclude
     and job.exclude_from.size == asked.exclude_from.size
     and (every at, name in asked.exclude_from {

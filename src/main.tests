@@ -76,6 +76,16 @@ test "a bad request is refused, and runs nothing" {
   })
 }
 
+test "a bad stdin gets only a message, and runs nothing" {
+  with_daemon(_ => {
+    expect ask(`{"job":{"command":["check"],"folder":"/here"},"stdin":"!"}`) == wire.ending_frame(
+      :failed("the request is invalid: stdin has to be standard base64, with its padding")
+    )
+
+    expect commands().is_empty()
+  })
+}
+
 test "only one daemon runs at a time, and another can follow it" {
   with_daemon(first => {
     expect run_command("serve") == CommandResult {

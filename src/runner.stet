@@ -2,8 +2,10 @@
 import children
 import cores
 import exec
+import file_changes
 import file_details
 import io
+import net
 import system
 import tasks
 import unix
@@ -24,14 +26,14 @@ const cut_short =
   "joinrun: stopped what the command left running, so the output may be incomplete\n"
 
 // Runs commands until the task is canceled, and then stops those that are running.
-pub fn run_all() {
-  tasks.workers(max_tasks: tasks.unlimited, hub.wait_for_assignment, run)
+pub fn run_all(own_folder: Path) {
+  tasks.workers(max_tasks: tasks.unlimited, hub.wait_for_assignment, next => run(next, own_folder))
 }
 
-fn run(take assignment: Assignment) {
+fn run(take assignment: Assignment, own_folder: Path) {
   // It starts no command but its own, and that only once. Its run always gets an ending.
   claim exec.start.calls.size <= 1
-  claim before start(job) { identical(job, assignment.job) }
+  claim before start(job, _) { identical(job, assignment.job) }
   claim Hub.finish(assignment.id) called
 
   // That's only the command's own status if all that was read from it was stored.
@@ -47,7 +49,7 @@ fn run(take assignment: Assignment) {
   id = assignment.id
 
   // If this were to panic, the callers would otherwise wait forever.
-  ending = tasks.isolated(() => execute(id, assignment.job)) catch stop {
+  ending = tasks.isolated(() => execute(id, assignment.job, own_folder)) catch stop {
     Ending.failed("the daemon couldn't follow the command: {stop}")
   }
 
@@ -55,13 +57,16 @@ fn run(take assignment: Assignment) {
   Log.line("run {Int(id)}: {system.unquoted_line(ending.text())}")
 }
 
-fn execute(id: RunId, job: Job) -> Ending {
-  claim exec.start.calls.size == 1
+fn execute(id: RunId, job: Job, own_folder: Path) -> Ending {
+  claim exec.start.calls.size == if store_stdin never failed { 1 } else { 0 }
 
   // Nobody can join a command that's being stopped.
   claim before children.Children.stop_all(_) { Hub.advance(id, :settled) called }
 
-  started = start_while_wanted(id, job)
+  started = start_while_wanted(id, job, own_folder) catch e {
+    return :failed("the command wasn't run, since its standard input can't be stored: {e.reason}")
+  }
+
   if started is :failed(reason) and fault_in_command(reason) is some(fault) {
     return :not_runnable("{job.command[0]}: {fault}")
   }
@@ -83,13 +88,15 @@ fn execute(id: RunId, job: Job) -> Ending {
 }
 
 // The folder or the program may be on a disk that has stopped answering since the inputs were read.
-fn start_while_wanted(id: RunId, job: Job) -> exec.StartResult {
+fn start_while_wanted(id: RunId, job: Job, own_folder: Path) -> exec.StartResult {
   tasks.cancel_when(
     () => cores.without_blocking(() => {
+      stdin = if job.stdin is some(bytes) { store_stdin(own_folder, bytes.value) } else { none }
+
       // To check its limits, Stet looks the folder up once on the daemon's own thread, even here.
       // So wait until the folder answers. If it's gone, the start says so.
       _ = file_details.metadata(inputs.path_of(job.folder), true) catch _ { none }
-      start(job)
+      start(job, stdin?.id())
     }),
     () => hub.wait_until_abandoned(id),
   ) catch cores.Interrupted(_) {
@@ -97,7 +104,33 @@ fn start_while_wanted(id: RunId, job: Job) -> exec.StartResult {
   }
 }
 
-fn start(job: Job) -> exec.StartResult {
+// Returns a file with no name that holds `bytes`, open for a command to read from its start. A pipe
+// would end early if the daemon stopped filling it, and the command would take that for the end.
+fn store_stdin(own_folder: Path, bytes: [u8]) -> net.Conn {
+  // A cancel mustn't leave the name behind.
+  (writer, file) = as_cleanup(() => create_unnamed_twice(own_folder))
+  writer.write_at(0, bytes)
+  match take Exec.from_file(file.handle, 0) {
+    :ok(conn) => conn
+    :failed(reason) => fail file.error(reason)
+  }
+}
+
+// Returns a new file open to write, and the same one open only to read, so that a command can't
+// write over the input that it has yet to read.
+fn create_unnamed_twice(folder: Path) -> (io.File, io.File) {
+  (name, writer) = file_changes.create_temp(folder)
+  path: Path = "{folder}/{name}"
+  reader = io.open(path) catch e {
+    io.remove(path, durable: false)
+    fail e
+  }
+
+  io.remove(path, durable: false)
+  (writer, reader)
+}
+
+fn start(job: Job, stdin: net.ConnId?) -> exec.StartResult {
   // It starts the job's own command, in its folder, with every one of its variables.
   claim before exec.start(command, options) {
     command == exec.any_program(job.command[0], job.command[1..].map(word => Text(word)))
@@ -113,6 +146,8 @@ fn start(job: Job) -> exec.StartResult {
   for name, value in job.variables { settings.push(exec.any_env(system.any_setting(name), value)) }
 
   options = exec.Start {
+    input: if stdin is some(file) { :conn(file) } else { :default },
+    input_permit: exec.any_input(),
     output: :pipe,
     error: :pipe,
     folder: inputs.path_of(job.folder),

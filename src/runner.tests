@@ -15,7 +15,7 @@ with Fs, Disk, FileInfo, FileControl = FakeDisk.new(),
 const make = Job { command: ["make", "all"], folder: "/here" }
 const unchanged: Fingerprint = [0; 32]
 
-fn with_runner(scene: fn()) { tasks.cancel_when(scene, run_all) }
+fn with_runner(scene: fn()) { tasks.cancel_when(scene, () => run_all(".")) }
 
 fn join() -> Ticket {
   hub.wait_for_seat(make, unchanged) else panic("nothing cancels it")
@@ -100,4 +100,32 @@ test "a command that's being stopped for its output isn't joined" {
     expect Exec.signals.has(:term) and Hub.next_piece(first.seat.run, 0) is none
     expect join().is_first
   })
+}
+
+fn join_with_stdin(take bytes: jobs.StdinBytes) -> Ticket {
+  job = Job { ..make, stdin: Frozen.of(bytes) }
+  hub.wait_for_seat(job, unchanged) else panic("nothing cancels it")
+}
+
+// A scripted command can't read a file, so test/piping.py checks what a real one gets.
+test "a command's standard input is stored in a file, which is then gone" {
+  Exec.register("make", Script { code: 3 })
+  with_runner(() => {
+    expect read_to_end(join_with_stdin(copy "hi".bytes)).1 == :exited(3)
+  })
+
+  expect Disk.write_at.calls.map(call => call.args.data) == ["hi".bytes]
+  expect Exec.start_settings[0].input is :conn(_)
+  expect Fs.open_count() == 0 and io.list_names(".").is_empty()
+}
+
+test "a command isn't run if only part of its standard input can be stored" {
+  Fs.free_bytes = 5000
+  with_runner(() => {
+    expect read_to_end(join_with_stdin(List.filled(10_000, u8(0)))) is ([], :failed(why))
+      and why.contains("its standard input can't be stored")
+  })
+
+  expect Exec.calls.is_empty()
+  expect Fs.open_count() == 0 and io.list_names(".").is_empty()
 }

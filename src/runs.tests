@@ -23,6 +23,9 @@ test "any difference makes a new run" {
   expect runs.enter(Job { ..make, folder: "/" }, before_edit).is_first
   expect runs.enter(Job { ..make, variables: Map.of_pairs([("A", "")]) }, before_edit).is_first
   expect runs.enter(Job { ..make, inputs: ["/work/a"] }, before_edit).is_first
+  expect runs.enter(Job { ..make, stdin: Frozen.of([]) }, before_edit).is_first
+  expect runs.enter(Job { ..make, stdin: Frozen.of([0]) }, before_edit).is_first
+  expect runs.enter(Job { ..make, stdin: Frozen.of([1]) }, before_edit).is_first
 }
 
 test "two callers whose inputs were changing don't share" {

@@ -1,24 +1,50 @@
 // What goes over the socket. A caller sends one line of JSON, and the daemon answers with frames:
 // any number of output, and then one ending. A frame is a tag, a 32-bit size and that many bytes.
+import codec
 import json { Json }
-import ./jobs { Ending, Job }
+import ./jobs { Ending, Job, StdinBytes }
 
-// This is far more than the system lets a command line be, even once it's escaped.
+// This is more than the longest command line and standard input, even once they're encoded.
 pub const max_request_bytes = 64 << 20
 
 pub type Milliseconds = Int where it > 0
 
 // Once `timeout_ms` have passed, the daemon closes the connection, and the caller has left.
-pub data Request is Json { job: Job, timeout_ms: Milliseconds? = none }
+pub data Request { job: Job, timeout_ms: Milliseconds? = none }
+
+// A request as it's written, with its job's standard input in base64.
+data Line is Json { job: Job, timeout_ms: Milliseconds? = none, stdin: Text? = none }
+
+pub table BadStdin | message: LogLine {
+  malformed        | "stdin has to be standard base64, with its padding"
+  too_large        | "stdin is over the limit of 16 MiB"
+}
+
+pub BadStdin is Shown {
+  fn text(self) -> LogLine { @message }
+}
 
 pub fn Request.timeout(self) -> Duration {
   @timeout_ms.map(ms => Duration.from_ms(ms)) else forever
 }
 
-pub fn Request.line(self) -> Text { json.encode(self) + "\n" }
+pub fn Request.line(self) -> Text {
+  stdin = @job.stdin.map(bytes => codec.base64(bytes.value))
+  json.encode(Line { job: @job, timeout_ms: @timeout_ms, stdin }) + "\n"
+}
 
 // It's strict, so that a misspelled "inputs" isn't taken for a job that has none.
-pub fn Request.parse(line: [u8]) -> Request { json.decode_strict<Request>(line) }
+pub fn Request.parse(line: [u8]) -> Request {
+  Line { job, timeout_ms, stdin: encoded } = json.decode_strict<Line>(line)
+  text = encoded else return Request { job, timeout_ms }
+  Request { job: Job { ..job, stdin: Frozen.of(parse_stdin(text)) }, timeout_ms }
+}
+
+fn parse_stdin(text: Str) -> StdinBytes {
+  standard = codec.Base64Options { url: false, padded: true }
+  bytes = codec.from_base64_exact(text, standard) else fail BadStdin.malformed
+  StdinBytes.of(bytes) else fail BadStdin.too_large
+}
 
 pub table Tag | byte: u8 {
   stdout      | 'o'

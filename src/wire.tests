@@ -31,3 +31,26 @@ test "nonsense is refused" {
   expect parse_ending(`{"exited":256}`) fails Garbled {}
   expect Request.parse(`{"job":{"command":["make"],"folder":"/","input":["a"]}}`) fails _
 }
+
+fn with_stdin(json_value: Str) -> Text {
+  `{"job":{"command":["cat"],"folder":"/"},"stdin":` + json_value + "}"
+}
+
+test "stdin goes beside the job, and only if there is one" {
+  job = Job { command: ["cat"], folder: "/" }
+  expect Request { job }.line() == `{"job":{"command":["cat"],"folder":"/"}}` + "\n"
+
+  (bytes, encoded) = each(("hi\n", `"aGkK"`), ("", `""`), ("~~~??", `"fn5+Pz8="`))
+  request = Request {
+    job: Job { ..job, stdin: Frozen.of(StdinBytes.of(copy bytes.bytes) else return) },
+  }
+
+  expect request.line() == with_stdin(encoded) + "\n"
+  expect Request.parse(with_stdin(encoded)) == request
+  expect Request.parse(`{"job":{"command":["cat"],"folder":"/","stdin":"aGkK"}}`) fails _
+}
+
+test "stdin that isn't standard base64 is refused" {
+  text = each("!", "a", "aGk", "aGk==", "aG=k", "aGk=aGk=", "fn5-", "aGkK ", `aGkK\naGkK`, "aGl=")
+  expect Request.parse(with_stdin("\"{text}\"")) fails BadStdin.malformed
+}

@@ -79,12 +79,12 @@ class DaemonTest(unittest.TestCase):
     def shell(self, script, *options, **how):
         return self.spawn("run", *options, "sh", "-c", script, **how)
 
-    def connect(self, **job):
+    def connect(self, beside={}, **job):
         """Asks for a job on the socket, as an editor might."""
         connection = self.enterContext(socket.socket(socket.AF_UNIX))
         connection.connect(self.env["JOINRUN_DIR"] + "/socket")
         connection.settimeout(120)
-        connection.sendall(json.dumps({"job": {"folder": str(self.work)} | job}).encode() + b"\n")
+        connection.sendall(json.dumps({"job": {"folder": str(self.work)} | job} | beside).encode() + b"\n")
         return connection
 
     def wait_for_log(self, text, count=1):
