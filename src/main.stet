@@ -15,7 +15,7 @@ import ./client
 import ./daemon
 import ./home
 import ./inputs
-import ./jobs { Ending, Job, VariableName, Word }
+import ./jobs { Ending, Job, StdinBytes, VariableName, Word }
 import ./reader
 import ./runner
 import ./session
@@ -39,6 +39,7 @@ data Run {
   inputs: List<Word>,        // a file or folder that it reads, named from its folder
   exclude: List<Word>,       // leave this out of the input folders, as a .gitignore would
   exclude_from: List<Word>,  // take such patterns from this file, named from its folder
+  stdin: Bool,               // give it this standard input, of up to 16 MiB
   timeout: Timeout?,         // leave after this long, as in 30s, and exit with 124
   program: Word,
   arguments: cli.Rest,
@@ -115,6 +116,18 @@ fn environment(bindings: [Binding]) -> Map<VariableName, Word> {
   variables
 }
 
+// Reads standard input to its end. If it's a file, its disk may have stopped answering.
+fn read_stdin() -> StdinBytes {
+  cores.without_blocking(() => match take io.open_stdin() {
+    some(file) => file.read_all(jobs.max_stdin_bytes)
+    none => io.read_stdin(jobs.max_stdin_bytes)
+  }) catch io.Error(e) {
+    fail UnreadStdin { reason: e.reason }
+  }
+}
+
+data UnreadStdin { reason: system.FsError }
+
 fn job_of(options: Run) -> Job {
   claim if succeeds {
     result.command == [options.program] + options.arguments.texts()
@@ -123,6 +136,9 @@ fn job_of(options: Run) -> Job {
       and result.exclude_from == options.exclude_from
       and inputs.real_folder(options.folder) returned result.folder
   }
+
+  // This can take any length of time, in which a link to the folder could change.
+  stdin = if options.stdin { Frozen.of(read_stdin()) } else { none }
 
   var command: List<Word> = [options.program]
   for argument in options.arguments.texts() { command.push(argument) }
@@ -133,6 +149,7 @@ fn job_of(options: Run) -> Job {
     inputs: options.inputs,
     exclude: options.exclude,
     exclude_from: options.exclude_from,
+    stdin,
   }
 }
 
@@ -185,11 +202,23 @@ fn follow_job(
   }
 
   job = tasks.limit_waits(options.timeout else forever, () => job_of(options)) catch e {
-    return if e is cores.Interrupted(_) { timed_out } else { failure("{e}") }
+    return match e {
+      cores.Interrupted(_) => timed_out
+      UnreadStdin { reason: :too_large } => failure("standard input is over the limit of 16 MiB")
+      UnreadStdin { reason } => failure("couldn't read standard input: {reason}")
+      else => failure("{e}")
+    }
   }
 
-  request = wire.Request { job, timeout_ms: options.timeout?.ms() }
-  ending = client.follow(folder, request, began, errors) catch trouble {
+  // The daemon keeps this caller's time from here on, so it's told how much is left, rounded up.
+  asked = Clock.monotonic()
+  var request = wire.Request { job }
+  if options.timeout is some(timeout) {
+    time_left = timeout - (asked - began)
+    request.timeout_ms = wire.Milliseconds.of((time_left + 999us).ms()) else return timed_out
+  }
+
+  ending = client.follow(folder, request, asked, errors) catch trouble {
     return match trouble {
       :no_daemon(why) => failure("can't reach the daemon, which `joinrun serve` starts: {why}")
       :other_user => failure("the daemon is another user's")

@@ -151,6 +151,7 @@ table Second       | line: Str                          | joins: Bool {
   other_inputs     | "CC=gcc run -e CC -i a.c check"    | false
   other_patterns   | "CC=gcc run -e CC -x a.o check"    | false
   pattern_file     | "CC=gcc run -e CC -X none check"   | false
+  empty_stdin      | "CC=gcc run -e CC --stdin check"   | false
 }
 
 test "a caller joins only if it asks for the same thing" {
@@ -436,5 +437,62 @@ test "nothing but a caller's own timeout ends its wait" {
     expect caller.wait_for_exit(time - 6s) is none
     expect caller.wait_for_exit(if is_patient { 7s } else { 2s })
       == if is_patient { 3 } else { 124 }
+  })
+}
+
+test "callers who ask at the same moment share a run only if they piped the same bytes" {
+  sim.set_max_delay(100ms)
+  with_daemon(_ => {
+    texts = ["a\n", "b\n", "a\n", "a", "", "", "a\n"]
+    results = simulate(
+      only: [],
+      () => tasks.map(texts, text => run_command("run --stdin check", input: text)),
+    )
+
+    expect results.all(result => result == whole) and commands().size == 4
+  })
+}
+
+test "nothing runs until standard input has ended, and then the inputs are as they are" {
+  with_daemon(_ => {
+    slow = start_command("run --stdin -i a.c check")
+    slow.type_text("a")
+    wait(1m)
+    expect commands().is_empty()
+
+    write_file("a.c", "int b;")
+    quick = start_command("run --stdin -i a.c check", piped_input: "ab")
+    wait(1s)
+    slow.type_text("b")
+    slow.close_input()
+    expect result_of(slow) == whole and result_of(quick) == whole and commands().size == 1
+  })
+}
+
+test "a timeout covers the wait for standard input, whether or not that ends" {
+  does_end = each(true, false)
+  with_daemon(_ => {
+    caller = start_command("run --stdin -t 5s check")
+    caller.type_text("a")
+    wait(4s)
+    if does_end { caller.close_input() }
+    expect caller.wait_for_exit(900ms) is none and caller.wait_for_exit(200ms) == 124
+    expect caller.stderr() == "joinrun: timed out\n"
+    wait(1m)
+    expect commands().size == if does_end { 1 } else { 0 }
+  })
+}
+
+test "whatever fails, a command is only started once all of its standard input is stored" {
+  text = "line\n".repeat(2000)
+  with_daemon(_ => {
+    result = simulate(() => run_command("run --stdin -t 5m check", input: text))
+    expect whole.stdout.starts_with(result.stdout)
+    if result.exit_code == whole.exit_code { expect result == whole }
+    if not commands().is_empty() {
+      expect Disk.write_at.calls.any(
+        call => call.args.data == text.bytes and call.result is some(:done)
+      )
+    }
   })
 }

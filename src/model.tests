@@ -4,15 +4,22 @@ import server/scenarios { HostProcess, start_command, wait, write_file }
 import ./main
 
 // Each row differs from `plain` in one way. `respelled` is the only one that asks for the same.
-table Ask    | line: Str                                   | folder: Str | compiler: Str? | inputs: [Str] {
-  plain      | "run -i a.c check"                          | "/here"     | none           | ["a.c"]
-  respelled  | "run -C sub/.. -e CC -i ./a.c -i a.c check" | "/here"     | none           | ["a.c"]
-  argument   | "run -i a.c check lint"                     | "/here"     | none           | ["a.c"]
-  in_sub     | "run -C sub -i /here/a.c check"             | "/here/sub" | none           | ["a.c"]
-  gcc        | "run -e CC=gcc -i a.c check"                | "/here"     | "gcc"          | ["a.c"]
-  clang      | "run -e CC=clang -i a.c check"              | "/here"     | "clang"        | ["a.c"]
-  two_inputs | "run -i a.c -i sub check"                   | "/here"     | none           | ["a.c", "sub/b.c"]
-  no_inputs  | "run check"                                 | "/here"     | none           | []
+table Ask     | line: Str                                   | folder: Str | compiler: Str? | inputs: [Str] {
+  plain       | "run -i a.c check"                          | "/here"     | none           | ["a.c"]
+  respelled   | "run -C sub/.. -e CC -i ./a.c -i a.c check" | "/here"     | none           | ["a.c"]
+  argument    | "run -i a.c check lint"                     | "/here"     | none           | ["a.c"]
+  in_sub      | "run -C sub -i /here/a.c check"             | "/here/sub" | none           | ["a.c"]
+  gcc         | "run -e CC=gcc -i a.c check"                | "/here"     | "gcc"          | ["a.c"]
+  clang       | "run -e CC=clang -i a.c check"              | "/here"     | "clang"        | ["a.c"]
+  two_inputs  | "run -i a.c -i sub check"                   | "/here"     | none           | ["a.c", "sub/b.c"]
+  piped       | "run --stdin -i a.c check"                  | "/here"     | none           | ["a.c"]
+  piped_other | "run --stdin -i a.c check"                  | "/here"     | none           | ["a.c"]
+  no_inputs   | "run check"                                 | "/here"     | none           | []
+}
+
+// Every caller has a standard input, which only matters with --stdin.
+fn Ask.input(self) -> Str {
+  if self is :piped_other | :respelled { "int b;" } else { "int a;" }
 }
 
 fn is_same(one: Ask, other: Ask) -> Bool {
@@ -82,7 +89,8 @@ fn Model.arrive(edit self, ask: Ask, patience: Patience) {
     @runs.push(Run { ask, began: @now })
   }
 
-  process = start_command(ask.line.replace("run ", "run {patience.option}"))
+  process =
+    start_command(ask.line.replace("run ", "run {patience.option}"), piped_input: ask.input())
   @callers.push(Caller { process, ask, run, leaves: @now + patience.limit })
 }
 
@@ -146,6 +154,7 @@ fn Model.check_commands(self) {
     start = Exec.start_settings[starts[at]]
     expect Exec.calls[starts[at]].join(" ")
       == if run.ask is :argument { "check lint" } else { "check" }
+    expect (start.input is :conn(_)) == (run.ask is :piped | :piped_other)
     expect start.folder?.display() == run.ask.folder
     expect start.settings.first_where(setting => setting.name == "CC")?.value == run.ask.compiler
     if not @is_wanted_at(at, min(@now - 1ms, @ends(at))) { stopped += 1 }
