@@ -83,8 +83,14 @@ fn answer(caller: net.Conn, edit pass: Pass) {
     last wire.Request.parse returned request and identical(job, request.job)
   }
 
-  var lines = streams.LineReader.new_fail_fast(wire.max_request_bytes)
-  if not tasks.limit_waits(request_time, () => caller.next_line(edit lines)) { return }
+  // A line that's too long is skipped to its end, since its sender may not read until then.
+  var lines = streams.LineReader.new(wire.max_request_bytes)
+  has_line = tasks.limit_waits(request_time, () => caller.next_line(edit lines)) catch e {
+    if e.cause is not :long_line(_) { fail e }
+    return refuse(caller, "the request is over its limit of 64 MiB, and stdin's is 16 MiB")
+  }
+
+  if not has_line { return }
   request = wire.Request.parse(lines.line()) catch e {
     return refuse(caller, "the request is invalid: {e}")
   }

@@ -3,6 +3,7 @@
 import base64
 import os
 import signal
+import socket
 import subprocess
 import time
 import unittest
@@ -155,9 +156,16 @@ class OnTheSocket(DaemonTest):
     def test_the_limit_is_16_mib(self):
         command = ["/bin/sh", "-c", f"test $(/usr/bin/wc -c) = {LIMIT}"]
         self.assertEqual(ending(self.connect(encoded(bytes(LIMIT)), command=command)), {"exited": 0})
-        for size in [LIMIT + 1, 2 * LIMIT]:
+        for size in [LIMIT + 1, 2 * LIMIT, 3 * LIMIT, 5 * LIMIT]:
             self.assertIn("16 MiB", ending(self.connect(encoded(bytes(size)), command=command))["failed"])
         self.assertEqual(self.starts(), 1)
+
+    def test_a_request_that_is_cut_short_runs_nothing(self):
+        with socket.socket(socket.AF_UNIX) as connection:
+            connection.connect(self.env["JOINRUN_DIR"] + "/socket")
+            connection.sendall(b'{"job":{"command":["/bin/cat"],"folder":"/"},"stdin":"aGkK')
+        self.wait_for_log("dropped a caller")
+        self.assertEqual(self.starts(), 0)
 
     def test_a_malformed_one_is_refused(self):
         for stdin in ["!", "aGk", 5, [104, 105]]:
