@@ -91,7 +91,7 @@ fn answer(caller: net.Conn, edit pass: Pass) {
   }
 
   if not has_line { return }
-  request = wire.Request.parse(lines.line()) catch e {
+  var request = wire.Request.parse(lines.line()) catch e {
     return refuse(caller, "the request is invalid: {e}")
   }
 
@@ -99,10 +99,10 @@ fn answer(caller: net.Conn, edit pass: Pass) {
   Net.cancel_on_close(caller, true)
 
   // `joinrun run` keeps its own time too, but it can't leave while it's suspended.
-  tasks.limit_waits(request.timeout(), () => take_part(caller, request.job, edit pass))
+  tasks.limit_waits(request.timeout(), () => take_part(caller, edit request.job, edit pass))
 }
 
-fn take_part(caller: net.Conn, job: Job, edit pass: Pass) {
+fn take_part(caller: net.Conn, edit job: Job, edit pass: Pass) {
   // A caller is seated by the inputs that were read for it, after it asked.
   claim before Hub.enter(entered, fingerprint) {
     last reader.record returned fresh
@@ -113,11 +113,11 @@ fn take_part(caller: net.Conn, job: Job, edit pass: Pass) {
   // The job is the one that it asked for.
   claim before Hub.enter(entered, _) {
     last reader.record(asked) returned _
-      and identical(asked, job)
-      and jobs.stands_for(entered, job, entered.folder)
+      and identical(asked, old job)
+      and jobs.stands_for(entered, old job, entered.folder)
   }
 
-  recorded = reader.record(job) catch e {
+  var recorded = reader.record(job) catch e {
     if tasks.is_canceled() { return }
     return refuse(caller, e.why)
   }
@@ -127,6 +127,11 @@ fn take_part(caller: net.Conn, job: Job, edit pass: Pass) {
   }
 
   ticket = take seated else return
+
+  // The run has these bytes now, and a crowd shouldn't keep a copy each.
+  job.stdin = none
+  recorded.job.stdin = none
+
   may_wait = ticket.may_wait(nesting.lineage(caller)) else return
   if not may_wait {
     return refuse(caller, "a command can't wait for its own run, even by way of others")

@@ -5,7 +5,7 @@ import socket
 import time
 import unittest
 
-from harness import HOLD, DaemonTest, finish
+from harness import HOLD, PIPE, DaemonTest, finish
 
 
 class Crowd(DaemonTest):
@@ -28,6 +28,16 @@ class Crowd(DaemonTest):
         self.release()
         for n, caller in enumerate(callers):
             self.assertEqual(finish(caller), (0, b"%d\n" % n, b""))
+
+    def test_so_does_a_crowd_with_different_standard_inputs(self):
+        callers = [self.shell(f"{HOLD}; cat", "--stdin", stdin=PIPE) for _ in range(100)]
+        for n, caller in enumerate(callers):
+            caller.stdin.write(b"%d" % n)
+            caller.stdin.close()
+        time.sleep(0.5)
+        self.release()
+        for n, caller in enumerate(callers):
+            self.assertEqual((caller.wait(120), caller.stdout.read()), (0, b"%d" % n))
 
     def test_commands_that_are_slow_to_stop_still_count(self):
         for n in range(12):

@@ -29,6 +29,17 @@ class Load(DaemonTest):
             self.assertEqual((size, caller.wait()), (500_000_000, 0))
         self.assertLess(self.peak_megabytes(), 50)
 
+    def test_the_largest_standard_input_is_not_kept_for_each_caller(self):
+        (self.work / "big").write_bytes(bytes(16 << 20))
+        callers = []
+        for joined in range(20):
+            with (self.work / "big").open() as big:
+                callers.append(self.shell(f"{HOLD}; wc -c", "--stdin", stdin=big))
+            self.wait_for_log("run 1: ", joined + 1)
+        self.release()
+        self.assertEqual([finish(caller) for caller in callers], [(0, b"16777216\n", b"")] * 20)
+        self.assertLess(self.peak_megabytes(), 150)
+
     def test_a_crowd_shares_its_runs_and_leaves_nothing_open(self):
         finish(self.shell("echo warm"))
         time.sleep(0.5)
