@@ -10,3 +10,4 @@ limits src/main.stet
   may run anything
   only src/inputs may use system.any_path
   only src/runner, src/reader may use exec.any_program
+  only src/runner may use exec.any_input

@@ -24,6 +24,9 @@ import ./wire
 // Nothing is started except for a run that the hub has handed out, and the daemon's own copies.
 claim never uses exec.start except [runner.run, session.serve_apart, reader.ask]
 
+// The second of these is the daemon's reader, whose standard input is the daemon's pipe to it.
+claim never uses Stdin except [read_stdin, reader.answer]
+
 // Shares one execution of a command among all who ask for it while it runs.
 type Action =
   | serve(Serve)  // run the daemon
@@ -118,6 +121,11 @@ fn environment(bindings: [Binding]) -> Map<VariableName, Word> {
 
 // Reads standard input to its end. If it's a file, its disk may have stopped answering.
 fn read_stdin() -> StdinBytes {
+  // It only gives what a reading of the whole has returned.
+  claim if succeeds {
+    io.read_stdin returned result or io.File.read_all returned result
+  }
+
   cores.without_blocking(() => match take io.open_stdin() {
     some(file) => file.read_all(jobs.max_stdin_bytes)
     none => io.read_stdin(jobs.max_stdin_bytes)
@@ -135,6 +143,13 @@ fn job_of(options: Run) -> Job {
       and result.exclude == options.exclude
       and result.exclude_from == options.exclude_from
       and inputs.real_folder(options.folder) returned result.folder
+  }
+
+  claim if succeeds {
+    match result.stdin {
+      some(bytes) => options.stdin and read_stdin returned bytes.value
+      none => not options.stdin
+    }
   }
 
   // This can take any length of time, in which a link to the folder could change.
@@ -174,6 +189,8 @@ fn exit_of(ending: Ending) -> Exit {
 fn run(folder: Path, options: Run) -> u8 {
   // A log line waits for its reader, whatever the timeout is.
   claim never uses Log except [client.ErrorStream.write]
+
+  claim if not options.stdin { read_stdin never called }
 
   began = Clock.monotonic()
   errors = client.ErrorStream.open()

@@ -89,6 +89,16 @@ fn execute(id: RunId, job: Job, own_folder: Path) -> Ending {
 
 // The folder or the program may be on a disk that has stopped answering since the inputs were read.
 fn start_while_wanted(id: RunId, job: Job, own_folder: Path) -> exec.StartResult {
+  // A command isn't started until all of its job's standard input is stored, and is given that.
+  claim before exec.start(_, options) {
+    match job.stdin {
+      some(bytes) => any store_stdin(_, stored) returned file {
+        stored == bytes.value and options.input == :conn(file.id())
+      }
+      none => options.input is :default
+    }
+  }
+
   tasks.cancel_when(
     () => cores.without_blocking(() => {
       stdin = if job.stdin is some(bytes) { store_stdin(own_folder, bytes.value) } else { none }
@@ -107,6 +117,16 @@ fn start_while_wanted(id: RunId, job: Job, own_folder: Path) -> exec.StartResult
 // Returns a file with no name that holds `bytes`, open for a command to read from its start. A pipe
 // would end early if the daemon stopped filling it, and the command would take that for the end.
 fn store_stdin(own_folder: Path, bytes: [u8]) -> net.Conn {
+  // The file is only handed over once all the bytes are in it, and is read from the first.
+  claim before Exec.from_file(_, start_at) {
+    start_at == 0
+      and last io.File.write_at(_, at, written) returned _
+      and at == 0
+      and written == bytes
+  }
+
+  claim if succeeds { Exec.from_file returned :ok(_) }
+
   // A cancel mustn't leave the name behind.
   (writer, file) = as_cleanup(() => create_unnamed_twice(own_folder))
   writer.write_at(0, bytes)
