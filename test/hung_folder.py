@@ -6,7 +6,7 @@ import signal
 import time
 import unittest
 
-from hanging import Hang
+from hanging import PREADV2, Hang
 from harness import HOLD, DaemonTest, ending, finish, wait_for
 
 
@@ -42,6 +42,11 @@ class HungFolder(DaemonTest):
 
     def check_that_others_are_served(self):
         self.assertEqual(finish(self.shell("echo ok", "-t", "3s")), (0, b"ok\n", b""))
+
+    def test_a_caller_whose_standard_input_is_there_times_out(self):
+        with (self.mount / "a").open() as file, Hang("the-mount", kind=PREADV2) as hang:
+            caller = self.shell("true", "--stdin", "-t", "1s", stdin=file)
+            self.assertEqual((caller.wait(10), len(hang.held), self.starts()), (124, 1, 0))
 
     def test_only_its_caller_waits(self):
         for caller, hang in self.each_hang():
