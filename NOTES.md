@@ -117,4 +117,5 @@
 - If nobody reads the daemon's log, it keeps 1 MB of lines for later, and drops the rest.
 - A connection has 30 s to send its request, which can be at most 64 MiB. A longer one gets
   `failed` once it has all been sent.
-- Large inputs don't hold up other callers.
+- Large inputs don't hold up other callers. A standard input of 16 MiB does, for a few hundredths of
+  a second, while the daemon decodes it.

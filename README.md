@@ -24,16 +24,18 @@ folder. Both callers print the same process ID, and exit with 3.
 | `-i PATH` | A file that it reads, or a folder of them, named from its own folder |
 | `-x PATTERN`, `--exclude` | Leave what matches out of the input folders |
 | `-X FILE`, `--exclude-from` | Take such patterns from a file, named from the command's folder |
+| `--stdin` | Give it your standard input, of up to 16 MiB |
 | `-t DURATION` | How long this caller will wait, as in `30s`. The default is forever |
 
 Repeat `-e`, `-i`, `-x` and `-X` as needed. A caller joins a run if the command, the folder, the
-variables, the list of inputs and the patterns are all the same, and each input is as it was when
-that run began. A file that was changed and put back counts as changed, but one that was made and
-removed again doesn't. Only the files that you name are compared, so name the script too if it may
-change. An editor and a shell whose PATHs differ can share by both passing the same `-e PATH=…`.
+variables, the list of inputs, the patterns and any `--stdin` are all the same, and each input is as
+it was when that run began. A file that was changed and put back counts as changed, but one that was
+made and removed again doesn't. Only the files that you name are compared, so name the script too if
+it may change. An editor and a shell whose PATHs differ can share by both passing the same
+`-e PATH=…`.
 
-The command has no input and no terminal. Its output and errors go to the caller's own. The exit code
-is the command's, or 128 plus the signal that killed it, or one of these:
+The command has no terminal, and no input without `--stdin`. Its output and errors go to the caller's
+own. The exit code is the command's, or 128 plus the signal that killed it, or one of these:
 
 | Code | |
 |-|-|
@@ -45,6 +47,18 @@ is the command's, or 128 plus the signal that killed it, or one of these:
 What a command leaves running gets 1 s, and is then stopped. Callers get a warning and the command's
 own exit code. So a slow background filter, as in `exec > >(sort)`, can lose output though the code
 is 0. A script avoids this by waiting for its filter, as by ending with `exec >&-; wait $!`.
+
+## Piping text in
+With `--stdin`, the command's standard input gives the bytes of yours, and then ends. So a hook can
+check an unsaved buffer. This exits with 2, and prints the shell's complaint:
+
+    echo 'if then' | joinrun run --stdin sh -n
+
+Callers share a run if their bytes are the same. So yours are read to the end before anything runs,
+and `-t` covers that wait. At a terminal, end them with Ctrl-D. The limit is 16 MiB. With more, or if
+they can't be read, you get 125 and nothing runs. The command may read as little of them as it likes.
+
+Without `--stdin`, your standard input is never read, and the command's is /dev/null.
 
 ## Leaving paths out
 With `-i .` alone, a build's own output, a `git status` or an editor's swap file is a change, and the
@@ -78,10 +92,10 @@ it is kept. With either option, a folder's own times and size don't count, but a
 ## The daemon
 `joinrun serve` stays in the foreground and logs to standard error. It serves only its own user. Its
 socket is in `$JOINRUN_DIR`, or else ~/.local/state/joinrun. Each run's output is kept on that disk,
-in a file with no name, until its callers have read it. A command that writes more than
-`--max-output`, 4G by default, is stopped. Callers wait their turn if the daemon is short of open
-files, which with a hard limit of 1,024 takes about 100 runs, 100 callers whose inputs are still
-being read, or 1,000 other callers.
+in a file with no name, until its callers have read it. Its standard input is in such a file too, and
+in memory. A command that writes more than `--max-output`, 4G by default, is stopped. Callers wait
+their turn if the daemon is short of open files, which with a hard limit of 1,024 takes about 100
+runs, 100 callers whose inputs are still being read, or 1,000 other callers.
 
 An input or a job's folder that blocks, as on a dead mount, holds up only the callers who named it,
 until it answers or they time out or leave. That's because a process of its own, `--read-inputs`,
@@ -94,7 +108,11 @@ it is how you leave:
 
     {"job":{"command":["make","check"],"folder":"/work","variables":{"PATH":"/usr/bin"},"inputs":["src"]},"timeout_ms":30000}
 
-The job may also have the lists `exclude` and `exclude_from`, for `-x` and `-X`.
+The job may also have the lists `exclude` and `exclude_from`, for `-x` and `-X`. For `--stdin`, put
+`stdin` beside the job, in standard base64 with its padding and no line breaks. If that's malformed
+or over the limit, the reply is `failed`.
+
+    {"job":{"command":["/bin/cat"],"folder":"/"},"stdin":"aGkK"}
 
 The reply is a series of frames, each a letter, a 32-bit big-endian size and that many bytes. `o` is
 output and `e` is errors. The last is `x`, which holds `{"exited":3}`, `{"killed":9}`, or a message
@@ -113,6 +131,13 @@ left out, and was the same when it was repeated.
 Only tested: turning `-e` into variables, the JSON, what passes between the daemon and its reader,
 making a path absolute, walking a folder, that a changed file changes the fingerprint, that inputs
 are read again after a hold-up, and that the command gets no terminal and no other variables.
+
+**A command gets all of your standard input, and only if you ask.** Without `--stdin`, `joinrun run`
+never reads it. With it, your job has what a reading of the whole returned, and you only get a run
+whose job has the same bytes. Its command isn't started until they have all been written to a file,
+and is given a file that's open at its start.
+Only tested: the base64, the limit, that those two files are the same one and the command can't write
+to it, and that `-t` covers the wait.
 
 **The last match decides.** Of the patterns that apply in a folder, the last that matches a name says
 whether it's left out. If a second path to a folder is skipped, the first keeps every name in it that
@@ -153,7 +178,8 @@ Checked as it runs: that both ends are the same user, that a request is well for
 run's file isn't shorter than what was stored.
 
 The tests in src/ run the whole program on a simulated machine, with injected faults, and against a
-model of callers with different commands, folders, variables, inputs and timeouts, in which no two
-runs write the same bytes. Those in test/, which need Python 3.11 and git, use real processes,
-signals and terminals, 300 callers, 500 MB of output, 50,000 inputs with 200 patterns, a daemon that
-may open only 64 files, file leases, and a seccomp filter that makes a folder hang.
+model of callers with different commands, folders, variables, inputs, piped text and timeouts, in
+which no two runs write the same bytes. Those in test/, which need Python 3.11 and git, use real
+processes, signals and terminals, 300 callers, 500 MB of output, 16 MiB of standard input, 50,000
+inputs with 200 patterns, a daemon that may open only 64 files, file leases, and a seccomp filter
+that makes a folder hang.
