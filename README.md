@@ -120,43 +120,51 @@ under `not_found`, `not_runnable` or `failed`. If the connection ends without on
 the daemon ended.
 
 ## What's proved, and what's only tested
-Each proof is about one function or one type. They fit end to end, but no single proof covers the
-way from one process to another.
+Each proof is about one function or one type, and most say that a wrong thing can't happen. These are
+only tested, for every rule below: that a good request is served at all, that a request passes
+unchanged from one process to the next, and that pipes, files and the socket give back what they
+were given.
+
+A *fingerprint* is the hash of your inputs by which the daemon tells whether they have changed.
 
 **You get the job that you asked for.** `joinrun run` sends your command, inputs and patterns as you
-gave them. The daemon seats you by the request's command, variables and patterns, its real folder and
-every input and file of patterns that it named, and starts the command with those. The fingerprint is
-taken for your request, from a survey that lists every named input and file of patterns, whatever is
-left out, and was the same when it was repeated.
-Only tested: turning `-e` into variables, the JSON, what passes between the daemon and its reader,
-making a path absolute, walking a folder, that a changed file changes the fingerprint, that inputs
-are read again after a hold-up, and that the command gets no terminal and no other variables.
+gave them. The daemon finds your run by those, your variables and your folder with its links
+resolved, and starts that command in that folder with those variables.
+Only tested: turning `-e` into variables, making a path absolute, and that the command gets no
+terminal and no other variables.
+
+**You don't join a run whose inputs have changed.** Only part of this is proved. Your fingerprint is
+taken after you ask, from a list of files that has every path you gave to `-i` or `-X`, whatever is
+left out. That list was the same before and after the files were read. You only join a run that has
+the same fingerprint.
+Only tested: finding the files below a folder, that a changed file changes the fingerprint, and that
+inputs are read again after a hold-up.
+
+**If your job is underway, you join it, and you never join one that's over.** The run that you get
+has no result yet. Its command is yet to start, or the system has just found its process running,
+and it isn't marked as being stopped. If there's such a run with your job and fingerprint, you get no
+new one, unless your inputs were changing as they were read. A run starts its command at most once.
+Only tested: that the process that's looked up is the command's own, that it's found only until it
+exits, and that a run does get marked when the daemon begins to stop it.
 
 **A command gets all of your standard input, and only if you ask.** Without `--stdin`, `joinrun run`
-never reads it. With it, your job has what a reading of the whole returned, and you only get a run
-whose job has the same bytes. Its command isn't started until they have all been written to a file,
-and is given a file that's open at its start.
-Only tested: the base64, the limit, that those two files are the same one and the command can't write
-to it, and that `-t` covers the wait.
+never reads it. With it, it's read to the end before the daemon is asked. You only share a run whose
+request had the same bytes, and the command doesn't start until they have all been written to a file.
+Only tested: the base64, the limit, that `-t` covers the wait, and that the command is given that
+same file, open only for reading. A command can still overwrite it, by opening /dev/stdin to write.
 
 **The last match decides.** Of the patterns that apply in a folder, the last that matches a name says
-whether it's left out. If a second path to a folder is skipped, the first keeps every name in it that
-the second would. Matching a name never panics.
-Only tested: what a pattern matches and in which folders it applies, which are compared with git and
-with a plain search through links, that the same holds further below a skipped path, that the walk
-acts on these answers, and that what's left out is never touched and never parts two callers.
+whether it's left out. If links lead to a folder twice and the second visit is skipped, no name
+directly in it is lost by that. Matching a name never crashes.
+Only tested: reading the patterns and putting them in order, what each matches and in which folders
+(compared with git, and with a plain search through links), that nothing deeper down is lost by a
+skipped visit, that the fingerprint leaves out just what the patterns say, and that what's left out
+is never touched and never keeps two callers apart.
 
-**The daemon's own process never reads your inputs.** The compiler checks that it only uses files in
-the functions that keep its own folder, count its open files, and start a reader or a command.
-Only tested: that those don't wait on your disk, and so that one which hangs holds up nobody else.
-
-**You join the right run.** It has your job and fingerprint, and no ending. Its command is yet to
-start, or the system has just found its process running, and the daemon hasn't begun to stop it. If
-there's such a run you get no new one, unless your inputs were changing as they were read, or the
-system couldn't find that process. A run is handed out to be started only once, and starts at most
-one command.
-Only tested: that it's the command's own process that is looked up, that one which has exited isn't
-found, and that a new run does get started.
+**An input that hangs holds up nobody else.** Only part of this is proved: the daemon's own process
+uses files nowhere but in the functions that keep its own folder, count its open files, and start a
+command or the process that reads your inputs.
+Only tested: that those functions don't wait on your disk. NOTES.md has the exceptions.
 
 **Nobody else's leaving ends your run.** A caller's coming or going takes nobody else out of a run.
 A run is dropped when its last caller has left, and its file of output with it.
@@ -164,15 +172,15 @@ Only tested: noticing that a caller has gone, timeouts, that processes are stopp
 then, that commands which call `joinrun run` can't keep each other running, and that a crowd leaves
 enough open files for those who are in.
 
-**You get all of the output before the status.** Each chunk that's read from the command is stored
-once, at the end of its own run's file, or else the run ends without the command's status. Once a run
-has ended, its size and status never change. You're sent what that file gives from the first byte,
-with no gap or repeat, and the status only after the last. `joinrun run` writes each frame once, to
-its own stream, and doesn't report the status after a write has failed. If the command's output is
-found to have been cut short, a warning is stored before its status.
-Only tested: finding that out, that pipes, the disk and the socket give back the bytes that they were
-given, putting a frame together from several reads, that waiting callers are woken, and the exit
-codes.
+**You get all of the output before the status.** All that's read from the command is stored once, in
+order, in its own run's file, or else you don't get the command's status. Once a run has ended, the
+size of its output and its status never change. You're sent that file from the first byte, with no
+gap or repeat, and the status only after the last. `joinrun run` passes each frame on once, as output
+or as errors, and doesn't report the status once it has seen a write fail. If the output is found to
+have been cut short, a warning comes before the status.
+Only tested: finding that it was cut short, writing to standard error and seeing that fail, putting a
+frame together from several reads, that waiting callers are woken, and turning a status into an exit
+code.
 
 Checked as it runs: that both ends are the same user, that a request is well formed, and that a
 run's file isn't shorter than what was stored.
