@@ -78,3 +78,77 @@ These two aren't named anywhere, though an owner could accept them:
   `printf 'a\nb\n' | joinrun run --stdin sh -c 'read x; cat /dev/stdin'` prints both lines.
 - If standard input is a SOCK_SEQPACKET socket, each packet is cut to 64 KiB with no message. Of
   150,001 bytes in two packets, the command got 65,537.
+
+## 2027-01-07, second review, at 9ee404b
+This looked where the first didn't, and its bugs weren't tried again. Tried on the built program:
+inputs that change as they're read; 1,145 random files of patterns against git, which differed only
+by the rules on `a**/b` and on malformed patterns; 900,000 input files, 100 GB in one, 1,000 nested
+folders and dates far away; arguments that look like options, odd variables and relative PATHs;
+commands that signal themselves, their group or their parent; cleaning up after SIGTERM; output and
+errors that stall for 70 s on pipes, sockets and terminals; a daemon that's paused, restarted while
+busy or loses its folder; and 35,000 callers, 12 at a time, among others who were killed at random.
+Not tried: another user, or a disk that hangs.
+
+### Bugs, worst first
+**1. A link that's removed while the inputs are being read gets the caller refused, with "access is
+denied".** In bash, in an empty folder:
+
+    for i in $(seq 20); do
+      mkdir bin; (cd bin; ln -s ../l{1..2000} .)
+      joinrun run -i . echo ok & sleep 0.01; rm -r bin; wait
+    done
+
+- Right: `ok` 20 times, as with plain files in place of the links. NOTES.md says that if kept inputs
+  change while they're being read, the caller gets a run that nobody can join.
+- Seen: 7 of the 20 were refused, with `".../bin/l…": access is denied`. The code is 125, and nothing
+  runs. All of it was readable. A hook could meet this while a package manager or a build replaces
+  its links.
+- One link is enough. Beside `while :; do ln -s a l; rm l; done`, 5 callers of 1,000 were refused, and
+  none with `-x l`. With a faster loop in Python it was 4% to 16%, with or without an unrelated `-x`.
+- Faster changes also gave 125 with other messages, though rarely: `no such file or folder` when a
+  subfolder was renamed and renamed back, and `the path or the operation is invalid` or `it's busy`
+  when files, folders and links took each other's names.
+
+**2. Thirty patterns can make a tiny workspace take minutes to read, if its packages link to each
+other.** In an empty folder:
+
+    for i in $(seq 30); do
+      mkdir -p p$i/node_modules; echo "**/p$i/**/*.snap" >>ignore
+      for j in $((i-1)) $((i-2)) $((i-3)); do
+        [ $j -gt 0 ] && ln -s ../../p$j p$i/node_modules/
+      done
+    done
+    joinrun run -t 200s -i . -X ignore echo ok
+
+- Right: `ok` within a second or so. There are 60 folders, 84 links with no cycle, and one file, and
+  no pattern matches anything. It takes 0.03 s without `-X`, and 0.4 s with `/p$i/**/*.snap`.
+- Seen: 124, after 200 s. The time about doubles with each package: 1.6 s for 20, 5 s for 22 and 25 s
+  for 24. It was only seen with many patterns of the form `**/name/**/…`, so few will meet it.
+
+**3. Callers never share if an input folder has a link to `/dev/stdout` or `/proc/mounts`.** In an
+empty folder:
+
+    ln -s /dev/stdout access.log
+    for i in 1 2; do joinrun run -i . sh -c 'echo $$; sleep 2' & sleep 0.5; done; wait
+
+- Right: one process ID, by rule 3 of NOTES.md. Nothing changed, and both callers had the same
+  standard output. Such links are usual for logs in containers.
+- Seen: two runs, with no message. With `-x access.log`, or a link to /dev/null, they share.
+- `-i /etc/mtab` and `-i /etc` don't share either, with no mount changed. This is minor, and resembles
+  the first review's bug 1.
+
+### Gaps for the owner to decide
+README.md or NOTES.md gives the rule behind each of these. In the first three, a file changed between
+two callers, and the second joined and got the old output, with code 0 and no message.
+- **A `!` pattern can stop applying while the pattern that it overrides still does.** With `*.json`
+  and `!conf/app.json` in .gitignore, `-i . -X .gitignore` compares that file. But
+  `-i "$PWD" -X .gitignore` doesn't, if the shell came to the folder through a link. Nor does
+  `-i ../lib -x '*.json' -x '!**/keep.json'` compare ../lib/keep.json.
+- **The line that README.md suggests for most projects can leave out a file that git keeps.** With
+  `*.json` in .gitignore and `!app.json` in conf/.gitignore, `-i . -X .gitignore -x .git` doesn't
+  compare conf/app.json.
+- **Naming an inner .gitignore leaves out the wrong folder.** If sub/.gitignore has `/build`, then
+  `-i . -X sub/.gitignore` leaves out the outer build/.
+- **With a `JOINRUN_DIR` of its own, a command's call of `joinrun run` doesn't find the daemon.**
+  `joinrun run joinrun run echo hi` exits with 125, and says that the daemon can't be reached. Each
+  level has to pass `-e JOINRUN_DIR`, which README.md doesn't point out.
