@@ -95,3 +95,24 @@ class DaemonTest(unittest.TestCase):
 
     def release(self):
         (self.work / "go").touch()
+
+    def write(self, *names, text="new"):
+        for name in names:
+            path = self.work / name
+            path.parent.mkdir(parents=True, exist_ok=True)
+            path.write_text(text)
+
+    def shares(self, options, between, prelude=""):
+        """Whether two callers get one run, if `between` is called, or names a file to write, between them."""
+        def ask():
+            caller = self.shell(f"{prelude}echo $$; {HOLD}", *options.split())
+            return caller, int(caller.stdout.readline())
+
+        first, pid = ask()
+        between() if callable(between) else self.write(between, text=str(pid))
+        second, other_pid = ask()
+        for caller in [first, second]:
+            caller.kill()
+            finish(caller)
+        wait_for(lambda: not os.path.exists(f"/proc/{pid}") and not os.path.exists(f"/proc/{other_pid}"))
+        return pid == other_pid

@@ -1,0 +1,60 @@
+#!/usr/bin/env python3
+"""Inputs that are hard to compare on a real system."""
+import os
+import subprocess
+import unittest
+
+from harness import PROGRAM, DaemonTest, finish
+
+OK = (0, b"ok\n", b"")
+
+
+class Comparing(DaemonTest):
+    def bash(self, script):
+        """Runs a script in which `joinrun` is the program, and returns its exit code, output and errors."""
+        done = subprocess.run(
+            ["bash", "-c", f'joinrun() {{ "$0" "$@"; }}; {script}', PROGRAM],
+            cwd=self.work, env=self.env, capture_output=True, timeout=120)
+        return done.returncode, done.stdout, done.stderr
+
+
+class LongWays(Comparing):
+    def link_to_previous(self, folders):
+        for n in folders:
+            self.write(f"{n}/f")
+            (self.work / f"{n}/previous").symlink_to(f"../{n - 1}")
+
+    def check_that_it_is_read(self, *files):
+        for options in ["-i .", "-i . -x .git"]:
+            self.assertEqual(self.bash(f"joinrun run -t 5s {options} echo ok"), OK)
+            self.assertTrue(self.shares(options, lambda: None))
+            for file in files:
+                self.assertFalse(self.shares(options, file), file)
+
+    def test_folders_that_each_link_to_the_one_before(self):
+        self.link_to_previous(range(10, 52))
+        self.check_that_it_is_read("10/f", "51/f")
+        self.link_to_previous(range(52, 1010))
+        self.check_that_it_is_read("10/f", "1009/f")
+
+    def test_packages_that_link_to_each_other(self):
+        for n in range(100):
+            self.write(f"p{n}/f")
+            (self.work / f"p{n}/node_modules").mkdir()
+            for other in [f"p{(n + step) % 100}" for step in [1, 7, 31]]:
+                (self.work / f"p{n}/node_modules/{other}").symlink_to(f"../../{other}")
+        self.check_that_it_is_read("p50/f")
+
+    def test_a_file_that_only_the_long_way_keeps(self):
+        self.link_to_previous(range(10, 60))
+        self.assertTrue(self.shares("-i . -x f", "10/f"))
+        self.assertFalse(self.shares("-i . -x f -x !/59/**/f", "10/f"))
+
+    def test_a_link_to_a_link_fifty_times_over(self):
+        self.write("0")
+        for n in range(50):
+            (self.work / str(n + 1)).symlink_to(str(n))
+        self.assertFalse(self.shares("-i 50", "0"))
+
+
+unittest.main()
