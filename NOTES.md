@@ -27,6 +27,7 @@
 11. A command is never given part of my standard input as if it were the whole, even while it's
     being stopped, or after I or the daemon have gone.
 12. Without `--stdin`, joinrun never reads my standard input.
+13. A readable input is never refused because a long path also leads into it.
 
 ## Other rules that a user would notice
 - A caller doesn't start the daemon. Without one, it exits with 125, as it does for a wrong option.
@@ -71,6 +72,8 @@
 - An input that can't be read, or that's a pipe, a socket or a device, is refused. Inside a folder,
   those three are compared by their metadata alone. A folder can't be read if anything that's kept
   below it can't.
+- Links are followed however many there are on the way, even past the system's limit of 40. What's
+  in a folder is compared by its real path, so moving the folder is a change, even if a link follows.
 - A link that loops, or that points to too long a name, counts as dangling. The link itself is
   recorded, and whatever is named through it is missing.
 - With `--stdin`, a caller reads its standard input to the end before it looks up its folder or asks

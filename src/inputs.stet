@@ -13,6 +13,7 @@ import ./exclusions { Exclusions, Scope, last_name }
 import ./jobs { AbsolutePath, Fingerprint, Job }
 import ./pace { Pace }
 import ./patterns
+import ./places { FileId, Finder, Found, Place, path_below }
 
 // How often to read inputs that keep being held up, before doing without a fingerprint.
 const max_readings = 3
@@ -35,10 +36,10 @@ data Stamp {
 data Writes { size: Int, modified: system.FileTime, changed: system.FileTime }
 
 data Entry {
-  path: Text,
-  link: Stamp?,    // This is none unless the path is a symbolic link.
-  target: Stamp?,  // This is none if the file is missing.
-  is_file: Bool,
+  path: Text,          // An input as it's named, or a name in a folder's real path.
+  link: Stamp?,        // This is none unless the path is a symbolic link.
+  target: Stamp?,      // This is none if the file is missing.
+  file: Text? = none,  // The real path of the target, if that's a regular file.
 }
 
 data Survey {
@@ -51,6 +52,7 @@ data Survey {
 }
 
 Survey is Json
+Entry is Json { skip file }
 
 pub data BadPattern { pattern: Text, fault: patterns.Fault }
 
@@ -145,22 +147,27 @@ fn survey(job: Job, edit pace: Pace) -> Survey {
   path = path_of(job.folder)
   folder = file_details.metadata(path, true) else fail io.error(path, :missing)
   if folder.kind is not :folder { fail io.error(path, :not_folder) }
-  var pattern_files = List<List<u8>>()
+  var finder = Finder.new(), pattern_files = List<List<u8>>()
   for name in job.exclude_from {
     pace.step()
-    pattern_files.push(read_pattern_file(name))
+    pattern_files.push(naming(name, () => read_pattern_file(name, edit finder, edit pace)))
   }
 
   exclusions = exclusions_of(job, pattern_files, edit pace)
-  entries = walk(job.inputs + job.exclude_from, exclusions, edit pace)
+  entries = walk(job.inputs + job.exclude_from, exclusions, edit finder, edit pace)
   Survey { folder_device: folder.device, folder_inode: folder.inode, pattern_files, entries }
 }
 
-fn read_pattern_file(name: Str) -> List<u8> {
-  if look_up(name, follow: true) is none { return [] }
+// A failure names the path that the caller knows, and not the one that its links lead to.
+fn naming<T: Owned>(path: Str, read: fn() -> T fails io.Error) -> T {
+  read() catch e { fail io.error(path_of(path), e.reason) }
+}
+
+fn read_pattern_file(name: Str, edit finder: Finder, edit pace: Pace) -> List<u8> {
+  file = finder.find(name, edit pace).target else return []
 
   // If it has just been removed or is being rewritten, the next survey will differ.
-  file_details.open_regular_file(path_of(name)).read_all() catch io.Error {
+  file_details.open_regular_file(path_of(file.path)).read_all() catch io.Error {
     reason: :missing | :not_folder | :changed,
     ..,
   } {
@@ -191,58 +198,86 @@ fn parse_pattern(line: [u8]) -> patterns.Pattern {
 // A path that the walk has yet to look up.
 data Pending {
   path: Text,
+  is_named: Bool = false,
   // The scope of the folder that listed it. It's none for a named input, or if nothing is left out.
   above: Frozen<Scope>? = none,
 }
 
 // Lists the inputs and everything that's kept below them. It follows links, as the command would.
-fn walk(inputs: [Text], exclusions: Exclusions?, edit pace: Pace) -> List<Entry> {
-  var entries = List<Entry>(), pending = inputs.map(path => Pending { path })
-  var folders_seen = Set<(Int, Int)>(), scopes_seen = Map<(Int, Int), List<Scope>>()
+fn walk(
+  inputs: [Text],
+  exclusions: Exclusions?,
+  edit finder: Finder,
+  edit pace: Pace,
+) -> List<Entry> {
+  var entries = List<Entry>(), pending = inputs.map(path => Pending { path, is_named: true })
+  var listed = Listed {}
   while pending.pop() is some(next) {
     invariant every input in inputs {
       (any later in pending { later.path == input }) or any entry in entries { entry.path == input }
     }
 
     pace.step()
-    name = next.path
-    path = path_of(name)
-    link = look_up(name, follow: false)
-    is_link = link?.kind is some(:link)
-    target = if is_link { look_up(name, follow: true) } else { link }
-    entries.push(Entry {
-      path: name,
-      link: if is_link { link.map(found => stamp_of(found, exclusions is none)) } else { none },
-      target: target.map(found => stamp_of(found, exclusions is none)),
-      is_file: target?.kind is some(:file),
-    })
-
-    found = target else continue
-    id = (found.device, found.inode)
-    match found.kind {
-      :file => {}
-      :folder => if exclusions is some(rules) {
-        scope = Frozen.of(scope_to_enter(rules, next, is_link) else continue)
-        below =
-          newly_kept_names(name, rules, scope, edit scopes_seen.get_or_insert(id, []), edit pace)
-        for child in below {
-          pending.push(Pending { path: path_below(name, child), above: scope })
-        }
-      } else if folders_seen.add(id) {
-        // If it has just been removed, the next survey will differ.
-        below = io.list_names(path) catch io.Error { reason: :missing | :not_folder, .. } { [] }
-        for child in below { pending.push(Pending { path: path_below(name, child) }) }
-      }
-      // What a pipe or a device will give can't be compared. One that just happens to be in a
-      // folder is unlikely to be read.
-      else => if inputs.has(name) { fail io.error(path, :not_file) }
-    }
+    found = naming(next.path, () => next.find(edit finder, edit pace))
+    entries.push(entry_of(next.path, found, exclusions is none))
+    pending.append(naming(next.path, () => listed.paths_below(next, found, exclusions, edit pace)))
   }
 
   entries
 }
 
-fn path_below(folder: Str, name: Str) -> Text { "{folder.trim_suffix("/")}/{name}" }
+fn Pending.find(self, edit finder: Finder, edit pace: Pace) -> Found {
+  if not @is_named { return finder.find_listed(@path, edit pace) }
+  found = finder.find(@path, edit pace)
+
+  // What a pipe or a device will give can't be compared. One that just happens to be in a folder is
+  // unlikely to be read.
+  if found.target is some(place) and place.metadata.kind is not :file | :folder {
+    fail io.error(path_of(@path), :not_file)
+  }
+
+  found
+}
+
+fn entry_of(path: Str, found: Found, counts_folder_writes: Bool) -> Entry {
+  Found { link, target } = found
+  Entry {
+    path,
+    link: link.map(metadata => stamp_of(metadata, counts_folder_writes)),
+    target: target.map(place => stamp_of(place.metadata, counts_folder_writes)),
+    file: if target is some(place) and place.metadata.kind is :file { place.path } else { none },
+  }
+}
+
+// The folders that a walk has listed. It has their scopes if the job leaves things out.
+type Listed { folders: Set<FileId> = Set(), scopes: Map<FileId, List<Scope>> = Map() }
+
+// Returns what's kept directly below a path, unless the walk already has it.
+fn Listed.paths_below(
+  edit self,
+  next: Pending,
+  found: Found,
+  exclusions: Exclusions?,
+  edit pace: Pace,
+) -> List<Pending> {
+  some(Place { path, metadata }) = found.target else return []
+  if metadata.kind is not :folder { return [] }
+  id = places.id_of(metadata)
+  rules = exclusions else {
+    if not @folders.add(id) { return [] }
+
+    // If it has just been removed, the next survey will differ.
+    names = io.list_names(path_of(path)) catch io.Error { reason: :missing | :not_folder, .. } {
+      []
+    }
+
+    return names.map(name => Pending { path: path_below(path, name) })
+  }
+
+  scope = Frozen.of(scope_to_enter(rules, next, found.link is not none) else return [])
+  newly_kept_names(path, rules, scope, edit @scopes.get_or_insert(id, []), edit pace)
+    .map(name => Pending { path: path_below(path, name), above: scope })
+}
 
 // Returns none for a folder that's left out, but has replaced a kept file since that was listed.
 fn scope_to_enter(exclusions: Exclusions, next: Pending, is_link: Bool) -> Scope? {
@@ -272,7 +307,7 @@ fn newly_kept_names(
         return
       }
 
-      kind = look_up(path_below(folder, entry.text()), follow: false)?.kind else return
+      kind = places.look_up(path_below(folder, entry.text()))?.metadata.kind else return
     }
 
     if exclusions.leaves_out(scope, name, kind is :folder) { return }
@@ -305,30 +340,6 @@ fn for_each_name(path: Str, visit: fn(unix.Entry) fails io.Error) {
   }
 }
 
-// Returns none if nothing is there, as when the path goes through a link that leads nowhere.
-fn look_up(name: Str, follow: Bool) -> unix.Metadata? {
-  path = path_of(name)
-  file_details.metadata(path, follow) catch io.Error { reason: :invalid, .. } {
-    // This fails as the first call did, unless a bad link has just been replaced.
-    if has_bad_link(name) { none } else { file_details.metadata(path, follow) }
-  }
-}
-
-// Whether an absolute path has a link that loops, or that points to too long a name. It goes a name
-// at a time, since a path to a real file is invalid too if it's very long or has many good links.
-fn has_bad_link(path: Str) -> Bool {
-  var folder = "/"
-  for name in path.split('/') {
-    next = path_of("{folder}/{name}")
-    folder = io.real_path(next) catch e {
-      found = file_details.metadata(next, false) catch _ { return false }
-      return e.reason is :invalid and found?.kind is some(:link)
-    }
-  }
-
-  false
-}
-
 fn stamp_of(metadata: unix.Metadata, counts_folder_writes: Bool) -> Stamp {
   unix.Metadata { kind, device, inode, mode, user, group, size, modified, changed, .. } = metadata
   counts = counts_folder_writes or kind is not :folder
@@ -340,25 +351,27 @@ fn digest(files: Survey, edit pace: Pace) -> Fingerprint {
   // Every file is opened. What the hashes then make of it is only tested.
   claim if succeeds {
     every entry in files.entries {
-      if entry.is_file {
-        file_details.open_regular_file(path_of(entry.path)) returned _
-      }
+      if entry.file is some(path) { file_details.open_regular_file(path_of(path)) returned _ }
     }
   }
 
   var whole = sha256.Sha256.new()
   whole.add(json.encode(files))
   for entry in files.entries {
-    if not entry.is_file { continue }
-    var contents = sha256.Sha256.new()
-    pace.step()
-    file_details.open_regular_file(path_of(entry.path)).read_with(chunk => {
-      contents.add(chunk)
-      pace.step()
-    })
-
-    whole.add(contents.digest())
+    path = entry.file else continue
+    whole.add(naming(entry.path, () => hash_of(path, edit pace)))
   }
 
   whole.digest()
+}
+
+fn hash_of(file: Str, edit pace: Pace) -> [u8; 32] {
+  var contents = sha256.Sha256.new()
+  pace.step()
+  file_details.open_regular_file(path_of(file)).read_with(chunk => {
+    contents.add(chunk)
+    pace.step()
+  })
+
+  contents.digest()
 }

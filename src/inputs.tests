@@ -167,7 +167,21 @@ test "a file isn't taken for missing because the way to it is too long, or has t
   }
 
   io.save("50", "")
-  expect record(Job { ..check, inputs: ["0"] }) fails io.Error { reason: :invalid, .. }
+  job = Job { ..check, inputs: ["0"] }
+  before = record(job).fingerprint
+  overwrite("50", "two")
+  expect before is not none and record(job).fingerprint != before
+}
+
+test "a refusal names the input, and not where its links lead" {
+  set_up()
+  file_details.make_symlink("src", "alias")
+  (input, locked) = each(("link", "target"), ("alias", "src"), ("alias/deep/b", "src"))
+  file_details.chmod(path_of(locked), 0)
+  job = Job { ..check, inputs: [], exclude: ["*.o"] }
+  expected = io.error(path_of("/here/{input}"), :denied)
+  expect record(Job { ..job, inputs: [input] }) fails io.Error(e) and e == expected
+  expect record(Job { ..job, exclude_from: [input] }) fails io.Error(e) and e.path == expected.path
 }
 
 // Its first listings each take this long, and time out after 30 s.

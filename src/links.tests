@@ -4,6 +4,8 @@ import io
 import system { FakeDisk }
 import ./inputs { path_of, record }
 import ./jobs { Fingerprint, Job, Word }
+import ./pace { Pace }
+import ./places { Finder }
 
 with Fs, Disk, FileInfo, FileControl = FakeDisk.new()
 
@@ -84,5 +86,35 @@ test "a file is compared exactly if a kept path leads to it, however long" (
     after = fingerprint_of(job)
     expect (after != before) == is_kept
     before = after
+  }
+}
+
+table Name | text: Str {
+  a        | "a"
+  b        | "b"
+  folder   | "folder"
+  file     | "file"
+  up       | ".."
+  dot      | "."
+  empty    | ""
+}
+
+type Names = List<Name> where 1 <= it.size <= 3
+data Spelling { is_absolute: Bool, names: Names }
+
+fn Spelling.text(self) -> Text {
+  (if @is_absolute { "/here/" } else { "./" }) + @names.map(name => name.text).join("/")
+}
+
+test "a path leads where the system says it does" (a: Spelling, b: Spelling, path: Spelling) {
+  io.make_folders("folder/folder")
+  for name in ["file", "folder/file"] { io.save(path_of(name), "") }
+  for (name, target) in [("a", a), ("b", b), ("folder/a", b)] { link(name, target.text()) }
+
+  whole = path.text().trim_prefix("/here/")
+  expected = file_details.metadata(path_of("/here/{whole}"), true) catch _ { none }
+  var finder = Finder.new(), pace = Pace.start()
+  for _ in 0..2 {
+    expect finder.find("/here/{whole}", edit pace).target?.metadata == expected
   }
 }
