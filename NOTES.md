@@ -72,7 +72,7 @@
 - An input that can't be read, or that's a pipe, a socket or a device, is refused. Inside a folder,
   those three are compared by their metadata alone. A folder can't be read if anything that's kept
   below it can't.
-- Links are followed however many there are on the way, even past the system's limit of 40. What's
+- A path is followed to its end, even past the system's limits of 40 links and 4,095 bytes. What's
   in a folder is compared by its real path, so moving the folder is a change, even if a link follows.
 - A link that loops, or that points to too long a name, counts as dangling. The link itself is
   recorded, and whatever is named through it is missing.

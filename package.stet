@@ -8,6 +8,6 @@ limits src/main.stet
   // Callers name any input and any command. They're the daemon's own user.
   may read anything
   may run anything
-  only src/inputs may use system.any_path
+  only src/disk may use system.any_path
   only src/runner, src/reader may use exec.any_program
   only src/runner may use exec.any_input

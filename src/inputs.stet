@@ -9,6 +9,7 @@ import json { Json }
 import sha256
 import system
 import unix
+import ./disk { path_of }
 import ./exclusions { Exclusions, Scope, last_name }
 import ./jobs { AbsolutePath, Fingerprint, Job }
 import ./pace { Pace }
@@ -133,9 +134,6 @@ pub fn real_folder(name: Str) -> AbsolutePath {
   AbsolutePath.of(io.real_path(path_of(name))) else panic("a real path is absolute")
 }
 
-// A caller is this same user, and may name any file.
-pub fn path_of(text: Str) -> Path { system.any_path(text) }
-
 fn survey(job: Job, edit pace: Pace) -> Survey {
   // No named input or file of patterns is left out, even if it's missing or a pattern matches it.
   claim if succeeds {
@@ -167,7 +165,7 @@ fn read_pattern_file(name: Str, edit finder: Finder, edit pace: Pace) -> List<u8
   file = finder.find(name, edit pace).target else return []
 
   // If it has just been removed or is being rewritten, the next survey will differ.
-  file_details.open_regular_file(path_of(file.path)).read_all() catch io.Error {
+  disk.open_file(file.path).read_all() catch io.Error {
     reason: :missing | :not_folder | :changed,
     ..,
   } {
@@ -267,9 +265,7 @@ fn Listed.paths_below(
     if not @folders.add(id) { return [] }
 
     // If it has just been removed, the next survey will differ.
-    names = io.list_names(path_of(path)) catch io.Error { reason: :missing | :not_folder, .. } {
-      []
-    }
+    names = disk.list_names(path) catch io.Error { reason: :missing | :not_folder, .. } { [] }
 
     return names.map(name => Pending { path: path_below(path, name) })
   }
@@ -298,7 +294,7 @@ fn newly_kept_names(
   if earlier.any(seen => exclusions.covers(seen, scope)) { return [] }
 
   var kept = List<Text>()
-  for_each_name(folder, entry => {
+  disk.for_each_name(folder, entry => {
     pace.step()
     name = entry.name
     var kind = entry.kind
@@ -307,7 +303,7 @@ fn newly_kept_names(
         return
       }
 
-      kind = places.look_up(path_below(folder, entry.text()))?.metadata.kind else return
+      kind = disk.metadata(path_below(folder, entry.text()))?.kind else return
     }
 
     if exclusions.leaves_out(scope, name, kind is :folder) { return }
@@ -324,22 +320,6 @@ fn newly_kept_names(
   kept.sorted()
 }
 
-// Unlike `io.list`, this learns each name's kind without looking it up, which could hang or fail.
-// It also reads a few at a time, so that millions which are left out don't look like a hold-up.
-fn for_each_name(path: Str, visit: fn(unix.Entry) fails io.Error) {
-  folder = io.Folder.open_to_read(path_of(path))
-  var is_first = true
-  loop {
-    match FileInfo.read_names(folder.handle, is_first) {
-      :ok([]) => return
-      :ok(entries) => for entry in entries { visit(entry) }
-      :failed(reason) => fail io.error(path_of(path), reason)
-    }
-
-    is_first = false
-  }
-}
-
 fn stamp_of(metadata: unix.Metadata, counts_folder_writes: Bool) -> Stamp {
   unix.Metadata { kind, device, inode, mode, user, group, size, modified, changed, .. } = metadata
   counts = counts_folder_writes or kind is not :folder
@@ -351,7 +331,7 @@ fn digest(files: Survey, edit pace: Pace) -> Fingerprint {
   // Every file is opened. What the hashes then make of it is only tested.
   claim if succeeds {
     every entry in files.entries {
-      if entry.file is some(path) { file_details.open_regular_file(path_of(path)) returned _ }
+      if entry.file is some(path) { disk.open_file(path) returned _ }
     }
   }
 
@@ -368,7 +348,7 @@ fn digest(files: Survey, edit pace: Pace) -> Fingerprint {
 fn hash_of(file: Str, edit pace: Pace) -> [u8; 32] {
   var contents = sha256.Sha256.new()
   pace.step()
-  file_details.open_regular_file(path_of(file)).read_with(chunk => {
+  disk.open_file(file).read_with(chunk => {
     contents.add(chunk)
     pace.step()
   })

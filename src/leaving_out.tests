@@ -4,7 +4,8 @@ import glob
 import io
 import system { FakeDisk }
 import unix
-import ./inputs { BadPattern, path_of, record }
+import ./disk { path_of }
+import ./inputs { BadPattern, record }
 import ./jobs { Fingerprint, Job, Word }
 
 with Fs, Disk, FileInfo, FileControl = FakeDisk.new()

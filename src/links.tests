@@ -2,7 +2,8 @@
 import file_details
 import io
 import system { FakeDisk }
-import ./inputs { path_of, record }
+import ./disk { path_of }
+import ./inputs { record }
 import ./jobs { Fingerprint, Job, Word }
 import ./pace { Pace }
 import ./places { Finder }

@@ -3,9 +3,8 @@
 // The system gives up on a path that has over 40 links or 4,095 bytes, though a short one may lead
 // to the same file. So links are followed here, and the system is only given real paths.
 import file_details
-import system
 import unix
-import ./inputs { path_of }
+import ./disk { path_of }
 import ./pace { Pace }
 
 const max_name_bytes = 255
@@ -86,7 +85,7 @@ fn Finder.enter_link(edit self, link: Str, edit moves: List<Move>) -> Place? {
   // A link that's met again before its last move is a loop.
   @link_targets[link] = none
   moves.push(:past_link(link))
-  text = link_text(link)
+  text = disk.link_text(link)
   if link.starts_with("/proc/") and target_beyond_text(link, text) is some(target) { return target }
   for name in reverse text.split('/').list() { moves.push(:to_name(name)) }
   @place_at(if text.starts_with("/") { "/" } else { folder_of(link) })
@@ -123,10 +122,4 @@ fn folder_of(path: Str) -> Str {
   if folder.is_empty() { "/" } else { folder }
 }
 
-pub fn look_up(path: Str) -> Place? {
-  Place { path, metadata: try file_details.metadata(path_of(path), false) }
-}
-
-fn link_text(link: Str) -> Text {
-  system.decode_file_name(file_details.link_target(path_of(link)))
-}
+fn look_up(path: Str) -> Place? { Place { path, metadata: try disk.metadata(path) } }

@@ -9,8 +9,8 @@ import net
 import system
 import tasks
 import unix
+import ./disk
 import ./hub { Assignment, Hub }
-import ./inputs
 import ./jobs { Ending, Job, SignalNumber }
 import ./runs { ProcessId, RunId }
 import ./wire
@@ -105,7 +105,7 @@ fn start_while_wanted(id: RunId, job: Job, own_folder: Path) -> exec.StartResult
 
       // To check its limits, Stet looks the folder up once on the daemon's own thread, even here.
       // So wait until the folder answers. If it's gone, the start says so.
-      _ = file_details.metadata(inputs.path_of(job.folder), true) catch _ { none }
+      _ = file_details.metadata(disk.path_of(job.folder), true) catch _ { none }
       start(job, stdin?.id())
     }),
     () => hub.wait_until_abandoned(id),
@@ -154,7 +154,7 @@ fn start(job: Job, stdin: net.ConnId?) -> exec.StartResult {
   // It starts the job's own command, in its folder, with every one of its variables.
   claim before exec.start(command, options) {
     command == exec.any_program(job.command[0], job.command[1..].map(word => Text(word)))
-      and options.folder == inputs.path_of(job.folder)
+      and options.folder == disk.path_of(job.folder)
       and options.settings.size == 2 + job.variables.size
       and every name, value in job.variables {
         any setting in options.settings { setting.name == name and setting.value == value }
@@ -170,7 +170,7 @@ fn start(job: Job, stdin: net.ConnId?) -> exec.StartResult {
     input_permit: exec.any_input(),
     output: :pipe,
     error: :pipe,
-    folder: inputs.path_of(job.folder),
+    folder: disk.path_of(job.folder),
     settings,
     // A tree includes the descendants that have left the process group.
     group: :tree(linger),

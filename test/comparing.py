@@ -50,6 +50,15 @@ class LongWays(Comparing):
         self.assertTrue(self.shares("-i . -x f", "10/f"))
         self.assertFalse(self.shares("-i . -x f -x !/59/**/f", "10/f"))
 
+    def test_a_short_link_into_folders_whose_real_path_is_too_long_for_the_system(self):
+        far = "/".join(["n" * 200] * 15)
+        (self.work / far).mkdir(parents=True)
+        (self.work / "short").symlink_to(far)
+        self.write(f"short/{far}/f", "outside")
+        (self.work / f"short/{far}/link").symlink_to(self.work / "outside")
+        self.check_that_it_is_read(f"short/{far}/f")
+        self.assertFalse(self.shares("-i short", "outside"))
+
     def test_a_link_to_a_link_fifty_times_over(self):
         self.write("0")
         for n in range(50):
