@@ -3,6 +3,7 @@
 // The system gives up on a path that has over 40 links or 4,095 bytes, though a short one may lead
 // to the same file. So links are followed here, and the system is only given real paths.
 import file_details
+import io
 import unix
 import ./disk { path_of }
 import ./pace { Pace }
@@ -85,18 +86,18 @@ fn Finder.enter_link(edit self, link: Str, edit moves: List<Move>) -> Place? {
   // A link that's met again before its last move is a loop.
   @link_targets[link] = none
   moves.push(:past_link(link))
-  text = disk.link_text(link)
-  if link.starts_with("/proc/") and target_beyond_text(link, text) is some(target) { return target }
+  text = disk.link_text(link) catch io.Error { reason: :denied, .. } { return system_target(link) }
   for name in reverse text.split('/').list() { moves.push(:to_name(name)) }
   @place_at(if text.starts_with("/") { "/" } else { folder_of(link) })
 }
 
-// A link in /proc can lead to what no path does, such as a pipe or another container's files.
-fn target_beyond_text(link: Str, text: Str) -> Place? {
+// Stet doesn't give the text of a link in /proc, so the system has to follow it. It can lead to
+// what has no real path, such as a pipe or another container's files, and then stands for that
+// itself.
+fn system_target(link: Str) -> Place? {
   metadata = try file_details.metadata(path_of(link), true)
-  named = path_of(if text.starts_with("/") { text } else { path_below(folder_of(link), text) })
-  by_text = file_details.metadata(named, true) catch _ { none }
-  if by_text is some(same) and same.is_same_file(metadata) { return none }
+  real = look_up(io.real_path(path_of(link))) catch _ { none }
+  if real is some(place) and place.metadata.is_same_file(metadata) { return place }
   Place { path: link, metadata }
 }
 

@@ -65,5 +65,15 @@ class LongWays(Comparing):
             (self.work / str(n + 1)).symlink_to(str(n))
         self.assertFalse(self.shares("-i 50", "0"))
 
+    def test_links_in_proc_are_followed_even_to_a_file_with_no_name(self):
+        self.write("f")
+        self.assertEqual(self.bash("joinrun run -i /proc/mounts -i /proc/self/exe echo ok"), OK)
+        self.assertFalse(self.shares(f"-i /proc/{self.daemon.pid}/cwd/../work/f", "f"))
+        with (self.work / "f").open("wb", 0) as file:
+            (self.work / "f").unlink()
+            options = f"-i /proc/{os.getpid()}/fd/{file.fileno()}"
+            self.assertTrue(self.shares(options, lambda: None))
+            self.assertFalse(self.shares(options, lambda: file.write(b"new")))
+
 
 unittest.main()
