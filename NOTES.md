@@ -28,6 +28,7 @@
     being stopped, or after I or the daemon have gone.
 12. Without `--stdin`, joinrun never reads my standard input.
 13. A readable input is never refused because a long path also leads into it.
+14. An input that I name is compared, or I'm refused. It's never silently ignored.
 
 ## Other rules that a user would notice
 - A caller doesn't start the daemon. Without one, it exits with 125, as it does for a wrong option.
@@ -72,6 +73,10 @@
 - An input that can't be read, or that's a pipe, a socket or a device, is refused. Inside a folder,
   those three are compared by their metadata alone. A folder can't be read if anything that's kept
   below it can't.
+- The caller's descriptors are `fd` and `fdinfo` in /proc/self, /proc/thread-self and the caller's own
+  folder in /proc. Naming those folders is refused too. Another process's are compared like any link.
+- /proc/self/cwd is the command's folder. Callers don't share if an input leads to anything else of
+  /proc/self's own, as /etc/mtab does.
 - A path is followed to its end, even past the system's limits of 40 links and 4,095 bytes. What's
   in a folder is compared by its real path, so moving the folder is a change, even if a link follows.
 - A link that loops, or that points to too long a name, counts as dangling. The link itself is

@@ -34,6 +34,10 @@ made and removed again doesn't. Only the files that you name are compared, so na
 it may change. An editor and a shell whose PATHs differ can share by both passing the same
 `-e PATH=…`.
 
+The daemon can't see your open files. So an `-i` or `-X` that leads to or through one of your
+descriptors, as `<(git diff)`, /dev/stdin and /dev/fd/9 do, gives 125, and nothing runs. Use a file or
+`--stdin`. Below an input folder, such a link is compared as a link alone.
+
 The command has no terminal, and no input without `--stdin`. Its output and errors go to the caller's
 own. The exit code is the command's, or 128 plus the signal that killed it, or one of these:
 

@@ -7,6 +7,7 @@ import system
 import tasks
 import ./home
 import ./hub { Hub, Pass, Ticket }
+import ./inputs
 import ./jobs { Job }
 import ./nesting
 import ./reader
@@ -112,12 +113,13 @@ fn take_part(caller: net.Conn, edit job: Job, edit pass: Pass) {
 
   // The job is the one that it asked for.
   claim before Hub.enter(entered, _) {
-    last reader.record(asked) returned _
+    last reader.record(asked, _) returned _
       and identical(asked, old job)
       and jobs.stands_for(entered, old job, entered.folder)
   }
 
-  var recorded = reader.record(job) catch e {
+  context = inputs.Context { caller: home.process_of(caller) }
+  var recorded = reader.record(job, context) catch e {
     if tasks.is_canceled() { return }
     return refuse(caller, e.why)
   }

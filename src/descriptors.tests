@@ -4,7 +4,7 @@ import file_details
 import io
 import system { FakeDisk }
 import ./disk { path_of }
-import ./inputs { record }
+import ./inputs { NamedDescriptor, record }
 import ./jobs { Job, Word }
 
 with Fs, Disk, FileInfo, FileControl = FakeDisk.new()
@@ -108,4 +108,13 @@ test "a folder's fingerprint doesn't depend on who reads it" (
 
   link("log", "/dev/fd/2")
   expect record(job).fingerprint != before
+}
+
+test "a link to one is refused if it's named, even once the walk has met it in a folder" {
+  set_up()
+  become(7, :nothing)
+  link("log", "/dev/fd/9")
+  job = Job { command: ["check"], folder: "/here", inputs: ["log", each(".", "z/..")] }
+  io.make_folders("z")
+  expect record(job) fails NamedDescriptor { input: "/here/log" }
 }

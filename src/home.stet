@@ -19,3 +19,7 @@ pub fn folder() -> Path {
 pub fn is_same_user(peer: net.Conn) -> Bool {
   Sockets.peer_credentials(peer) is :known(credentials) and credentials.user == Process.user()
 }
+
+pub fn process_of(peer: net.Conn) -> Int? {
+  if Sockets.peer_credentials(peer) is :known(credentials) { credentials.process } else { none }
+}

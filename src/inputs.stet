@@ -23,6 +23,13 @@ const max_readings = 3
 // read.
 pub data Recorded { job: Job, fingerprint: Fingerprint? }
 
+// What the daemon knows that bears on a job's inputs.
+pub data Context {
+  caller: Int? = none,  // The caller's process, if the system says.
+}
+
+pub Context is Json
+
 // All that the system says of a file, apart from what changes when it's only read.
 data Stamp {
   device: Int,
@@ -63,10 +70,20 @@ pub BadPattern is Shown {
   }
 }
 
+pub data NamedDescriptor { input: Text }
+
+pub NamedDescriptor is Shown {
+  fn text(self) -> LogLine {
+    system.unquoted_line(
+      "\"{@input}\": it leads to a descriptor of the caller, which can't be compared"
+    )
+  }
+}
+
 // Fails if the folder isn't one, a pattern is bad, or an input is there but can't be read.
-pub fn record(asked: Job) -> Recorded {
+pub fn record(asked: Job, context: Context = Context {}) -> Recorded {
   claim if succeeds {
-    last read_once(job, _) returned latest
+    last read_once(job, _, _) returned latest
       and identical(job, asked)
       and identical(result.job, latest.job)
       and (result.fingerprint is none or result.fingerprint == latest.fingerprint)
@@ -75,7 +92,7 @@ pub fn record(asked: Job) -> Recorded {
   var readings = 0
   loop {
     var pace = Pace.start()
-    recorded = read_once(asked, edit pace) catch e {
+    recorded = read_once(asked, context, edit pace) catch e {
       // The library gives up on a call after 30 s or more, but a caller has its own timeout.
       pace.step()
       if e is io.Error { reason: :busy, .. } and pace.longest_step > 20s { continue }
@@ -91,7 +108,7 @@ pub fn record(asked: Job) -> Recorded {
 }
 
 // Takes one reading, however long that is.
-fn read_once(asked: Job, edit pace: Pace) -> Recorded {
+fn read_once(asked: Job, context: Context, edit pace: Pace) -> Recorded {
   claim if succeeds {
     last real_folder(name) returned folder
       and name == asked.folder
@@ -99,7 +116,7 @@ fn read_once(asked: Job, edit pace: Pace) -> Recorded {
   }
 
   // A fingerprint is the digest of a survey of that job, which was the same when it was repeated.
-  claim before survey(surveyed, _) {
+  claim before survey(surveyed, _, _) {
     last real_folder returned folder and jobs.stands_for(surveyed, asked, folder)
   }
 
@@ -118,13 +135,16 @@ fn read_once(asked: Job, edit pace: Pace) -> Recorded {
 
   // Reading takes time, in which a file that has been read could change. If the stamps are the same
   // before and after, there was a moment when all the files were as they're recorded.
-  before = survey(job, edit pace)
+  before = survey(job, context, edit pace)
   fingerprint = digest(before, edit pace) catch e {
-    if survey(job, edit pace) == before { fail e }
+    if survey(job, context, edit pace) == before { fail e }
     return Recorded { job, fingerprint: none }
   }
 
-  Recorded { job, fingerprint: if survey(job, edit pace) == before { fingerprint } else { none } }
+  Recorded {
+    job,
+    fingerprint: if survey(job, context, edit pace) == before { fingerprint } else { none },
+  }
 }
 
 pub fn real_folder(name: Str) -> AbsolutePath {
@@ -134,7 +154,7 @@ pub fn real_folder(name: Str) -> AbsolutePath {
   AbsolutePath.of(io.real_path(path_of(name))) else panic("a real path is absolute")
 }
 
-fn survey(job: Job, edit pace: Pace) -> Survey {
+fn survey(job: Job, context: Context, edit pace: Pace) -> Survey {
   // No named input or file of patterns is left out, even if it's missing or a pattern matches it.
   claim if succeeds {
     every input in job.inputs + job.exclude_from {
@@ -145,7 +165,7 @@ fn survey(job: Job, edit pace: Pace) -> Survey {
   path = path_of(job.folder)
   folder = file_details.metadata(path, true) else fail io.error(path, :missing)
   if folder.kind is not :folder { fail io.error(path, :not_folder) }
-  var finder = Finder.new(), pattern_files = List<List<u8>>()
+  var finder = Finder.new(job.folder, context.caller), pattern_files = List<List<u8>>()
   for name in job.exclude_from {
     pace.step()
     pattern_files.push(naming(name, () => read_pattern_file(name, edit finder, edit pace)))
@@ -157,12 +177,12 @@ fn survey(job: Job, edit pace: Pace) -> Survey {
 }
 
 // A failure names the path that the caller knows, and not the one that its links lead to.
-fn naming<T: Owned>(path: Str, read: fn() -> T fails io.Error) -> T {
-  read() catch e { fail io.error(path_of(path), e.reason) }
+fn naming<T: Owned, E>(path: Str, read: fn() -> T fails io.Error | E) -> T {
+  read() catch io.Error(e) { fail io.error(path_of(path), e.reason) }
 }
 
 fn read_pattern_file(name: Str, edit finder: Finder, edit pace: Pace) -> List<u8> {
-  file = finder.find(name, edit pace).target else return []
+  :place(file) = find_named(name, edit finder, edit pace).target else return []
 
   // If it has just been removed or is being rewritten, the next survey will differ.
   disk.open_file(file.path).read_all() catch io.Error {
@@ -225,23 +245,30 @@ fn walk(
 }
 
 fn Pending.find(self, edit finder: Finder, edit pace: Pace) -> Found {
-  if not @is_named { return finder.find_listed(@path, edit pace) }
-  found = finder.find(@path, edit pace)
-
-  // What a pipe or a device will give can't be compared. One that just happens to be in a folder is
-  // unlikely to be read.
-  if found.target is some(place) and place.metadata.kind is not :file | :folder {
-    fail io.error(path_of(@path), :not_file)
+  if @is_named {
+    find_named(@path, edit finder, edit pace)
+  } else {
+    finder.find_listed(@path, edit pace)
   }
+}
 
-  found
+// What a descriptor, a pipe or a device will give can't be compared, so it's refused. One that just
+// happens to be in a folder is unlikely to be read.
+fn find_named(input: Str, edit finder: Finder, edit pace: Pace) -> Found {
+  found = finder.find(input, edit pace)
+  match found.target {
+    :descriptor => fail NamedDescriptor { input }
+    :place(place) if place.metadata.kind is not :file | :folder =>
+      fail io.error(path_of(input), :not_file)
+    :place(_) | :nothing => found
+  }
 }
 
 fn entry_of(path: Str, found: Found, counts_folder_writes: Bool) -> Entry {
-  Found { link, target } = found
+  target = found.place()
   Entry {
     path,
-    link: link.map(metadata => stamp_of(metadata, counts_folder_writes)),
+    link: found.link.map(metadata => stamp_of(metadata, counts_folder_writes)),
     target: target.map(place => stamp_of(place.metadata, counts_folder_writes)),
     file: if target is some(place) and place.metadata.kind is :file { place.path } else { none },
   }
@@ -258,7 +285,7 @@ fn Listed.paths_below(
   exclusions: Exclusions?,
   edit pace: Pace,
 ) -> List<Pending> {
-  some(Place { path, metadata }) = found.target else return []
+  :place(Place { path, metadata }) = found.target else return []
   if metadata.kind is not :folder { return [] }
   id = places.id_of(metadata)
   rules = exclusions else {

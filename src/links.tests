@@ -114,8 +114,8 @@ test "a path leads where the system says it does" (a: Spelling, b: Spelling, pat
 
   whole = path.text().trim_prefix("/here/")
   expected = file_details.metadata(path_of("/here/{whole}"), true) catch _ { none }
-  var finder = Finder.new(), pace = Pace.start()
+  var finder = Finder.new("/here", none), pace = Pace.start()
   for _ in 0..2 {
-    expect finder.find("/here/{whole}", edit pace).target?.metadata == expected
+    expect finder.find("/here/{whole}", edit pace).place()?.metadata == expected
   }
 }

@@ -14,9 +14,17 @@ const max_name_bytes = 255
 // that only the system can follow.
 pub data Place { path: Text, metadata: unix.Metadata }
 
+// `descriptor` is one of the caller's open files, or the folder of them. They're in another
+// process, so there's no telling from here what the caller meant.
+pub type Target = place(Place) | nothing | descriptor
+
 pub data Found {
   link: unix.Metadata? = none,  // This is none unless the last name is a symbolic link.
-  target: Place? = none,        // This is none if nothing is there.
+  target: Target,
+}
+
+pub fn Found.place(self) -> read Place? {
+  if @target is :place(place) { place } else { none }
 }
 
 // A device and an inode, which are the same by every path to a file.
@@ -26,53 +34,49 @@ pub fn id_of(metadata: unix.Metadata) -> FileId { (metadata.device, metadata.ino
 
 // It remembers what it has seen, so each survey needs a new one.
 pub type Finder {
+  job_folder: Text,
+  caller: Int?,  // The caller's process.
   folders: Map<Text, unix.Metadata> = Map(),
-  link_targets: Map<Text, Place?> = Map(),
+  link_targets: Map<Text, Target> = Map(),
 }
 
-pub fn Finder.new() -> Finder { Finder {} }
+pub fn Finder.new(job_folder: Str, caller: Int?) -> Finder { Finder { job_folder, caller } }
 
 // Takes any absolute path.
 pub fn Finder.find(edit self, path: Str, edit pace: Pace) -> Found {
-  var found = Found { target: @place_at("/") }
-  for name in path.split('/') {
-    folder = found.target else return Found {}
-    found = @follow(@step(folder, name), edit pace)
-  }
-
+  var found = Found { target: @recall("/") }
+  for name in path.split('/') { found = @follow(@step(found.target, name), edit pace) }
   found
 }
 
 // Takes the path of a name in a Place.
 pub fn Finder.find_listed(edit self, path: Str, edit pace: Pace) -> Found {
-  @follow(look_up(path), edit pace)
+  @follow(@look_up(path), edit pace)
 }
 
-fn Finder.follow(edit self, take place: Place?, edit pace: Pace) -> Found {
-  if place is some(link) and link.metadata.kind is :link {
+fn Finder.follow(edit self, take target: Target, edit pace: Pace) -> Found {
+  if target is :place(link) and link.metadata.kind is :link {
     return Found { link: link.metadata, target: @target_of(link, edit pace) }
   }
 
-  Found { target: place }
+  Found { target }
 }
 
 type Move = to_name(Text) | past_link(Text)
 
-// Returns none for a link that dangles, loops or points to too long a name.
-fn Finder.target_of(edit self, first: Place, edit pace: Pace) -> Place? {
-  var at: Place? = first, moves = List<Move>()
+// A link that loops, or that points to too long a name, leads to nothing.
+fn Finder.target_of(edit self, first: Place, edit pace: Pace) -> Target {
+  var at = Target.place(first), moves = List<Move>()
   loop {
     pace.step()
-    if at is some(link) and link.metadata.kind is :link {
+    if at is :place(link) and link.metadata.kind is :link {
       at = @enter_link(link.path, edit moves)
       continue
     }
 
     match take (moves.pop() else return at) {
-      :to_name(name) => if at is some(folder) {
-        at = @step(folder, name) catch e {
-          if e.reason is :invalid and name.size > max_name_bytes { none } else { fail e }
-        }
+      :to_name(name) => at = @step(at, name) catch e {
+        if e.reason is :invalid and name.size > max_name_bytes { :nothing } else { fail e }
       }
       :past_link(path) => @link_targets[path] = at
     }
@@ -80,40 +84,73 @@ fn Finder.target_of(edit self, first: Place, edit pace: Pace) -> Place? {
 }
 
 // Adds the moves that a link stands for, last first, and returns where they start.
-fn Finder.enter_link(edit self, link: Str, edit moves: List<Move>) -> Place? {
+fn Finder.enter_link(edit self, link: Str, edit moves: List<Move>) -> Target {
   if @link_targets.get(link) is some(known) { return known }
 
   // A link that's met again before its last move is a loop.
-  @link_targets[link] = none
+  @link_targets[link] = :nothing
   moves.push(:past_link(link))
   text = disk.link_text(link) catch io.Error { reason: :denied, .. } { return system_target(link) }
   for name in reverse text.split('/').list() { moves.push(:to_name(name)) }
-  @place_at(if text.starts_with("/") { "/" } else { folder_of(link) })
+  @recall(if text.starts_with("/") { "/" } else { folder_of(link) })
 }
 
 // Stet doesn't give the text of a link in /proc, so the system has to follow it. It can lead to
-// what has no real path, such as a pipe or another container's files, and then stands for that
-// itself.
-fn system_target(link: Str) -> Place? {
-  metadata = try file_details.metadata(path_of(link), true)
-  real = look_up(io.real_path(path_of(link))) catch _ { none }
-  if real is some(place) and place.metadata.is_same_file(metadata) { return place }
-  Place { path: link, metadata }
+// what has no real path, such as a pipe or another container's files, and then stands for that.
+fn system_target(link: Str) -> Target {
+  metadata = file_details.metadata(path_of(link), true) else return :nothing
+  real = target_at(io.real_path(path_of(link))) catch _ { Target.nothing }
+  if real is :place(place) and place.metadata.is_same_file(metadata) { return real }
+  :place(Place { path: link, metadata })
 }
 
 // Looks up one name, and doesn't follow it.
-fn Finder.step(edit self, from: Place, name: Str) -> Place? {
-  if from.metadata.kind is not :folder { return none }
+fn Finder.step(edit self, from: Target, name: Str) -> Target {
+  :place(Place { path, metadata }) = from else return from
+  if metadata.kind is not :folder { return :nothing }
   if name is "" | "." { return from }
-  is_parent = name == ".." and not @link_targets.has(from.path)
-  @place_at(if is_parent { folder_of(from.path) } else { path_below(from.path, name) })
+  is_parent = name == ".." and not @link_targets.has(path)
+  @recall(if is_parent { folder_of(path) } else { path_below(path, name) })
 }
 
-fn Finder.place_at(edit self, path: Str) -> Place? {
-  if @folders.get(path) is some(metadata) { return Place { path, metadata } }
-  place = try look_up(path)
-  if place.metadata.kind is :folder { @folders[path] = place.metadata }
-  place
+// Does what `look_up` does, but only once for a folder.
+fn Finder.recall(edit self, path: Str) -> Target {
+  if @folders.get(path) is some(metadata) { return :place(Place { path, metadata }) }
+  target = @look_up(path)
+  if target is :place(place) and place.metadata.kind is :folder {
+    @folders[place.path] = place.metadata
+  }
+
+  target
+}
+
+fn Finder.look_up(self, path: Str) -> Target {
+  in_proc = path.strip_prefix("/proc/") else return target_at(path)
+
+  // Whoever wrote /proc/self didn't mean the process that's reading it.
+  match in_proc.split('/').list() {
+    [process, name] | [process, "task", _, name] => {
+      if name is "fd" | "fdinfo" and (@is_caller(process) or is_reader(process)) {
+        return :descriptor
+      }
+
+      if name == "cwd" and is_reader(process) { return target_at(@job_folder) }
+    }
+    [process, "task", thread] => if @is_caller(thread) and is_reader(process) {
+      return target_at("/proc/{thread}/task/{thread}")
+    }
+    else => {}
+  }
+
+  target_at(path)
+}
+
+fn Finder.is_caller(self, process: Str) -> Bool { @caller is some(id) and process == "{id}" }
+
+fn is_reader(process: Str) -> Bool { io.real_path(path_of("/proc/self")) == "/proc/{process}" }
+
+fn target_at(path: Str) -> Target {
+  :place(Place { path, metadata: disk.metadata(path) else return :nothing })
 }
 
 pub fn path_below(folder: Str, name: Str) -> Text { "{folder.trim_suffix("/")}/{name}" }
@@ -122,5 +159,3 @@ fn folder_of(path: Str) -> Str {
   folder = path.cut_last('/').0
   if folder.is_empty() { "/" } else { folder }
 }
-
-fn look_up(path: Str) -> Place? { Place { path, metadata: try disk.metadata(path) } }

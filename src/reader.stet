@@ -6,11 +6,13 @@
 import exec
 import io
 import json { Json }
-import ./inputs { Recorded }
+import ./inputs { Context, Recorded }
 import ./jobs { AbsolutePath, Fingerprint, Job }
 
-// The argument that makes this program a reader, which is sent a Job and answers with a Report.
+// The argument that makes this program a reader, which is sent a Request and answers with a Report.
 pub const flag = "--read-inputs"
+
+data Request is Json { job: Job, context: Context }
 
 type Report = recorded(folder: AbsolutePath, fingerprint: Fingerprint?) | refused(why: Text)
 
@@ -19,21 +21,21 @@ Report is Json
 pub data Refusal { why: Text }
 
 // Does what `inputs.record` does, but holds up no other task, and stops at once if it's canceled.
-pub fn record(asked: Job) -> Recorded {
+pub fn record(asked: Job, context: Context) -> Recorded {
   claim if succeeds {
-    last ask(sent) returned report
+    last ask(sent, _) returned report
       and identical(sent, asked)
       and report == :recorded(result.job.folder, result.fingerprint)
       and jobs.stands_for(result.job, asked, result.job.folder)
   }
 
-  match ask(asked) {
+  match ask(asked, context) {
     :recorded(folder, fingerprint) => Recorded { job: asked.normalized(folder), fingerprint }
     :refused(why) => fail Refusal { why }
   }
 }
 
-fn ask(job: Job) -> Report {
+fn ask(job: Job, context: Context) -> Report {
   // It starts nothing but a reader.
   claim before exec.start(started, _) { started == exec.any_program("/proc/self/exe", [flag]) }
 
@@ -43,25 +45,26 @@ fn ask(job: Job) -> Report {
 
   // A process that's stuck in some disks can't even be killed, so don't wait for that.
   stop = exec.StopOptions { grace: 0s, after_kill: 0s }
-  json.decode<Report>(exec.output(command, options, input: json.encode(job), stop: stop)) catch e {
+  request = json.encode(Request { job, context })
+  json.decode<Report>(exec.output(command, options, input: request, stop: stop)) catch e {
     :refused("the inputs couldn't be read: {e}")
   }
 }
 
 // This is all that the reader's process does.
 pub fn answer() {
-  job = json.decode<Job>(io.read_stdin())
-  io.write_stdout(json.encode(report_on(job)))
+  Request { job, context } = json.decode<Request>(io.read_stdin())
+  io.write_stdout(json.encode(report_on(job, context)))
 }
 
-fn report_on(job: Job) -> Report {
+fn report_on(job: Job, context: Context) -> Report {
   claim if result is :recorded(folder, fingerprint) {
-    last inputs.record(asked) returned fresh
+    last inputs.record(asked, _) returned fresh
       and identical(asked, job)
       and fresh.job.folder == folder
       and fresh.fingerprint == fingerprint
   }
 
-  recorded = inputs.record(job) catch e { return :refused("{e}") }
+  recorded = inputs.record(job, context) catch e { return :refused("{e}") }
   :recorded(recorded.job.folder, recorded.fingerprint)
 }
