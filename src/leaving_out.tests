@@ -237,6 +237,73 @@ test "a file is compared exactly if a plain search finds a kept path" (lines: Li
   }
 }
 
+// The command's folder is /here, and `spell` makes the links that these go through.
+table Spelling      | text: Str {
+  link              | "/alias"
+  link_to_a_link    | "/other/second"
+  link_above        | "/other/root/here"
+  out_and_in        | "../here"
+  in_and_out        | "a/.."
+  out_by_a_link     | "/alias/../other/second"
+  out_of_a_link     | "/other/inner/.."
+  found_from_above  | ".."
+  found_from_beside | "/beside"
+}
+
+fn spell(spelling: Spelling) -> Word {
+  for folder in ["/other", "/beside"] { io.make_folders(path_of(folder)) }
+  link("/alias", "here")
+  link("/other/second", "../alias")
+  link("/beside/first", "/alias")
+  if spelling is :link_above { link("/other/root", "/") }
+  if spelling is :out_of_a_link { link("/other/inner", "/here/a") }
+  spelling.text
+}
+
+// Returns each folder whose file f is compared. It writes those in place, so no folder changes.
+fn compared_folders(job: Job) -> List<Str> {
+  folders.filter(folder => notices(job, () => io.open_to_write(path_of("{folder}/f")).add("x")))
+}
+
+fn set_up_folders() {
+  for folder in folders { Fs.write_file("{folder}/f", "") }
+}
+
+test "how the way to the command's folder is spelled never changes what's kept in it" (
+  lines: Lines,
+  spelling: Spelling,
+  is_below: Bool,
+) {
+  set_up_folders()
+  way = spell(spelling)
+
+  // The walk goes through these, so a pattern such as * mustn't leave them out.
+  exclude: List<Word> = lines.map(line => line.text()) + ["!here", "!first"]
+  below = if is_below and spelling is not :found_from_above | :found_from_beside {
+    "/a"
+  } else {
+    ""
+  }
+
+  expect compared_folders(leaving_out(exclude, ["{way}{below}"]))
+    == compared_folders(leaving_out(exclude, [".{below}"]))
+}
+
+test "**/NAME keeps and leaves out what NAME does, below any input" (
+  lines: List<(Bool, Name, Bool)>,
+) {
+  set_up_folders()
+  job = Job { ..leaving_out([], [each("/here", "/here/a/b/..")]), folder: each("/here/a", "/tmp") }
+  var plain = copy job, starred = copy job
+  for (keeps, name, only_folders) in lines {
+    line = Line { keeps, is_rooted: false, names: [name], only_folders }
+    plain.exclude.push(line.text())
+    starred.exclude.push(Line { ..line, names: [:folders, name] }.text())
+  }
+
+  expect compared_folders(starred) == compared_folders(plain)
+}
+
 test "links that loop don't multiply the work, however many patterns name them" {
   set_up(["a.c", "a.o"])
   for n in 0..50 { link("link{n}", ".") }
