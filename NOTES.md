@@ -29,6 +29,7 @@
 12. Without `--stdin`, joinrun never reads my standard input.
 13. A readable input is never refused because a long path also leads into it.
 14. An input that I name is compared, or I'm refused. It's never silently ignored.
+15. How I spell the way to the command's folder never changes what's kept in it.
 
 ## Other rules that a user would notice
 - A caller doesn't start the daemon. Without one, it exits with 125, as it does for a wrong option.
@@ -46,8 +47,9 @@
   in a file.
 - `a**/b` doesn't span folders: stars that share a name with anything else are one `*`.
 - A pattern that starts with a dash is joined to its option, as any value is: `--exclude=-old`.
-- A tied pattern goes by how an input is spelled from the job's real folder. So it applies below
-  `-i /real/folder/src`, but not below a name for `src` that has `..` or starts at a link outside.
+- Tied patterns don't start again where a link leads back to the command's folder. Nor do they apply
+  below `-i src/deep/..`, or a link from outside straight to `src`, since neither is ever that folder.
+- `**/a/b` and `/**/a` are tied, unlike `**/a`.
 - A file of patterns is an input, even if a pattern matches it. Two names for it that differ only in
   `./`, or in being absolute, are the same. Patterns are the same only if they're spelled the same.
 - A missing input is recorded as missing, so a misspelled one isn't reported.

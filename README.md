@@ -80,10 +80,15 @@ Patterns mean what they would in a `.gitignore` in the command's folder, whereve
 
 | Pattern | Leaves out |
 |-|-|
-| `*.o`, `a?`, `[a-z]*` | Such a name below any input, with a leading dot too. `\` makes a character plain |
+| `*.o`, `a?`, `[a-z]*`, `**/name` | Such a name below any input, with a leading dot too. `\` makes a character plain |
 | `build/` | Folders only, and not links to them |
-| `/build`, `./build`, `gen/*.c`, `doc/**/*.pdf` | Paths from the command's folder that have no `..`. `**` spans folders |
+| `/build`, `./build`, `gen/*.c`, `doc/**/*.pdf` | Paths from the command's folder, to which these are *tied*. `**` spans folders |
 | `!keep.log` | Nothing. It keeps what an earlier pattern matched, unless a folder above is left out |
+
+Tied patterns count from where a path first is the command's folder, from its last `..` on, however
+the way there is spelled. So `-i "$PWD"` and `-i ../project` keep what `-i .` does. They don't apply
+to a path that never passes through that folder, such as `../lib`. **That goes for `!` too:** with
+`*.json` and `!conf/app.json`, ../lib/conf/app.json is left out. Write `!app.json`, or name it with `-i`.
 
 The last match decides. Files come first, in the order given, and then each `-x`. Callers only share
 if they give the same ones in the same order. An empty `-x`, an unclosed `[` or a lone `\` at the end

@@ -8,7 +8,6 @@ data Step { part: Part, is_last: Bool, keeps: Bool, only_folders: Bool }
 
 // A job's patterns. Each set holds positions in `steps`, which is in the patterns' order.
 pub type Exclusions {
-  folder: Text,  // The job's folder, with a slash at its end.
   steps: List<Step> = [],
   untied: BitSet = BitSet.new(),
   tied_starts: BitSet = BitSet.new(),
@@ -16,13 +15,11 @@ pub type Exclusions {
 
 // All that matters about the path by which a folder was reached.
 pub type Scope {
-  steps: BitSet,   // Those that its names are matched against.
-  is_above: Bool,  // It's on the way to the job's folder, where the tied patterns start.
+  steps: BitSet,     // Those that its names are matched against.
+  is_waiting: Bool,  // Tied patterns will start if the path comes to the job's folder.
 }
 
-pub fn Exclusions.new(folder: Str) -> Exclusions { Exclusions { folder: with_slash(folder) } }
-
-fn with_slash(folder: Str) -> Text { folder.trim_suffix("/") + "/" }
+pub fn Exclusions.new() -> Exclusions { Exclusions {} }
 
 // Adds a pattern that overrides those before it.
 pub fn Exclusions.add(edit self, pattern: Pattern) {
@@ -33,25 +30,18 @@ pub fn Exclusions.add(edit self, pattern: Pattern) {
   }
 }
 
-// Takes a folder's absolute path. Whether that folder or one above it matches makes no difference.
-pub fn Exclusions.scope_of(self, path: Str) -> Scope {
-  folder = with_slash(path)
-  var steps = BitSet.new()
-  if folder.strip_prefix(@folder) is some(below) and not below.split('/').has("..") {
-    steps = @tied_starts
-    for name in system.raw_name_bytes(below).split('/') {
-      if not name.is_empty() { steps = @steps_below(steps, name) }
-    }
-  }
-
-  steps.add_all(@untied)
-  Scope { steps, is_above: folder != @folder and @folder.starts_with(folder) }
+// The scope of a folder from which a path starts: the root, or where a `..` has led.
+pub fn Exclusions.first_scope(self, is_job_folder: Bool) -> Scope {
+  var steps = @untied
+  if is_job_folder { steps.add_all(@tied_starts) }
+  Scope { steps, is_waiting: not is_job_folder and not @tied_starts.is_empty() }
 }
 
-// Gives what `scope_of` does, but sooner, from the scope of the folder that `path` was listed in.
-pub fn Exclusions.scope_below(self, above: Scope, path: Str) -> Scope {
-  if above.is_above { return @scope_of(path) }
-  Scope { steps: @steps_below(above.steps, last_name(path)), is_above: false }
+// The scope of the folder that's one name further. Whether that name is left out makes no
+// difference.
+pub fn Exclusions.scope_below(self, above: Scope, name: [u8], is_job_folder: Bool) -> Scope {
+  if above.is_waiting or name == ".." { return @first_scope(is_job_folder) }
+  Scope { steps: @steps_below(above.steps, name), is_waiting: false }
 }
 
 pub fn last_name(path: Str) -> List<u8> { system.raw_name_bytes(path.cut_last('/').1 else path) }
@@ -96,10 +86,9 @@ pub fn Exclusions.leaves_out(self, scope: Scope, name: [u8], is_folder: Bool) ->
 }
 
 // True only if all that `other` keeps below a folder, at any depth, `scope` keeps too. Every scope
-// covers itself unless it's above the job's folder, so a walk that skips those that are covered
-// ends, however its links loop.
+// covers itself, so a walk that skips those that are covered ends, however its links loop.
 pub fn Exclusions.covers(self, scope: Scope, other: Scope) -> Bool {
-  if scope.is_above or other.is_above { return false }
+  if scope.is_waiting != other.is_waiting { return false }
 
   // Where they differ, `scope` has to have the steps that keep, and lack those that leave out.
   for at, step in @steps {

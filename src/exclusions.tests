@@ -1,16 +1,33 @@
 import glob
 
-fn exclusions_of(lines: Str, folder: Str = "/work") -> Exclusions {
-  var exclusions = Exclusions.new(folder)
+data Rules { exclusions: Exclusions, folder: Text }
+
+fn exclusions_of(lines: Str, folder: Str = "/work") -> Rules {
+  var exclusions = Exclusions.new()
   for line in patterns.lines_of(lines) { exclusions.add(patterns.parse(line)) }
-  exclusions
+  Rules { exclusions, folder: folder.trim_suffix("/") }
 }
 
-// A slash at the end of `path` means that it's a folder.
-fn Exclusions.is_left_out(self, path: Str) -> Bool {
-  (folder, some(name)) = path.trim_suffix("/").cut_last('/') else panic("it's absolute")
-  @leaves_out(@scope_of(folder), name, path.ends_with("/"))
+// Takes a folder's path from `start`, in a tree with no links.
+fn Rules.scope_from(self, start: Scope, path: Str) -> Scope {
+  var scope = start, real = ""
+  for name in path.split('/').filter(name => name != "") {
+    real = if name == ".." { real.cut_last('/').0 } else { "{real}/{name}" }
+    scope = @exclusions.scope_below(scope, name, real == @folder)
+  }
+
+  scope
 }
+
+fn Rules.root(self) -> Scope { @exclusions.first_scope(@folder == "") }
+
+// A slash at the end of `path` means that it's a folder.
+fn Rules.is_left_out_from(self, start: Scope, path: Str) -> Bool {
+  (folder, some(name)) = path.trim_suffix("/").cut_last('/') else panic("it's absolute")
+  @exclusions.leaves_out(@scope_from(start, folder), name, path.ends_with("/"))
+}
+
+fn Rules.is_left_out(self, path: Str) -> Bool { @is_left_out_from(@root(), path) }
 
 fn is_left_out(lines: Str, path: Str) -> Bool { exclusions_of(lines).is_left_out(path) }
 
@@ -28,8 +45,12 @@ test is_left_out {
   "/*", "/workshop/a"                  => false
   "*/a", "/work/../a"                  => false
   "**/a", "/work/a"                    => true
-  "**/a", "/elsewhere/a"               => false
-  "**/a", "/work/src/../src/a"         => false
+  "**/a", "/elsewhere/a"               => true
+  "**/a", "/work/src/../src/a"         => true
+  "**/a/b", "/elsewhere/a/b"           => false
+  "/src/a", "/work/src/../src/a"       => true
+  "/src/a", "/work/../work/src/a"      => true
+  "/src/a", "/work/src/b/../a"         => false
   "a/*", "/work/a/b/c"                 => false
   "a/**", "/work/a/"                   => false
   "a/**", "/work/a/b/c"                => true
@@ -79,28 +100,20 @@ test "a path is decided as it is by lib/glob" (lines: List<Line>) {
   }
 }
 
-test "a scope is the same if it's worked out from the one above" (lines: List<Line>) {
-  exclusions = exclusions_of(text_of(lines), each("/", "/a", "/a/b"))
-  for folder in folders {
-    for name in ["a", "b"] {
-      stepped = exclusions.scope_below(exclusions.scope_of("/{folder}"), "/{folder}{name}")
-      whole = exclusions.scope_of("/{folder}{name}")
-      expect stepped.steps.list() == whole.steps.list() and stepped.is_above == whole.is_above
-    }
-  }
-}
-
 test "a scope that covers another keeps all that it does, at any depth" (lines: List<Line>) {
-  exclusions = exclusions_of(text_of(lines), "/a")
+  rules = exclusions_of(text_of(lines), "/a")
   paths = folders.flat_map(folder => names.map(name => folder + name))
-  for one in folders {
-    for other in folders {
-      covers = exclusions.covers(exclusions.scope_of("/{one}"), exclusions.scope_of("/{other}"))
-      if one == other and one != "" { expect covers }
+  scopes = folders.map(folder => rules.scope_from(rules.root(), folder))
+  for at, one in scopes {
+    for other_at, other in scopes {
+      covers = rules.exclusions.covers(one, other)
+      if at == other_at { expect covers }
       if not covers { continue }
+
+      // They're two ways to one folder, whose `a` leads to the job's folder.
       for path in paths {
-        expect exclusions.is_left_out("/{other}{path}")
-          or not exclusions.is_left_out("/{one}{path}")
+        expect rules.is_left_out_from(other, "/{path}")
+          or not rules.is_left_out_from(one, "/{path}")
       }
     }
   }

@@ -172,7 +172,8 @@ fn survey(job: Job, context: Context, edit pace: Pace) -> Survey {
   }
 
   exclusions = exclusions_of(job, pattern_files, edit pace)
-  entries = walk(job.inputs + job.exclude_from, exclusions, edit finder, edit pace)
+  var walk = Walk { finder, exclusions, job_folder: places.id_of(folder) }
+  entries = walk.entries(job.inputs + job.exclude_from, edit pace)
   Survey { folder_device: folder.device, folder_inode: folder.inode, pattern_files, entries }
 }
 
@@ -195,7 +196,7 @@ fn read_pattern_file(name: Str, edit finder: Finder, edit pace: Pace) -> List<u8
 
 fn exclusions_of(job: Job, pattern_files: [List<u8>], edit pace: Pace) -> Exclusions? {
   if not job.has_exclusions() { return none }
-  var exclusions = Exclusions.new(job.folder)
+  var exclusions = Exclusions.new()
   for file in pattern_files {
     for line in patterns.lines_of(file) {
       pace.step()
@@ -221,24 +222,27 @@ data Pending {
   above: Frozen<Scope>? = none,
 }
 
-// Lists the inputs and everything that's kept below them. It follows links, as the command would.
-fn walk(
-  inputs: [Text],
+type Walk {
+  finder: Finder,
   exclusions: Exclusions?,
-  edit finder: Finder,
-  edit pace: Pace,
-) -> List<Entry> {
+  job_folder: FileId,
+  // The folders that have been listed. The second is used if the job leaves things out.
+  folders_seen: Set<FileId> = Set(),
+  scopes_seen: Map<FileId, List<Scope>> = Map(),
+}
+
+// Lists the inputs and everything that's kept below them. It follows links, as the command would.
+fn Walk.entries(edit self, inputs: [Text], edit pace: Pace) -> List<Entry> {
   var entries = List<Entry>(), pending = inputs.map(path => Pending { path, is_named: true })
-  var listed = Listed {}
   while pending.pop() is some(next) {
     invariant every input in inputs {
       (any later in pending { later.path == input }) or any entry in entries { entry.path == input }
     }
 
     pace.step()
-    found = naming(next.path, () => next.find(edit finder, edit pace))
-    entries.push(entry_of(next.path, found, exclusions is none))
-    pending.append(naming(next.path, () => listed.paths_below(next, found, exclusions, edit pace)))
+    found = naming(next.path, () => next.find(edit @finder, edit pace))
+    entries.push(entry_of(next.path, found, @exclusions is none))
+    pending.append(naming(next.path, () => @paths_below(next, found, edit pace)))
   }
 
   entries
@@ -274,39 +278,36 @@ fn entry_of(path: Str, found: Found, counts_folder_writes: Bool) -> Entry {
   }
 }
 
-// The folders that a walk has listed. It has their scopes if the job leaves things out.
-type Listed { folders: Set<FileId> = Set(), scopes: Map<FileId, List<Scope>> = Map() }
-
 // Returns what's kept directly below a path, unless the walk already has it.
-fn Listed.paths_below(
-  edit self,
-  next: Pending,
-  found: Found,
-  exclusions: Exclusions?,
-  edit pace: Pace,
-) -> List<Pending> {
+fn Walk.paths_below(edit self, next: Pending, found: Found, edit pace: Pace) -> List<Pending> {
   :place(Place { path, metadata }) = found.target else return []
   if metadata.kind is not :folder { return [] }
   id = places.id_of(metadata)
-  rules = exclusions else {
-    if not @folders.add(id) { return [] }
+  exclusions = @exclusions else {
+    if not @folders_seen.add(id) { return [] }
 
     // If it has just been removed, the next survey will differ.
     names = disk.list_names(path) catch io.Error { reason: :missing | :not_folder, .. } { [] }
-
     return names.map(name => Pending { path: path_below(path, name) })
   }
 
-  scope = Frozen.of(scope_to_enter(rules, next, found.link is not none) else return [])
-  newly_kept_names(path, rules, scope, edit @scopes.get_or_insert(id, []), edit pace)
-    .map(name => Pending { path: path_below(path, name), above: scope })
-}
+  var scope = exclusions.first_scope(false)
+  if next.above is some(above) {
+    // A folder that's left out may have replaced a kept file since that was listed.
+    name = last_name(next.path)
+    if found.link is none and exclusions.leaves_out(above, name, true) { return [] }
+    scope = exclusions.scope_below(above, name, id == @job_folder)
+  } else {
+    _ = @finder.trace(next.path, edit pace, (name, place) => {
+      is_job_folder = places.id_of(place.metadata) == @job_folder
+      scope = exclusions.scope_below(scope, system.raw_name_bytes(name), is_job_folder)
+    })
+  }
 
-// Returns none for a folder that's left out, but has replaced a kept file since that was listed.
-fn scope_to_enter(exclusions: Exclusions, next: Pending, is_link: Bool) -> Scope? {
-  above = next.above else return exclusions.scope_of(next.path)
-  if not is_link and exclusions.leaves_out(above, last_name(next.path), true) { return none }
-  exclusions.scope_below(above, next.path)
+  names =
+    newly_kept_names(path, exclusions, scope, edit @scopes_seen.get_or_insert(id, []), edit pace)
+  above = Frozen.of(scope)
+  names.map(name => Pending { path: path_below(path, name), above })
 }
 
 // Returns the names in a folder that are kept, sorted. Links can lead to it again by a path that

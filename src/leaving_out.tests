@@ -83,9 +83,18 @@ test "a tied pattern only applies below the job's folder, however that's reached
   set_up(["sub/a", "a"])
   job = Job { ..leaving_out(["/a"], [each("/here", "/")]), folder: "/here/sub" }
   expect not compares(job, "sub/a") and compares(job, "a")
-  expect compares(Job { ..job, inputs: [".."] }, "sub/a")
+  expect not compares(Job { ..job, inputs: [".."] }, "sub/a")
   expect not compares(Job { ..job, inputs: [".."], exclude: ["a"] }, "sub/a")
   expect compares(Job { ..job, inputs: ["/here", ".."], exclude: ["a", "!/a"] }, "sub/a")
+}
+
+test "tied patterns count from where a path first is the job's folder, from its last .. on" {
+  set_up(["src/a", "src/deep/b"])
+  link("self", ".")
+  link("/to_src", "/here/src")
+  expect compares(leaving_out(["/src/a"], [each("self", "src/deep/..", "/to_src")]), "src/a")
+  expect not compares(leaving_out(["/self/src/a"], ["self/src"]), "src/a")
+  expect not compares(leaving_out(["/src/a"], ["self/src/../src"]), "src/a")
 }
 
 test "a folder's times don't count, but a new folder does, and so do its mode and owner" {

@@ -42,9 +42,13 @@ pub fn parse(line: [u8]) -> Pattern fails Fault {
   if keeps { text = text[1..] }
   only_folders = ends_with_unescaped(text, '/')
   if only_folders { text = text[..text.size - 1] }
-  is_tied = text.has('/')
-  text = text.strip_prefix("/") else text.strip_prefix("./") else text
-  Pattern { keeps, only_folders, is_tied, parts: parse_parts(text, at_any_depth: not is_tied) }
+  has_slash = text.has('/')
+  relative = text.strip_prefix("/") else text.strip_prefix("./") else text
+  parts = parse_parts(relative, at_any_depth: not has_slash)
+
+  // `**/NAME` is another way to write NAME.
+  is_any_name = text.starts_with("**") and parts is [part] and part.at_any_depth
+  Pattern { keeps, only_folders, is_tied: has_slash and not is_any_name, parts }
 }
 
 fn ends_with_unescaped(text: [u8], byte: u8) -> Bool {

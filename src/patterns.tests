@@ -66,7 +66,10 @@ test shape {
   "a/b"       => "tied name name"
   `a\/b`      => "tied name name"
   "[a/b]"     => "tied name"
-  "**/a"      => "tied **name"
+  "**/a"      => "**name"
+  "!**/**/a/" => "keep folders **name"
+  "/**/a"     => "tied **name"
+  "**/a/b"    => "tied **name name"
   "a/**"      => "tied name **name"
   "a/**/**/b" => "tied name **name"
   "a**/**b"   => "tied name name"

@@ -44,8 +44,17 @@ pub fn Finder.new(job_folder: Str, caller: Int?) -> Finder { Finder { job_folder
 
 // Takes any absolute path.
 pub fn Finder.find(edit self, path: Str, edit pace: Pace) -> Found {
+  @trace(path, edit pace, (_, _) => {})
+}
+
+// Does what `find` does, and gives `visit` each name that leads somewhere, with what it leads to.
+pub fn Finder.trace(edit self, path: Str, edit pace: Pace, visit: fn(Str, Place)) -> Found {
   var found = Found { target: @recall("/") }
-  for name in path.split('/') { found = @follow(@step(found.target, name), edit pace) }
+  for name in path.split('/') {
+    found = @follow(@step(found.target, name), edit pace)
+    if found.target is :place(place) { visit(name, place) }
+  }
+
   found
 }
 
