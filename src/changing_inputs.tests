@@ -1,7 +1,10 @@
 // Another program changes the inputs just as they're being recorded.
 import codec
+import file_details
+import io
 import sim
-import server/scenarios { remove_file, run_command, write_file }
+import server/scenarios { CommandResult, main_host, remove_file, run_command, write_file }
+import ./disk { path_of }
 import ./inputs
 import ./jobs { Job }
 
@@ -78,4 +81,87 @@ test "a fingerprint never mixes old patterns with new files" with scenarios {
     () => if is_removed { remove_file("rules") } else { write_file("rules", "a") },
     (before, during, after) => { expect [before, after, "changing\n"].has(during) },
   )
+}
+
+type Kind = nothing | file | folder | pipe | link_to_file | link_to_folder | link_to_itself
+
+fn make(name: Str, kind: Kind) {
+  path = path_of(name)
+  main_host()
+    .run_function(
+      () => {
+        io.remove_tree(path)
+        match kind {
+          :nothing => {}
+          :file => io.save(path, "new")
+          :folder => {
+            io.make_folders(path)
+            io.save("{path}/b", "new")
+            file_details.make_symlink("b", "{path}/link")
+          }
+          :pipe => file_details.make_pipe(path, 0o600)
+          :link_to_file => file_details.make_symlink("/here/other/b", path)
+          :link_to_folder => file_details.make_symlink("/here/other", path)
+          :link_to_itself => file_details.make_symlink(path_of("/here/{name}"), path)
+        }
+      } catch e {
+        panic("{name} can't be made: {e}")
+      }
+    )
+}
+
+// Has `src/name` change at each file operation of a reading in turn, and gives `check` the result.
+fn change_kind_at_each_operation(was: Kind, becomes: Kind, check: fn(CommandResult)) {
+  var operation = 1
+  loop {
+    make("src/name", was)
+    (during, change) = sim.pause_at_file_operation(
+      operation,
+      1m,
+      () => run_command(""),
+      _ => make("src/name", becomes),
+    )
+
+    if change is none { return }
+    check(during)
+    operation += 1
+  }
+}
+
+fn with_tree(has_patterns: Bool, scene: fn()) {
+  scenarios.run(
+    () => if has_patterns { print_kept_fingerprint() } else { print_fingerprint() },
+    autostart: false,
+    files: [("rules", "*.o"), ("src/z", ""), ("other/b", "")],
+    scene,
+  )
+}
+
+test "whatever a name becomes, at any point of the reading, the caller isn't refused"
+    with scenarios {
+  was = each(Kind.file, Kind.folder, Kind.link_to_folder)
+  becomes = each(Kind.all)
+  with_tree(each(false, true), () => change_kind_at_each_operation(was, becomes, during => {
+    expect during.exit_code == 0
+  }))
+}
+
+test "what can't be read is refused, whatever changes beside it, and whenever" with scenarios {
+  becomes = each(Kind.nothing, Kind.link_to_itself)
+  with_tree(each(false, true), () => {
+    main_host().run_function(() => file_details.chmod("src/z", 0) catch e { panic("{e}") })
+    change_kind_at_each_operation(:file, becomes, during => { expect during.exit_code == 1 })
+  })
+}
+
+test "a file of patterns that's caught half written doesn't get the caller refused" with scenarios {
+  locked = each("src/a.o", "src/b.o")
+  with_tree(true, () => {
+    for name in ["rules", "src/a.o", "src/b.o/c"] { write_file(name, "") }
+    for n in 0..20 { write_file("src/file{n}", "") }
+    main_host().run_function(() => file_details.chmod(path_of(locked), 0) catch e { panic("{e}") })
+    (during, _) =
+      sim.pause_at_file_operation(20, 1m, () => run_command(""), _ => write_file("rules", "*.o"))
+    expect during == CommandResult { stdout: "changing\n" }
+  })
 }
