@@ -27,7 +27,8 @@
 11. A command is never given part of my standard input as if it were the whole, even while it's
     being stopped, or after I or the daemon have gone.
 12. Without `--stdin`, joinrun never reads my standard input.
-13. A readable input is never refused because a long path also leads into it.
+13. A readable input is never refused just because it's changing, or because a long path also
+    leads into it.
 14. An input that I name is compared, or I'm refused. It's never silently ignored.
 15. How I spell the way to the command's folder never changes what's kept in it.
 
@@ -71,6 +72,7 @@
 - A caller who asks while its run's command is starting is matched by its inputs as they are then,
   however long the start takes.
 - If kept inputs change while the daemon is reading them, the caller gets a run that nobody can join.
+  It's still refused if one of them can't be read, unless a file of patterns is what changed.
 - A run whose inputs have changed goes on for the callers that it already has.
 - An input that can't be read, or that's a pipe, a socket or a device, is refused. Inside a folder,
   those three are compared by their metadata alone. A folder can't be read if anything that's kept

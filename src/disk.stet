@@ -1,8 +1,18 @@
 // The calls by which inputs are read. Each takes a real path, which may be of any length.
+//
+// Others may change what's there at any time. A call that fails for that fails with Changed, so an
+// io.Error means that it really can't be read.
 import file_details
 import io
 import system
 import unix
+
+// A link that comes and goes within one call can make it fail, and leave no trace. That has to
+// happen this many times in a row for a caller to be refused.
+const max_tries = 20
+
+// What's at a path is no longer what was found there.
+pub data Changed {}
 
 // A caller is this same user, and may name any file.
 pub fn path_of(text: Str) -> Path { system.any_path(text) }
@@ -12,8 +22,40 @@ fn is_too_long(path: Str) -> Bool { path.size > 4095 }
 
 fn root() -> io.Folder { io.Folder.open_to_read(path_of("/")) }
 
+// Makes a call that counts on `path` being there, with no link in it.
+fn attempt<T: Owned>(path: Str, call: fn() -> T fails io.Error) -> T {
+  var tries = 0
+  loop {
+    return call() catch e {
+      if is_gone(e.reason) or has_link(path) { fail Changed {} }
+      tries += 1
+      if e.reason is :denied | :invalid and tries < max_tries { continue }
+      fail e
+    }
+  }
+}
+
+fn is_gone(reason: system.FsError) -> Bool {
+  reason is :missing | :not_folder | :is_folder | :not_file | :link
+}
+
+// A link in /proc doesn't count, since it may stand for what it leads to.
+fn has_link(path: Str) -> Bool {
+  if path.starts_with("/proc/") { return false }
+  var start = ""
+  for name in path.trim_prefix("/").split('/') {
+    start.add("/{name}")
+    found = metadata_once(start) catch _ { return false }
+    if found?.kind is some(:link) { return true }
+  }
+
+  false
+}
+
 // It describes a link itself, and returns none if nothing is there.
-pub fn metadata(path: Str) -> unix.Metadata? {
+pub fn metadata(path: Str) -> unix.Metadata? { attempt(path, () => metadata_once(path)) }
+
+fn metadata_once(path: Str) -> unix.Metadata? {
   if is_too_long(path) {
     return file_details.metadata_in(root(), path.trim_prefix("/"))
   }
@@ -22,45 +64,61 @@ pub fn metadata(path: Str) -> unix.Metadata? {
 }
 
 pub fn link_text(path: Str) -> Text {
-  bytes = if is_too_long(path) {
+  bytes = attempt(path.cut_last('/').0, () => if is_too_long(path) {
     file_details.link_target_in(root(), path.trim_prefix("/"))
   } else {
     file_details.link_target(path_of(path))
+  }) catch io.Error { reason: :invalid, .. } {
+    fail Changed {}  // It's no longer a link.
   }
 
   system.decode_file_name(bytes)
 }
 
-pub fn open_file(path: Str) -> io.File {
+// Gives `visit` a regular file's contents, a piece at a time.
+pub fn read_file(path: Str, visit: fn([u8])) {
   claim if succeeds {
     file_details.open_regular_file(path_of(path)) returned _
       or io.Folder.open(_, path.trim_prefix("/")) returned _
   }
 
-  if is_too_long(path) { return root().open(path.trim_prefix("/")) }
-  file_details.open_regular_file(path_of(path))
+  file = attempt(path, () => if is_too_long(path) {
+    root().open(path.trim_prefix("/"))
+  } else {
+    file_details.open_regular_file(path_of(path))
+  })
+
+  file.read_with(chunk => visit(chunk)) catch e {
+    // Stet, and not the system, says this of a file that has become shorter.
+    if e.reason is :busy and FileInfo.take_cause(:busy) is none { fail Changed {} }
+    fail e
+  }
 }
 
 // Returns a folder's names, sorted.
 pub fn list_names(path: Str) -> List<Text> {
-  if is_too_long(path) { return root().list_names(path.trim_prefix("/")) }
-  io.list_names(path_of(path))
-}
-
-fn open_folder(path: Str) -> io.Folder {
-  if is_too_long(path) { return root().subfolder(path.trim_prefix("/")) }
-  io.Folder.open_to_read(path_of(path))
+  attempt(path, () => if is_too_long(path) {
+    root().list_names(path.trim_prefix("/"))
+  } else {
+    io.list_names(path_of(path))
+  })
 }
 
 // Unlike `io.list`, this learns each name's kind without looking it up, which could hang or fail.
 // It also reads a few at a time, so that millions which are left out don't look like a hold-up.
-pub fn for_each_name(path: Str, visit: fn(unix.Entry) fails io.Error) {
-  folder = open_folder(path)
+pub fn for_each_name(path: Str, visit: fn(unix.Entry) fails io.Error | Changed) {
+  folder = attempt(path, () => if is_too_long(path) {
+    root().subfolder(path.trim_prefix("/"))
+  } else {
+    io.Folder.open_to_read(path_of(path))
+  })
+
   var is_first = true
   loop {
     match FileInfo.read_names(folder.handle, is_first) {
       :ok([]) => return
       :ok(entries) => for entry in entries { visit(entry) }
+      :failed(reason) if is_gone(reason) => fail Changed {}
       :failed(reason) => fail io.error(path_of(path), reason)
     }
 

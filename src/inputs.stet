@@ -9,7 +9,7 @@ import json { Json }
 import sha256
 import system
 import unix
-import ./disk { path_of }
+import ./disk { Changed, path_of }
 import ./exclusions { Exclusions, Scope, last_name }
 import ./jobs { AbsolutePath, Fingerprint, Job }
 import ./pace { Pace }
@@ -50,13 +50,18 @@ data Entry {
   file: Text? = none,  // The real path of the target, if that's a regular file.
 }
 
+// Its stamp tells two readings apart that both caught it half written.
+data PatternFile {
+  stamp: Stamp? = none,  // This is none if it's missing.
+  contents: List<u8> = [],
+  saw_change: Bool = false,
+}
+
 data Survey {
   folder_device: Int,
   folder_inode: Int,
-  // What the files of patterns held just before the walk. It's here so that two surveys differ if
-  // one of them went by patterns that were about to change.
-  pattern_files: List<List<u8>>,
   entries: List<Entry>,
+  saw_change: Bool,  // Something changed as it was being looked at, so entries may be missing.
 }
 
 Survey is Json
@@ -116,13 +121,14 @@ fn read_once(asked: Job, context: Context, edit pace: Pace) -> Recorded {
   }
 
   // A fingerprint is the digest of a survey of that job, which was the same when it was repeated.
-  claim before survey(surveyed, _, _) {
+  claim before survey(surveyed, _, _, _) {
     last real_folder returned folder and jobs.stands_for(surveyed, asked, folder)
   }
 
   claim if succeeds and result.fingerprint is some(fingerprint) {
     last digest(digested, _) returned hash
       and hash == fingerprint
+      and not digested.saw_change
       and last survey returned again
       and again == digested
       and survey.calls.size == 2
@@ -133,18 +139,25 @@ fn read_once(asked: Job, context: Context, edit pace: Pace) -> Recorded {
 
   job = asked.normalized(real_folder(asked.folder))
 
+  pattern_files = read_pattern_files(job, context, edit pace)
+
   // Reading takes time, in which a file that has been read could change. If the stamps are the same
   // before and after, there was a moment when all the files were as they're recorded.
-  before = survey(job, context, edit pace)
-  fingerprint = digest(before, edit pace) catch e {
-    if survey(job, context, edit pace) == before { fail e }
-    return Recorded { job, fingerprint: none }
+  fingerprint = {
+    before = survey(job, context, pattern_files, edit pace)
+    hash = digest(before, edit pace)
+    is_steady = hash is not none
+      and not before.saw_change
+      and are_current(pattern_files, job, context, edit pace)
+      and survey(job, context, pattern_files, edit pace) == before
+    if is_steady { hash } else { none }
+  } catch e {
+    // Patterns that were caught half written may be bad, or lead into what's meant to be left out.
+    if e is NamedDescriptor(_) or are_current(pattern_files, job, context, edit pace) { fail e }
+    none
   }
 
-  Recorded {
-    job,
-    fingerprint: if survey(job, context, edit pace) == before { fingerprint } else { none },
-  }
+  Recorded { job, fingerprint }
 }
 
 pub fn real_folder(name: Str) -> AbsolutePath {
@@ -154,7 +167,7 @@ pub fn real_folder(name: Str) -> AbsolutePath {
   AbsolutePath.of(io.real_path(path_of(name))) else panic("a real path is absolute")
 }
 
-fn survey(job: Job, context: Context, edit pace: Pace) -> Survey {
+fn survey(job: Job, context: Context, pattern_files: [PatternFile], edit pace: Pace) -> Survey {
   // No named input or file of patterns is left out, even if it's missing or a pattern matches it.
   claim if succeeds {
     every input in job.inputs + job.exclude_from {
@@ -165,16 +178,19 @@ fn survey(job: Job, context: Context, edit pace: Pace) -> Survey {
   path = path_of(job.folder)
   folder = file_details.metadata(path, true) else fail io.error(path, :missing)
   if folder.kind is not :folder { fail io.error(path, :not_folder) }
-  var finder = Finder.new(job.folder, context.caller), pattern_files = List<List<u8>>()
-  for name in job.exclude_from {
-    pace.step()
-    pattern_files.push(naming(name, () => read_pattern_file(name, edit finder, edit pace)))
+  var walk = Walk {
+    finder: Finder.new(job.folder, context.caller),
+    exclusions: exclusions_of(job, pattern_files, edit pace),
+    job_folder: places.id_of(folder),
   }
 
-  exclusions = exclusions_of(job, pattern_files, edit pace)
-  var walk = Walk { finder, exclusions, job_folder: places.id_of(folder) }
   entries = walk.entries(job.inputs + job.exclude_from, edit pace)
-  Survey { folder_device: folder.device, folder_inode: folder.inode, pattern_files, entries }
+  Survey {
+    folder_device: folder.device,
+    folder_inode: folder.inode,
+    entries,
+    saw_change: walk.saw_change,
+  }
 }
 
 // A failure names the path that the caller knows, and not the one that its links lead to.
@@ -182,23 +198,35 @@ fn naming<T: Owned, E>(path: Str, read: fn() -> T fails io.Error | E) -> T {
   read() catch io.Error(e) { fail io.error(path_of(path), e.reason) }
 }
 
-fn read_pattern_file(name: Str, edit finder: Finder, edit pace: Pace) -> List<u8> {
-  :place(file) = find_named(name, edit finder, edit pace).target else return []
-
-  // If it has just been removed or is being rewritten, the next survey will differ.
-  disk.open_file(file.path).read_all() catch io.Error {
-    reason: :missing | :not_folder | :changed,
-    ..,
-  } {
-    []
-  }
+fn read_pattern_files(job: Job, context: Context, edit pace: Pace) -> List<PatternFile> {
+  var finder = Finder.new(job.folder, context.caller)
+  job.exclude_from.map(name => {
+    naming(name, () => read_pattern_file(name, edit finder, edit pace)) catch Changed(_) {
+      PatternFile { saw_change: true }
+    }
+  })
 }
 
-fn exclusions_of(job: Job, pattern_files: [List<u8>], edit pace: Pace) -> Exclusions? {
+fn read_pattern_file(name: Str, edit finder: Finder, edit pace: Pace) -> PatternFile {
+  pace.step()
+  :place(file) = find_named(name, edit finder, edit pace).target else return PatternFile {}
+  if file.metadata.kind is :folder { fail io.error(path_of(name), :is_folder) }
+  var contents = List<u8>()
+  disk.read_file(file.path, chunk => contents.extend(chunk))
+  PatternFile { stamp: stamp_of(file.metadata, true), contents }
+}
+
+// Whether a job's files of patterns were read whole, and haven't changed since.
+fn are_current(pattern_files: [PatternFile], job: Job, context: Context, edit pace: Pace) -> Bool {
+  not pattern_files.any(file => file.saw_change)
+    and read_pattern_files(job, context, edit pace) == pattern_files
+}
+
+fn exclusions_of(job: Job, pattern_files: [PatternFile], edit pace: Pace) -> Exclusions? {
   if not job.has_exclusions() { return none }
   var exclusions = Exclusions.new()
   for file in pattern_files {
-    for line in patterns.lines_of(file) {
+    for line in patterns.lines_of(file.contents) {
       pace.step()
       exclusions.add(parse_pattern(line))
     }
@@ -229,6 +257,7 @@ type Walk {
   // The folders that have been listed. The second is used if the job leaves things out.
   folders_seen: Set<FileId> = Set(),
   scopes_seen: Map<FileId, List<Scope>> = Map(),
+  saw_change: Bool = false,
 }
 
 // Lists the inputs and everything that's kept below them. It follows links, as the command would.
@@ -240,9 +269,20 @@ fn Walk.entries(edit self, inputs: [Text], edit pace: Pace) -> List<Entry> {
     }
 
     pace.step()
-    found = naming(next.path, () => next.find(edit @finder, edit pace))
+
+    // It goes on after a change, since something else may have to be refused.
+    found = naming(next.path, () => next.find(edit @finder, edit pace)) catch Changed(_) {
+      @saw_change = true
+      Found { target: :nothing }
+    }
+
     entries.push(entry_of(next.path, found, @exclusions is none))
-    pending.append(naming(next.path, () => @paths_below(next, found, edit pace)))
+    below = naming(next.path, () => @paths_below(next, found, edit pace)) catch Changed(_) {
+      @saw_change = true
+      continue
+    }
+
+    pending.append(below)
   }
 
   entries
@@ -285,10 +325,7 @@ fn Walk.paths_below(edit self, next: Pending, found: Found, edit pace: Pace) -> 
   id = places.id_of(metadata)
   exclusions = @exclusions else {
     if not @folders_seen.add(id) { return [] }
-
-    // If it has just been removed, the next survey will differ.
-    names = disk.list_names(path) catch io.Error { reason: :missing | :not_folder, .. } { [] }
-    return names.map(name => Pending { path: path_below(path, name) })
+    return disk.list_names(path).map(name => Pending { path: path_below(path, name) })
   }
 
   var scope = exclusions.first_scope(false)
@@ -340,9 +377,7 @@ fn newly_kept_names(
     }
 
     kept.push(entry.text())
-  }) catch io.Error { reason: :missing | :not_folder, .. } {
-    return []  // It has just been removed, and the next survey will differ.
-  }
+  })
 
   earlier.push(scope)
   kept.sorted()
@@ -355,28 +390,34 @@ fn stamp_of(metadata: unix.Metadata, counts_folder_writes: Bool) -> Stamp {
   Stamp { device, inode, mode, user, group, writes }
 }
 
-fn digest(files: Survey, edit pace: Pace) -> Fingerprint {
+// Returns none if a file changed as it was being read.
+fn digest(files: Survey, edit pace: Pace) -> Fingerprint? {
   // Every file is opened. What the hashes then make of it is only tested.
-  claim if succeeds {
+  claim if succeeds and result is not none {
     every entry in files.entries {
-      if entry.file is some(path) { disk.open_file(path) returned _ }
+      if entry.file is some(path) { disk.read_file(path, _) returned _ }
     }
   }
 
-  var whole = sha256.Sha256.new()
+  var whole = sha256.Sha256.new(), saw_change = false
   whole.add(json.encode(files))
   for entry in files.entries {
     path = entry.file else continue
-    whole.add(naming(entry.path, () => hash_of(path, edit pace)))
+    hash = naming(entry.path, () => hash_of(path, edit pace)) catch Changed(_) {
+      saw_change = true
+      continue
+    }
+
+    whole.add(hash)
   }
 
-  whole.digest()
+  if saw_change { none } else { whole.digest() }
 }
 
 fn hash_of(file: Str, edit pace: Pace) -> [u8; 32] {
   var contents = sha256.Sha256.new()
   pace.step()
-  disk.open_file(file).read_with(chunk => {
+  disk.read_file(file, chunk => {
     contents.add(chunk)
     pace.step()
   })

@@ -67,10 +67,10 @@ test "every kind of change to an input is noticed" {
 test "a change that leaves the stamps alone is noticed" {
   set_up()
   var pace = Pace.start()
-  files = survey(check.normalized("/here"), Context {}, edit pace)
+  files = survey(check.normalized("/here"), Context {}, [], edit pace)
   before = digest(files, edit pace)
   overwrite("a", "two")
-  expect digest(files, edit pace) != before
+  expect before is not none and digest(files, edit pace) is some(after) and after != before
 }
 
 test "every part of a large file counts, in any of the inputs" {
@@ -79,10 +79,10 @@ test "every part of a large file counts, in any of the inputs" {
   path: Path = each("a", "src/deep/b", "target")
   io.save(path, List.filled(size, u8(0)))
   var pace = Pace.start()
-  files = survey(check.normalized("/here"), Context {}, edit pace)
+  files = survey(check.normalized("/here"), Context {}, [], edit pace)
   before = digest(files, edit pace)
   io.open_to_write(path).write_at(each(0, size / 2, size - 1), "x")
-  expect digest(files, edit pace) != before
+  expect before is not none and digest(files, edit pace) is some(after) and after != before
 }
 
 test "reading an input, or changing another file, is no change" {

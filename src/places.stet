@@ -84,7 +84,7 @@ fn Finder.target_of(edit self, first: Place, edit pace: Pace) -> Target {
     }
 
     match take (moves.pop() else return at) {
-      :to_name(name) => at = @step(at, name) catch e {
+      :to_name(name) => at = @step(at, name) catch io.Error(e) {
         if e.reason is :invalid and name.size > max_name_bytes { :nothing } else { fail e }
       }
       :past_link(path) => @link_targets[path] = at

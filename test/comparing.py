@@ -1,6 +1,7 @@
 #!/usr/bin/env python3
 """Inputs that are hard to compare on a real system."""
 import os
+import signal
 import subprocess
 import sys
 import unittest
@@ -149,8 +150,8 @@ class TiedPatterns(Comparing):
 
 class Changing(Comparing):
     def start(self, *command):
-        process = self.enterContext(subprocess.Popen(command, cwd=self.work))
-        self.addCleanup(process.kill)
+        process = self.enterContext(subprocess.Popen(command, cwd=self.work, process_group=0))
+        self.addCleanup(os.killpg, process.pid, signal.SIGKILL)
 
     def answers(self, count, options):
         """Returns each different line that this many callers in turn print."""
