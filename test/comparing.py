@@ -6,7 +6,7 @@ import subprocess
 import sys
 import unittest
 
-from harness import PROGRAM, DaemonTest, ending
+from harness import HOLD, PROGRAM, DaemonTest, ending
 
 OK = (0, b"ok\n", b"")
 
@@ -36,6 +36,11 @@ class Comparing(DaemonTest):
             ["bash", "-c", f'joinrun() {{ "$0" "$@"; }}; {script}', PROGRAM],
             cwd=self.work, env=self.env, capture_output=True, timeout=120)
         return done.returncode, done.stdout, done.stderr
+
+    def start(self, *command):
+        """Keeps a command running until the test ends."""
+        process = self.enterContext(subprocess.Popen(command, cwd=self.work, env=self.env, process_group=0))
+        self.addCleanup(os.killpg, process.pid, signal.SIGKILL)
 
 
 class LongWays(Comparing):
@@ -149,10 +154,6 @@ class TiedPatterns(Comparing):
 
 
 class Changing(Comparing):
-    def start(self, *command):
-        process = self.enterContext(subprocess.Popen(command, cwd=self.work, process_group=0))
-        self.addCleanup(os.killpg, process.pid, signal.SIGKILL)
-
     def answers(self, count, options):
         """Returns each different line that this many callers in turn print."""
         _, output, _ = self.bash(f"for i in $(seq {count}); do joinrun run {options} echo ok 2>&1; done")
@@ -182,6 +183,29 @@ class Changing(Comparing):
         self.start(sys.executable, "-c", CHURN)
         [answer] = self.answers(100, "-i .")
         self.assertIn(b'/bad": ', answer)
+
+
+class OwnFolder(Comparing):
+    def start_daemon(self):
+        self.env["JOINRUN_DIR"] = str(self.work / ".joinrun")
+        super().start_daemon()
+
+    def test_what_the_daemon_does_there_is_no_change_but_another_file_is(self):
+        for options in ["-i .", "-i . -x *.o", "-i .joinrun"]:
+            self.assertTrue(self.shares(options, lambda: None))
+            self.assertTrue(self.shares(options, lambda: self.bash("echo hi | joinrun run --stdin cat")))
+            self.assertFalse(self.shares(options, ".joinrun/note"))
+
+    def test_callers_who_pipe_text_in_share(self):
+        ask = "echo hi | joinrun run --stdin -i . sh -c 'echo $$; sleep 2'"
+        first, second = self.bash(f"{ask} & sleep 0.5; {ask}; wait")[1].split()
+        self.assertEqual(first, second)
+
+    def test_a_crowd_shares_while_other_commands_come_and_go(self):
+        self.start("bash", "-c", 'while :; do echo hi | "$0" run --stdin true; done', PROGRAM)
+        for options in [[], ["-x", "*.o"]]:
+            callers = [self.shell(f"echo $$; {HOLD}", "-i", ".", *options) for _ in range(50)]
+            self.assertEqual(len({int(caller.stdout.readline()) for caller in callers}), 1)
 
 
 unittest.main()
