@@ -40,6 +40,8 @@
 - With `-x` or `-X`, even of a missing file, a folder is compared by its inode, mode, owner and
   what's kept in it. So an empty one that's removed and made again with the same inode hasn't
   changed.
+- The daemon's own folder is always compared in that way. Names there like `tmp-1-22-333-4444`, with
+  four numbers, are taken for the daemon's, and only compared if `-i` names them.
 - What's left out is never opened or listed, so it can't refuse or hold up a caller. But making or
   removing a hard link to a kept file changes that file's times, even if the link is left out.
 - Patterns match bytes, as git's do, so `?` doesn't match `é`, and case matters. A set with an

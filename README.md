@@ -106,6 +106,9 @@ in memory. A command that writes more than `--max-output`, 4G by default, is sto
 their turn if the daemon is short of open files, which with a hard limit of 1,024 takes about 100
 runs, 100 callers whose inputs are still being read, or 1,000 other callers.
 
+The daemon's folder may be below an input. What the daemon does there is no change, and any other file
+there is compared as usual. So keep its log elsewhere.
+
 An input or a job's folder that blocks, as on a dead mount, holds up only the callers who named it,
 until it answers or they time out or leave. That's because a process of its own, `--read-inputs`,
 reads each caller's inputs. The daemon's own folder is assumed to answer, and so is the disk that

@@ -1,4 +1,5 @@
 // Listens on the socket, and gives each caller a task that lasts as long as its connection.
+import file_details
 import io
 import net
 import serving
@@ -7,9 +8,10 @@ import system
 import tasks
 import ./home
 import ./hub { Hub, Pass, Ticket }
-import ./inputs
+import ./inputs { Context }
 import ./jobs { Job }
 import ./nesting
+import ./places { FileId }
 import ./reader
 import ./room
 import ./runner
@@ -27,6 +29,7 @@ pub fn serve(folder: Path, max_output: Size) {
   claim never uses files except [
     io.make_private_folders,
     io.lock,
+    identify,
     hub.State.enter,
     hub.State.store,
     hub.State.next_piece,
@@ -43,18 +46,27 @@ pub fn serve(folder: Path, max_output: Size) {
     fail AlreadyRunning {}
   }
 
+  folder_id = identify(folder)
   listener = net.listen_at("{folder}/socket")
   with Hub = hub.State.new(folder, max_output, room.free_files()) {
-    tasks.all(() => attend_all(listener, folder), () => runner.run_all(folder))
+    tasks.all(() => attend_all(listener, folder, folder_id), () => runner.run_all(folder))
   }
 }
 
-fn attend_all(listener: net.Conn, folder: Path) {
+fn identify(folder: Path) -> FileId {
+  places.id_of(file_details.metadata(folder, true) else fail io.error(folder, :missing))
+}
+
+fn attend_all(listener: net.Conn, folder: Path, folder_id: FileId) {
   // From here on, a log that nobody reads loses lines, and doesn't stop the daemon. The runner has
   // to stay outside this task, since a server's commands can't use sudo.
   _serving = serving.begin()
   Log.line("listening in {folder}")
-  tasks.workers(max_tasks: tasks.unlimited, () => next_visit(listener), attend)
+  tasks.workers(
+    max_tasks: tasks.unlimited,
+    () => next_visit(listener),
+    visit => attend(visit, folder_id),
+  )
 }
 
 data Visit { caller: net.Conn, pass: Pass }
@@ -68,19 +80,21 @@ fn next_visit(listener: net.Conn) -> tasks.Next<Visit> {
   }
 }
 
-fn attend(take visit: Visit) {
+fn attend(take visit: Visit, folder_id: FileId) {
   caller = take visit.caller
   var pass = take visit.pass
   if not home.is_same_user(caller) { return Log.line("refused a caller who is another user") }
 
+  context = Context { caller: home.process_of(caller), daemon_folder: folder_id }
+
   // A caller may read as slowly as it likes, as it does when it's piped to a pager.
-  tasks.idle_write_timeout(forever, () => answer(caller, edit pass)) catch e {
+  tasks.idle_write_timeout(forever, () => answer(caller, context, edit pass)) catch e {
     if not tasks.is_canceled() { Log.line("dropped a caller: {e}") }
   }
 }
 
-fn answer(caller: net.Conn, edit pass: Pass) {
-  claim before take_part(_, job, _) {
+fn answer(caller: net.Conn, context: Context, edit pass: Pass) {
+  claim before take_part(_, _, job, _) {
     last wire.Request.parse returned request and identical(job, request.job)
   }
 
@@ -100,10 +114,13 @@ fn answer(caller: net.Conn, edit pass: Pass) {
   Net.cancel_on_close(caller, true)
 
   // `joinrun run` keeps its own time too, but it can't leave while it's suspended.
-  tasks.limit_waits(request.timeout(), () => take_part(caller, edit request.job, edit pass))
+  tasks.limit_waits(
+    request.timeout(),
+    () => take_part(caller, context, edit request.job, edit pass),
+  )
 }
 
-fn take_part(caller: net.Conn, edit job: Job, edit pass: Pass) {
+fn take_part(caller: net.Conn, context: Context, edit job: Job, edit pass: Pass) {
   // A caller is seated by the inputs that were read for it, after it asked.
   claim before Hub.enter(entered, fingerprint) {
     last reader.record returned fresh
@@ -118,7 +135,6 @@ fn take_part(caller: net.Conn, edit job: Job, edit pass: Pass) {
       and jobs.stands_for(entered, old job, entered.folder)
   }
 
-  context = inputs.Context { caller: home.process_of(caller) }
   var recorded = reader.record(job, context) catch e {
     if tasks.is_canceled() { return }
     return refuse(caller, e.why)

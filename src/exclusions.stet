@@ -1,6 +1,5 @@
 // Decides which of the names below a job's input folders are left out. These rules use no ports.
 import bitset { BitSet }
-import system
 import ./patterns { Part, Pattern }
 
 // One part of a pattern. Unless it's the last, a folder that matches it leads to the next step.
@@ -43,8 +42,6 @@ pub fn Exclusions.scope_below(self, above: Scope, name: [u8], is_job_folder: Boo
   if above.is_waiting or name == ".." { return @first_scope(is_job_folder) }
   Scope { steps: @steps_below(above.steps, name), is_waiting: false }
 }
-
-pub fn last_name(path: Str) -> List<u8> { system.raw_name_bytes(path.cut_last('/').1 else path) }
 
 fn Exclusions.steps_below(self, steps: BitSet, name: [u8]) -> BitSet {
   var below = BitSet.new()

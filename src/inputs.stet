@@ -10,7 +10,8 @@ import sha256
 import system
 import unix
 import ./disk { Changed, path_of }
-import ./exclusions { Exclusions, Scope, last_name }
+import ./exclusions { Exclusions, Scope }
+import ./home
 import ./jobs { AbsolutePath, Fingerprint, Job }
 import ./pace { Pace }
 import ./patterns
@@ -26,6 +27,7 @@ pub data Recorded { job: Job, fingerprint: Fingerprint? }
 // What the daemon knows that bears on a job's inputs.
 pub data Context {
   caller: Int? = none,  // The caller's process, if the system says.
+  daemon_folder: FileId? = none,
 }
 
 pub Context is Json
@@ -37,7 +39,7 @@ data Stamp {
   mode: Int,
   user: Int,
   group: Int,
-  // This is none for a folder if the job leaves things out, since those change it too.
+  // This is none for a folder that has names which aren't compared, since those change it too.
   writes: Writes?,
 }
 
@@ -182,6 +184,7 @@ fn survey(job: Job, context: Context, pattern_files: [PatternFile], edit pace: P
     finder: Finder.new(job.folder, context.caller),
     exclusions: exclusions_of(job, pattern_files, edit pace),
     job_folder: places.id_of(folder),
+    daemon_folder: context.daemon_folder,
   }
 
   entries = walk.entries(job.inputs + job.exclude_from, edit pace)
@@ -254,6 +257,7 @@ type Walk {
   finder: Finder,
   exclusions: Exclusions?,
   job_folder: FileId,
+  daemon_folder: FileId?,
   // The folders that have been listed. The second is used if the job leaves things out.
   folders_seen: Set<FileId> = Set(),
   scopes_seen: Map<FileId, List<Scope>> = Map(),
@@ -276,10 +280,14 @@ fn Walk.entries(edit self, inputs: [Text], edit pace: Pace) -> List<Entry> {
       Found { target: :nothing }
     }
 
-    entries.push(entry_of(next.path, found, @exclusions is none))
-    below = naming(next.path, () => @paths_below(next, found, edit pace)) catch Changed(_) {
+    entries.push(@entry_of(next.path, found))
+    var below = naming(next.path, () => @paths_below(next, found, edit pace)) catch Changed(_) {
       @saw_change = true
       continue
+    }
+
+    if @is_daemon_folder(found) {
+      below.retain(child => not home.is_temporary(places.name_of(child.path)))
     }
 
     pending.append(below)
@@ -308,14 +316,19 @@ fn find_named(input: Str, edit finder: Finder, edit pace: Pace) -> Found {
   }
 }
 
-fn entry_of(path: Str, found: Found, counts_folder_writes: Bool) -> Entry {
+fn Walk.entry_of(self, path: Str, found: Found) -> Entry {
   target = found.place()
+  counts_folder_writes = @exclusions is none and not @is_daemon_folder(found)
   Entry {
     path,
     link: found.link.map(metadata => stamp_of(metadata, counts_folder_writes)),
     target: target.map(place => stamp_of(place.metadata, counts_folder_writes)),
     file: if target is some(place) and place.metadata.kind is :file { place.path } else { none },
   }
+}
+
+fn Walk.is_daemon_folder(self, found: Found) -> Bool {
+  found.target is :place(place) and places.id_of(place.metadata) == @daemon_folder
 }
 
 // Returns what's kept directly below a path, unless the walk already has it.
@@ -331,7 +344,7 @@ fn Walk.paths_below(edit self, next: Pending, found: Found, edit pace: Pace) -> 
   var scope = exclusions.first_scope(false)
   if next.above is some(above) {
     // A folder that's left out may have replaced a kept file since that was listed.
-    name = last_name(next.path)
+    name = system.raw_name_bytes(places.name_of(next.path))
     if found.link is none and exclusions.leaves_out(above, name, true) { return [] }
     scope = exclusions.scope_below(above, name, id == @job_folder)
   } else {

@@ -1,3 +1,4 @@
+import file_changes
 import system { FakeDisk }
 import tasks
 
@@ -182,6 +183,19 @@ test "a refusal names the input, and not where its links lead" {
   expected = io.error(path_of("/here/{input}"), :denied)
   expect record(Job { ..job, inputs: [input] }) fails io.Error(e) and e == expected
   expect record(Job { ..job, exclude_from: [input] }) fails io.Error(e) and e.path == expected.path
+}
+
+test "a file that the daemon has yet to unlink is no change, unless it's in another folder" {
+  set_up()
+  own = file_details.metadata("src/deep", true) else panic("it was set up")
+  context = Context { daemon_folder: places.id_of(own) }
+  job = Job { ..check, exclude: if each(false, true) { ["*.o"] } else { [] } }
+  before = record(job, context)
+  Fs.time += 1_000_000_000
+  for _ in 0..20 { _ = file_changes.create_temp("src/deep") }
+  expect before.fingerprint is not none and record(job, context) == before
+  _ = file_changes.create_temp("src")
+  expect record(job, context) != before
 }
 
 // Its first listings each take this long, and time out after 30 s.

@@ -164,6 +164,8 @@ fn target_at(path: Str) -> Target {
 
 pub fn path_below(folder: Str, name: Str) -> Text { "{folder.trim_suffix("/")}/{name}" }
 
+pub fn name_of(path: Str) -> Str { path.cut_last('/').1 else path }
+
 fn folder_of(path: Str) -> Str {
   folder = path.cut_last('/').0
   if folder.is_empty() { "/" } else { folder }
