@@ -1,11 +1,10 @@
 # Notes
 
 ## Open questions about the spec
-- **Does an empty `--stdin` share a run with a caller who has no `--stdin`?** We say no. Neither
-  command gets any bytes, but one has an empty file and the other /dev/null, and some tools, such as
-  ripgrep, go by that.
-- **Is base64 without its padding, or with line breaks, malformed?** We say yes, as RFC 4648 does,
-  and so is the URL-safe alphabet. Text that has lost its padding may have lost more.
+- **Should tied patterns start again if the way to the command's folder goes through that folder?**
+  With a link `self` to `.`, `-i self` is another spelling of it, which suggests yes by rule 15. We
+  say no, since they count from where a path *first* is that folder. So `!conf/app.json` doesn't keep
+  self/conf/app.json.
 
 ## Rules that must always hold
 1. If I stay to the end, I get the same output bytes and exit status as everyone else who did,
@@ -91,8 +90,11 @@
   the daemon. So it takes no room until then, and is matched by its inputs as they are afterward.
 - A pipe whose writer died has ended like any other, since the two can't be told apart. A terminal
   that hangs up gives 125.
-- The command's standard input is a read-only file with no name, on the daemon's disk. If it can't
-  be stored, nothing runs, and the callers exit with 125. It doesn't count toward `--max-output`.
+- An empty `--stdin` doesn't share with a caller who has none.
+- Base64 that's unpadded, has line breaks or is URL-safe is malformed.
+- The command's standard input acts like a file given with `<`. Opening /dev/stdin starts it again,
+  and the command can overwrite it that way. The file has no name, and is on the daemon's disk. If it
+  can't be stored, nothing runs, and the callers exit with 125. It doesn't count toward `--max-output`.
 - A command gets only the named variables, PATH and HOME, and none of the daemon's.
 - The order of `-e` and `-i` options doesn't matter, and nor do links in the folder's name. If a
   variable is named twice, the later one counts. One that's unset differs from one that's empty.

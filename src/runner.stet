@@ -136,8 +136,7 @@ fn store_stdin(own_folder: Path, bytes: [u8]) -> net.Conn {
   }
 }
 
-// Returns a new file open to write, and the same one open only to read, so that a command can't
-// write over the input that it has yet to read.
+// Returns a new file open to write, and the same one open only to read, as a shell's `<` gives it.
 fn create_unnamed_twice(folder: Path) -> (io.File, io.File) {
   (name, writer) = file_changes.create_temp(folder)
   path: Path = "{folder}/{name}"

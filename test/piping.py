@@ -80,6 +80,10 @@ class Piping(DaemonTest):
             result = self.run_line(f"yes | head -c 1000000 | joinrun run --stdin {command}")
             self.assertTrue(result == (code, output, b""), command)
 
+    def test_it_acts_like_a_file_given_with_a_less_than_sign(self):
+        for script, output in [("read a; cat /dev/stdin", b"a\nb\n"), ("echo x >/dev/stdin; cat", b"x\n")]:
+            self.assertEqual(finish(self.piped(b"a\nb\n", script)), (0, output, b""))
+
     def test_a_program_that_cannot_start_has_its_usual_code(self):
         (self.work / "notes").touch()
         for program, code in [("./nothing", 127), ("./notes", 126), ("./notes/below", 126)]:
