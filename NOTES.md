@@ -50,7 +50,8 @@
 - `a**/b` doesn't span folders: stars that share a name with anything else are one `*`.
 - A pattern that starts with a dash is joined to its option, as any value is: `--exclude=-old`.
 - Tied patterns don't start again where a link leads back to the command's folder. Nor do they apply
-  below `-i src/deep/..`, or a link from outside straight to `src`, since neither is ever that folder.
+  below `-i src/deep/..`, or a link from outside straight to `src`, since neither is ever that
+  folder.
 - `**/a/b` and `/**/a` are tied, unlike `**/a`.
 - A file of patterns is an input, even if a pattern matches it. Two names for it that differ only in
   `./`, or in being absolute, are the same. Patterns are the same only if they're spelled the same.
@@ -78,12 +79,14 @@
 - An input that can't be read, or that's a pipe, a socket or a device, is refused. Inside a folder,
   those three are compared by their metadata alone. A folder can't be read if anything that's kept
   below it can't.
-- The caller's descriptors are `fd` and `fdinfo` in /proc/self, /proc/thread-self and the caller's own
-  folder in /proc. Naming those folders is refused too. Another process's are compared like any link.
+- The caller's descriptors are `fd` and `fdinfo` in /proc/self, /proc/thread-self and the caller's
+  own folder in /proc. Naming those folders is refused too. Another process's are compared like any
+  link.
 - /proc/self/cwd is the command's folder. Callers don't share if an input leads to anything else of
   /proc/self's own, as /etc/mtab does.
 - A path is followed to its end, even past the system's limits of 40 links and 4,095 bytes. What's
-  in a folder is compared by its real path, so moving the folder is a change, even if a link follows.
+  in a folder is compared by its real path, so moving the folder is a change, even if a link
+  follows.
 - A link that loops, or that points to too long a name, counts as dangling. The link itself is
   recorded, and whatever is named through it is missing.
 - With `--stdin`, a caller reads its standard input to the end before it looks up its folder or asks
@@ -93,8 +96,9 @@
 - An empty `--stdin` doesn't share with a caller who has none.
 - Base64 that's unpadded, has line breaks or is URL-safe is malformed.
 - The command's standard input acts like a file given with `<`. Opening /dev/stdin starts it again,
-  and the command can overwrite it that way. The file has no name, and is on the daemon's disk. If it
-  can't be stored, nothing runs, and the callers exit with 125. It doesn't count toward `--max-output`.
+  and the command can overwrite it that way. The file has no name, and is on the daemon's disk. If
+  it can't be stored, nothing runs, and the callers exit with 125. It doesn't count toward
+  `--max-output`.
 - A command gets only the named variables, PATH and HOME, and none of the daemon's.
 - The order of `-e` and `-i` options doesn't matter, and nor do links in the folder's name. If a
   variable is named twice, the later one counts. One that's unset differs from one that's empty.

@@ -35,8 +35,8 @@ it may change. An editor and a shell whose PATHs differ can share by both passin
 `-e PATH=…`.
 
 The daemon can't see your open files. So an `-i` or `-X` that leads to or through one of your
-descriptors, as `<(git diff)`, /dev/stdin and /dev/fd/9 do, gives 125, and nothing runs. Use a file or
-`--stdin`. Below an input folder, such a link is compared as a link alone.
+descriptors, as `<(git diff)`, /dev/stdin and /dev/fd/9 do, gives 125, and nothing runs. Use a file
+or `--stdin`. Below an input folder, such a link is compared as a link alone.
 
 The command has no terminal, and no input without `--stdin`. Its output and errors go to the caller's
 own. The exit code is the command's, or 128 plus the signal that killed it, or one of these:
@@ -88,7 +88,8 @@ Patterns mean what they would in a `.gitignore` in the command's folder, whereve
 Tied patterns count from where a path first is the command's folder, from its last `..` on, however
 the way there is spelled. So `-i "$PWD"` and `-i ../project` keep what `-i .` does. They don't apply
 to a path that never passes through that folder, such as `../lib`. **That goes for `!` too:** with
-`*.json` and `!conf/app.json`, ../lib/conf/app.json is left out. Write `!app.json`, or name it with `-i`.
+`*.json` and `!conf/app.json`, ../lib/conf/app.json is left out. Write `!app.json`, or name it with
+`-i`.
 
 The last match decides. Files come first, in the order given, and then each `-x`. Callers only share
 if they give the same ones in the same order. An empty `-x`, an unclosed `[` or a lone `\` at the end
@@ -106,8 +107,8 @@ in memory. A command that writes more than `--max-output`, 4G by default, is sto
 their turn if the daemon is short of open files, which with a hard limit of 1,024 takes about 100
 runs, 100 callers whose inputs are still being read, or 1,000 other callers.
 
-The daemon's folder may be below an input. What the daemon does there is no change, and any other file
-there is compared as usual. So keep its log elsewhere.
+The daemon's folder may be below an input. What the daemon does there is no change, and any other
+file there is compared as usual. So keep its log elsewhere.
 
 An input or a job's folder that blocks, as on a dead mount, holds up only the callers who named it,
 until it answers or they time out or leave. That's because a process of its own, `--read-inputs`,
@@ -149,8 +150,9 @@ terminal and no other variables.
 taken after you ask, from a list of files that has every path you gave to `-i` or `-X`, whatever is
 left out. That list was the same before and after the files were read. You only join a run that has
 the same fingerprint.
-Only tested: finding the files below a folder, that a changed file changes the fingerprint, and that
-inputs are read again after a hold-up.
+Only tested: following links, finding the files below a folder, that a changed file changes the
+fingerprint and the daemon's own work doesn't, that a descriptor is refused, telling an input that's
+changing from one that can't be read, and that inputs are read again after a hold-up.
 
 **If your job is underway, you join it, and you never join one that's over.** The run that you get
 has no result yet. Its command is yet to start, or the system has just found its process running,
@@ -201,5 +203,5 @@ The tests in src/ run the whole program on a simulated machine, with injected fa
 model of callers with different commands, folders, variables, inputs, piped text and timeouts, in
 which no two runs write the same bytes. Those in test/, which need Python 3.11 and git, use real
 processes, signals and terminals, 300 callers, 500 MB of output, 16 MiB of standard input, 50,000
-inputs with 200 patterns, a daemon that may open only 64 files, file leases, and a seccomp filter
-that makes a folder hang.
+inputs with 200 patterns, inputs that keep changing, a daemon that may open only 64 files, file
+leases, and a seccomp filter that makes a folder hang.

@@ -87,7 +87,7 @@ pub NamedDescriptor is Shown {
   }
 }
 
-// Fails if the folder isn't one, a pattern is bad, or an input is there but can't be read.
+// Fails if the folder isn't one, a pattern is bad, or an input is a descriptor or can't be read.
 pub fn record(asked: Job, context: Context = Context {}) -> Recorded {
   claim if succeeds {
     last read_once(job, _, _) returned latest
@@ -140,7 +140,6 @@ fn read_once(asked: Job, context: Context, edit pace: Pace) -> Recorded {
   claim before digest(_, _) { survey.calls.size == 1 }
 
   job = asked.normalized(real_folder(asked.folder))
-
   pattern_files = read_pattern_files(job, context, edit pace)
 
   // Reading takes time, in which a file that has been read could change. If the stamps are the same
