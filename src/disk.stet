@@ -7,6 +7,9 @@ import io
 import system
 import unix
 
+// Linux allows 4,095, and a call on a Folder a few less.
+const max_path_bytes = 4090
+
 // A link that comes and goes within one call can make it fail, and leave no trace. That has to
 // happen this many times in a row for a caller to be refused.
 const max_tries = 20
@@ -17,10 +20,20 @@ pub data Changed {}
 // A caller is this same user, and may name any file.
 pub fn path_of(text: Str) -> Path { system.any_path(text) }
 
-// The system takes no longer path, but a call on an open Folder goes down a piece at a time.
-fn is_too_long(path: Str) -> Bool { path.size > 4095 }
+// The system takes no longer path.
+fn is_too_long(path: Str) -> Bool { path.size > max_path_bytes }
 
-fn root() -> io.Folder { io.Folder.open_to_read(path_of("/")) }
+// Goes down a path that's too long, a piece at a time, and gives `call` the last piece.
+fn in_pieces<T: Owned>(path: Str, call: fn(io.Folder, Str) -> T fails io.Error) -> T {
+  var folder = io.Folder.open_to_read(path_of("/")), rest = path.trim_prefix("/")
+  while is_too_long(rest) {
+    (piece, some(_)) = rest.first_bytes(max_path_bytes).cut_last('/') else break
+    folder = folder.subfolder(piece)
+    rest = rest[piece.size + 1..]
+  }
+
+  call(folder, rest)
+}
 
 // Makes a call that counts on `path` being there, with no link in it.
 fn attempt<T: Owned>(path: Str, call: fn() -> T fails io.Error) -> T {
@@ -57,7 +70,7 @@ pub fn metadata(path: Str) -> unix.Metadata? { attempt(path, () => metadata_once
 
 fn metadata_once(path: Str) -> unix.Metadata? {
   if is_too_long(path) {
-    return file_details.metadata_in(root(), path.trim_prefix("/"))
+    return in_pieces(path, (folder, rest) => file_details.metadata_in(folder, rest))
   }
 
   file_details.metadata(path_of(path), false)
@@ -65,7 +78,7 @@ fn metadata_once(path: Str) -> unix.Metadata? {
 
 pub fn link_text(path: Str) -> Text {
   bytes = attempt(path.cut_last('/').0, () => if is_too_long(path) {
-    file_details.link_target_in(root(), path.trim_prefix("/"))
+    in_pieces(path, (folder, rest) => file_details.link_target_in(folder, rest))
   } else {
     file_details.link_target(path_of(path))
   }) catch io.Error { reason: :invalid, .. } {
@@ -79,11 +92,11 @@ pub fn link_text(path: Str) -> Text {
 pub fn read_file(path: Str, visit: fn([u8])) {
   claim if succeeds {
     file_details.open_regular_file(path_of(path)) returned _
-      or io.Folder.open(_, path.trim_prefix("/")) returned _
+      or (is_too_long(path) and io.Folder.open returned _)
   }
 
   file = attempt(path, () => if is_too_long(path) {
-    root().open(path.trim_prefix("/"))
+    in_pieces(path, (folder, rest) => folder.open(rest))
   } else {
     file_details.open_regular_file(path_of(path))
   })
@@ -98,7 +111,7 @@ pub fn read_file(path: Str, visit: fn([u8])) {
 // Returns a folder's names, sorted.
 pub fn list_names(path: Str) -> List<Text> {
   attempt(path, () => if is_too_long(path) {
-    root().list_names(path.trim_prefix("/"))
+    in_pieces(path, (folder, rest) => folder.list_names(rest))
   } else {
     io.list_names(path_of(path))
   })
@@ -108,7 +121,7 @@ pub fn list_names(path: Str) -> List<Text> {
 // It also reads a few at a time, so that millions which are left out don't look like a hold-up.
 pub fn for_each_name(path: Str, visit: fn(unix.Entry) fails io.Error | Changed) {
   folder = attempt(path, () => if is_too_long(path) {
-    root().subfolder(path.trim_prefix("/"))
+    in_pieces(path, (above, rest) => above.subfolder(rest))
   } else {
     io.Folder.open_to_read(path_of(path))
   })

@@ -44,7 +44,12 @@ pub fn Finder.new(job_folder: Str, caller: Int?) -> Finder { Finder { job_folder
 
 // Takes any absolute path.
 pub fn Finder.find(edit self, path: Str, edit pace: Pace) -> Found {
-  @trace(path, edit pace, (_, _) => {})
+  folder = folder_of(path)
+  if not @folders.has(folder) {
+    return @trace(path, edit pace, (_, _) => {})
+  }
+
+  @follow(@step(@recall(folder), name_of(path)), edit pace)
 }
 
 // Does what `find` does, and gives `visit` each name that leads somewhere, with what it leads to.

@@ -84,6 +84,10 @@ class LongWays(Comparing):
         self.check_that_it_is_read(f"short/{far}/f")
         self.assertFalse(self.shares("-i short", "outside"))
 
+    def test_a_link_to_the_longest_name_that_a_link_can_hold_dangles(self):
+        (self.work / "long").symlink_to("n" * 4095)
+        self.assertEqual(self.bash("joinrun run -i . -i long/x echo ok"), OK)
+
     def test_a_link_to_a_link_fifty_times_over(self):
         self.write("0")
         for n in range(50):
