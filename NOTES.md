@@ -1,11 +1,5 @@
 # Notes
 
-## Open questions about the spec
-- **Should tied patterns start again if the way to the command's folder goes through that folder?**
-  With a link `self` to `.`, `-i self` is another spelling of it, which suggests yes by rule 15. We
-  say no, since they count from where a path *first* is that folder. So `!conf/app.json` doesn't keep
-  self/conf/app.json.
-
 ## Rules that must always hold
 1. If I stay to the end, I get the same output bytes and exit status as everyone else who did,
    however late I joined and however slowly I read.
@@ -29,7 +23,9 @@
 13. A readable input is never refused just because it's changing, or because a long path also
     leads into it.
 14. An input that I name is compared, or I'm refused. It's never silently ignored.
-15. How I spell the way to the command's folder never changes what's kept in it.
+15. Tied patterns count from where a path first is the command's folder, and how I spell the way
+    there never changes what's kept in it. They don't start again where a link leads back to that
+    folder, as below `-i self` if `self` is a link to `.`.
 
 ## Other rules that a user would notice
 - A caller doesn't start the daemon. Without one, it exits with 125, as it does for a wrong option.
@@ -49,9 +45,8 @@
   in a file.
 - `a**/b` doesn't span folders: stars that share a name with anything else are one `*`.
 - A pattern that starts with a dash is joined to its option, as any value is: `--exclude=-old`.
-- Tied patterns don't start again where a link leads back to the command's folder. Nor do they apply
-  below `-i src/deep/..`, or a link from outside straight to `src`, since neither is ever that
-  folder.
+- Tied patterns don't apply below `-i src/deep/..`, or a link from outside straight to `src`, since
+  neither is ever the command's folder.
 - `**/a/b` and `/**/a` are tied, unlike `**/a`.
 - A file of patterns is an input, even if a pattern matches it. Two names for it that differ only in
   `./`, or in being absolute, are the same. Patterns are the same only if they're spelled the same.
