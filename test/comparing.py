@@ -1,14 +1,10 @@
 #!/usr/bin/env python3
 """Inputs that are hard to compare on a real system."""
 import os
-import signal
-import subprocess
 import sys
 import unittest
 
-from harness import HOLD, PROGRAM, DaemonTest, ending
-
-OK = (0, b"ok\n", b"")
+from harness import HOLD, OK, DaemonTest, ending
 
 # It gives one name each kind in turn, as fast as it can.
 CHURN = """
@@ -29,21 +25,7 @@ while True:
 """
 
 
-class Comparing(DaemonTest):
-    def bash(self, script):
-        """Runs a script in which `joinrun` is the program, and returns its exit code, output and errors."""
-        done = subprocess.run(
-            ["bash", "-c", f'joinrun() {{ "$0" "$@"; }}; {script}', PROGRAM],
-            cwd=self.work, env=self.env, capture_output=True, timeout=120)
-        return done.returncode, done.stdout, done.stderr
-
-    def start(self, *command):
-        """Keeps a command running until the test ends."""
-        process = self.enterContext(subprocess.Popen(command, cwd=self.work, env=self.env, process_group=0))
-        self.addCleanup(os.killpg, process.pid, signal.SIGKILL)
-
-
-class LongWays(Comparing):
+class LongWays(DaemonTest):
     def link_to_previous(self, folders):
         for n in folders:
             self.write(f"{n}/f")
@@ -105,7 +87,7 @@ class LongWays(Comparing):
             self.assertFalse(self.shares(options, lambda: file.write(b"new")))
 
 
-class Descriptors(Comparing):
+class Descriptors(DaemonTest):
     def test_an_input_that_leads_to_or_through_one_is_refused(self):
         self.write("f")
         (self.work / "l").symlink_to("/dev/fd/9")
@@ -118,7 +100,7 @@ class Descriptors(Comparing):
             ("-i /proc/$$/fd/9 9<f", "/fd/9"), ("-i /proc/self/task/$$/fd/9 9<f", "/fd/9"),
         ]:
             with self.subTest(options):
-                code, output, errors = self.bash(f'exec "$0" run {options} touch ran')
+                code, output, errors = self.bash(f"exec joinrun run {options} touch ran")
                 self.assertEqual((code, output), (125, b""))
                 self.assertIn(f'{name}": it leads to a descriptor', errors.decode())
         reply = ending(self.connect(command=["/bin/true"], folder="/", inputs=["/dev/fd/63"]))
@@ -136,7 +118,7 @@ class Descriptors(Comparing):
         self.assertFalse(self.shares("-C sub -i /proc/self/cwd/f", "sub/f"))
 
 
-class TiedPatterns(Comparing):
+class TiedPatterns(DaemonTest):
     def test_they_apply_however_the_way_to_the_commands_folder_is_spelled(self):
         self.write("real/conf/app.json", "real/conf/other.json", "real/build/out")
         self.write("real/.gitignore", text="*.json\n!conf/app.json\n/build/\n")
@@ -157,7 +139,7 @@ class TiedPatterns(Comparing):
         self.assertFalse(self.shares("-i ../lib -x /other.json", "../lib/other.json"))
 
 
-class Changing(Comparing):
+class Changing(DaemonTest):
     def answers(self, count, options):
         """Returns each different line that this many callers in turn print."""
         _, output, _ = self.bash(f"for i in $(seq {count}); do joinrun run {options} echo ok 2>&1; done")
@@ -189,7 +171,7 @@ class Changing(Comparing):
         self.assertIn(b'/bad": ', answer)
 
 
-class OwnFolder(Comparing):
+class OwnFolder(DaemonTest):
     def start_daemon(self):
         self.env["JOINRUN_DIR"] = str(self.work / ".joinrun")
         super().start_daemon()
@@ -206,7 +188,7 @@ class OwnFolder(Comparing):
         self.assertEqual(first, second)
 
     def test_a_crowd_shares_while_other_commands_come_and_go(self):
-        self.start("bash", "-c", 'while :; do echo hi | "$0" run --stdin true; done', PROGRAM)
+        self.start("bash", "-c", "while :; do echo hi | joinrun run --stdin true; done")
         for options in [[], ["-x", "*.o"]]:
             callers = [self.shell(f"echo $$; {HOLD}", "-i", ".", *options) for _ in range(50)]
             self.assertEqual(len({int(caller.stdout.readline()) for caller in callers}), 1)

@@ -1,19 +1,14 @@
 #!/usr/bin/env python3
 """Leaving paths out with -x and -X, on real files, with git to say what patterns mean."""
-import fcntl
 import itertools
 import os
 import random
-import signal
 import subprocess
 import sys
 import time
 import unittest
 
 from harness import HOLD, DaemonTest, ending, finish, wait_for
-
-# The system sends this to ask for a lease back.
-signal.signal(signal.SIGIO, lambda *_: None)
 
 CHURN = """
 import os
@@ -63,8 +58,7 @@ class Excluding(DaemonTest):
 
     def test_left_out_paths_that_come_and_go_do_not_part_a_crowd(self):
         self.write(*(f"{n}.c" for n in range(100)))
-        churn = self.enterContext(subprocess.Popen([sys.executable, "-c", CHURN], cwd=self.work))
-        self.addCleanup(churn.kill)
+        self.start(sys.executable, "-c", CHURN)
         wait_for((self.work / ".a.swp").exists)
         callers = [self.shell(f"echo $$; {HOLD}", "-i", ".", "-x", "*.swp", "-x", "tmp/") for _ in range(20)]
         self.assertEqual(len({int(caller.stdout.readline()) for caller in callers}), 1)
@@ -76,12 +70,10 @@ class Excluding(DaemonTest):
 
     def test_a_stuck_file_of_patterns_holds_up_only_its_caller(self):
         self.write("vendor/held")
-        with (self.work / "vendor/held").open() as file:
-            fcntl.fcntl(file, fcntl.F_SETLEASE, fcntl.F_WRLCK)
+        with self.lease("vendor/held") as wait_until_blocked:
             stuck = self.shell("echo ran", "-X", "vendor/held", "-t", "2s")
-            wait_for(lambda: fcntl.fcntl(file, fcntl.F_GETLEASE) != fcntl.F_WRLCK)
-            other = self.shell("echo ok", "-i", ".", "-x", "vendor", "-t", "1s")
-            self.assertEqual(finish(other), (0, b"ok\n", b""))
+            wait_until_blocked()
+            self.check_that_others_are_served("-i", ".", "-x", "vendor", seconds=1)
             self.assertEqual(finish(stuck)[:2], (124, b""))
 
     def test_what_is_refused_and_what_is_not(self):

@@ -1,4 +1,6 @@
 """Helpers for the scripts that try the built program, $PROGRAM, with real processes."""
+import contextlib
+import fcntl
 import json
 import os
 import resource
@@ -13,8 +15,14 @@ from pathlib import Path
 PROGRAM = os.environ["PROGRAM"]
 PIPE = subprocess.PIPE
 
+# What `finish` gives for `echo ok`.
+OK = (0, b"ok\n", b"")
+
 # Under nohup, the programs that we start would ignore this too.
 signal.signal(signal.SIGHUP, signal.SIG_DFL)
+
+# The system sends this to ask for a lease back.
+signal.signal(signal.SIGIO, lambda *_: None)
 
 # Shell code that waits until the test calls `release`, or has ended and removed its folder.
 HOLD = 'while [ ! -e go ] && [ -e "$PWD" ]; do sleep 0.02; done'
@@ -34,9 +42,14 @@ def is_alive(pid):
         return False
 
 
-def finish(caller):
+def kill_group(process):
+    if process.returncode is None:  # Once it has been waited for, its number may be another's.
+        os.killpg(process.pid, signal.SIGKILL)
+
+
+def finish(caller, seconds=120):
     """Returns a caller's exit code, output and errors."""
-    output, errors = caller.communicate(timeout=120)
+    output, errors = caller.communicate(timeout=seconds)
     return caller.returncode, output, errors
 
 
@@ -47,7 +60,7 @@ def ending(connection):
 
 
 class DaemonTest(unittest.TestCase):
-    """Each test gets a daemon, and an empty folder to work in."""
+    """Each test gets a daemon, an empty folder to work in, and `joinrun` on its PATH."""
 
     max_open_files = None  # The daemon's hard limit, if it's not to have ours.
 
@@ -55,7 +68,9 @@ class DaemonTest(unittest.TestCase):
         top = Path(self.enterContext(tempfile.TemporaryDirectory())).resolve()
         self.work, self.log = top / "work", top / "log"
         self.work.mkdir()
-        self.env = {"PATH": os.environ["PATH"], "HOME": str(top), "JOINRUN_DIR": str(top / "d")}
+        (top / "bin").mkdir()
+        (top / "bin/joinrun").symlink_to(PROGRAM)
+        self.env = {"PATH": f"{top}/bin:{os.environ['PATH']}", "HOME": str(top), "JOINRUN_DIR": str(top / "d")}
         self.start_daemon()
 
     def start_daemon(self):
@@ -79,6 +94,19 @@ class DaemonTest(unittest.TestCase):
     def shell(self, script, *options, **how):
         return self.spawn("run", *options, "sh", "-c", script, **how)
 
+    def start(self, *command, **how):
+        """Starts any other program. It's killed with its process group when the test ends."""
+        process = self.enterContext(subprocess.Popen(command, cwd=self.work, env=self.env, process_group=0, **how))
+        self.addCleanup(kill_group, process)
+        return process
+
+    def start_bash(self, script):
+        return self.start("bash", "-c", script, stdout=PIPE, stderr=PIPE)
+
+    def bash(self, script):
+        """Runs a script here, and not by way of the daemon. Returns what `finish` does."""
+        return finish(self.start_bash(script))
+
     def connect(self, beside={}, **job):
         """Asks for a job on the socket, as an editor might."""
         connection = self.enterContext(socket.socket(socket.AF_UNIX))
@@ -101,6 +129,21 @@ class DaemonTest(unittest.TestCase):
             path = self.work / name
             path.parent.mkdir(parents=True, exist_ok=True)
             path.write_text(text)
+
+    @contextlib.contextmanager
+    def lease(self, name):
+        """Holds up reads of a file, as a dead mount does. Gives a function that waits until one is held up."""
+        with (self.work / name).open() as file:
+            fcntl.fcntl(file, fcntl.F_SETLEASE, fcntl.F_WRLCK)
+            yield lambda: wait_for(lambda: fcntl.fcntl(file, fcntl.F_GETLEASE) != fcntl.F_WRLCK)
+
+    def open_terminal(self):
+        """Returns the end where a user types and reads, and the end that programs use."""
+        return [self.enterContext(open(end, "r+b", 0)) for end in os.openpty()]
+
+    def check_that_others_are_served(self, *options, seconds):
+        other = self.shell("echo ok", "-t", f"{seconds}s", *options)
+        self.assertEqual(finish(other, seconds), OK)
 
     def shares(self, options, between, prelude=""):
         """Whether two callers get one run, if `between` is called, or names a file to write, between them."""

@@ -40,9 +40,6 @@ class HungFolder(DaemonTest):
         others = {int(thread) for thread in os.listdir(f"/proc/{own}/task")} - {own}
         return hang.threads[-1] == own and hang.threads[-2] in others
 
-    def check_that_others_are_served(self):
-        self.assertEqual(finish(self.shell("echo ok", "-t", "3s")), (0, b"ok\n", b""))
-
     def test_a_caller_whose_standard_input_is_there_times_out(self):
         with (self.mount / "a").open() as file, Hang("the-mount", kind=PREADV2) as hang:
             caller = self.shell("true", "--stdin", "-t", "1s", stdin=file)
@@ -50,7 +47,7 @@ class HungFolder(DaemonTest):
 
     def test_only_its_caller_waits(self):
         for caller, hang in self.each_hang():
-            self.check_that_others_are_served()
+            self.check_that_others_are_served(seconds=3)
             self.assertIsNone(caller.poll())
             hang.end()
             self.assertEqual(finish(caller), (0, b"", b""))
@@ -58,7 +55,7 @@ class HungFolder(DaemonTest):
     def test_its_caller_times_out_and_nothing_is_started_later(self):
         for caller, hang in self.each_hang("-t", "1s"):
             self.assertEqual(caller.wait(5), 124)
-            self.check_that_others_are_served()
+            self.check_that_others_are_served(seconds=3)
             hang.end()
             time.sleep(0.1)
             self.assertFalse((self.mount / "ran").exists())
@@ -103,7 +100,7 @@ class HungFolder(DaemonTest):
             with open(f"{tasks}/{self.daemon.pid}/children") as children:
                 return len(os.listdir(f"/proc/{self.daemon.pid}/fd")), children.read()
 
-        self.check_that_others_are_served()
+        self.check_that_others_are_served(seconds=3)
         time.sleep(0.5)
         idle = usage()
         with Hang("the-mount") as hang:
@@ -111,7 +108,7 @@ class HungFolder(DaemonTest):
                 with self.connect(command=["true"], folder=str(self.mount)):
                     wait_for(lambda: len(hang.held) > left)
             wait_for(lambda: usage() == idle)
-            self.check_that_others_are_served()
+            self.check_that_others_are_served(seconds=3)
             staying = self.connect(command=["true"], folder=str(self.mount))
         self.assertEqual((ending(staying), self.starts()), ({"exited": 0}, 3))
 

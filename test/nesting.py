@@ -6,20 +6,20 @@ import time
 import unittest
 from pathlib import Path
 
-from harness import HOLD, PROGRAM, DaemonTest, finish, is_alive, wait_for
+from harness import HOLD, DaemonTest, finish, is_alive, wait_for
 
 
 class Nesting(DaemonTest):
-    def write(self, name, body):
+    def write_script(self, name, body):
         script = self.work / name
         script.write_text(f"""#!/bin/sh
-            ask() {{ JOINRUN_DIR='{self.env["JOINRUN_DIR"]}' $VIA '{PROGRAM}' run "$@"; }}
+            ask() {{ JOINRUN_DIR='{self.env["JOINRUN_DIR"]}' $VIA joinrun run "$@"; }}
             {body}\n""")
         script.chmod(0o755)
 
     def test_a_script_that_asks_for_itself_is_refused(self):
         # It means to share its work, but INSIDE isn't named, and so isn't passed on.
-        self.write("check", '[ "$INSIDE" ] || { export INSIDE=1; ask ./check; exit; }')
+        self.write_script("check", '[ "$INSIDE" ] || { export INSIDE=1; ask ./check; exit; }')
         code, _, errors = finish(self.spawn("run", "-t", "10s", "./check"))
         self.assertEqual((code, errors), (125, b"joinrun: a command can't wait for its own run, even by way of others\n"))
 
@@ -33,7 +33,7 @@ class Nesting(DaemonTest):
                 pids = lambda: (folder / "pids").read_text().split()
                 for n in range(size):
                     ask = way.replace("NEXT", f"./{(n + 1) % size}")
-                    self.write(folder / str(n), f"echo $$ >> pids; {ask}; {HOLD}")
+                    self.write_script(folder / str(n), f"echo $$ >> pids; {ask}; {HOLD}")
 
                 callers = [self.spawn("run", "-C", folder, f"./{n}") for n in range(size if all_are_asked else 1)]
                 wait_for(lambda: len(pids()) == size)
@@ -43,10 +43,10 @@ class Nesting(DaemonTest):
                 wait_for(lambda: not any(map(is_alive, pids())), 10)
 
     def test_commands_share_a_run_that_does_not_wait_for_them(self):
-        self.write("top", "ask ./left & ask ./right & ask ./base & wait")
-        self.write("left", "ask ./base")
-        self.write("right", "ask ./left")
-        self.write("base", f"{HOLD}; echo ok")
+        self.write_script("top", "ask ./left & ask ./right & ask ./base & wait")
+        self.write_script("left", "ask ./base")
+        self.write_script("right", "ask ./left")
+        self.write_script("base", f"{HOLD}; echo ok")
         callers = [self.spawn("run", f"./{name}") for name in ["base", "top"]]
         self.wait_for_log("joined", 3)
         self.release()
@@ -54,8 +54,8 @@ class Nesting(DaemonTest):
         self.assertEqual(self.starts(), 4)
 
     def test_a_wait_that_is_over_keeps_nobody_out(self):
-        self.write("a", f"ask -t 3s ./b 2> /dev/null; touch asked; {HOLD}; echo ok")
-        self.write("b", 'while [ ! -e asked ] && [ -e "$PWD" ]; do sleep 0.02; done; sleep 0.5; ask ./a')
+        self.write_script("a", f"ask -t 3s ./b 2> /dev/null; touch asked; {HOLD}; echo ok")
+        self.write_script("b", 'while [ ! -e asked ] && [ -e "$PWD" ]; do sleep 0.02; done; sleep 0.5; ask ./a')
         callers = [self.spawn("run", f"./{name}") for name in "ba"]
         self.wait_for_log("joined", 2)
         self.release()

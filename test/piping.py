@@ -4,11 +4,10 @@ import base64
 import os
 import signal
 import socket
-import subprocess
 import time
 import unittest
 
-from harness import HOLD, PIPE, PROGRAM, DaemonTest, ending, finish, is_alive, wait_for
+from harness import HOLD, PIPE, DaemonTest, ending, finish, is_alive, wait_for
 
 LIMIT = 16 << 20
 
@@ -18,15 +17,6 @@ def encoded(data):
 
 
 class Piping(DaemonTest):
-    def start_line(self, line):
-        """Starts a shell line, in which `joinrun` is the program."""
-        script = f'joinrun() {{ "$0" "$@"; }}; {line}'
-        return self.enterContext(subprocess.Popen(
-            ["sh", "-c", script, PROGRAM], cwd=self.work, env=self.env, stdout=PIPE, stderr=PIPE))
-
-    def run_line(self, line):
-        return finish(self.start_line(line))
-
     def piped(self, data, script, *options):
         """Starts a caller, and gives it all of its input."""
         reader, writer = os.pipe()
@@ -37,34 +27,34 @@ class Piping(DaemonTest):
         return caller
 
     def test_a_linter_gets_the_text(self):
-        code, output, errors = self.run_line("echo 'if then' | joinrun run --stdin sh -n")
+        code, output, errors = self.bash("echo 'if then' | joinrun run --stdin sh -n")
         self.assertEqual((code, output), (2, b""))
         self.assertIn(b"then", errors)
-        self.assertEqual(self.run_line("joinrun run --stdin wc -c </dev/null"), (0, b"0\n", b""))
+        self.assertEqual(self.bash("joinrun run --stdin wc -c </dev/null"), (0, b"0\n", b""))
 
     def test_any_bytes_up_to_the_limit(self):
         data = bytes(range(256)) * 65536
         (self.work / "all").write_bytes(data)
-        self.assertTrue(self.run_line("joinrun run --stdin cat <all") == (0, data, b""))
+        self.assertTrue(self.bash("joinrun run --stdin cat <all") == (0, data, b""))
         self.assertEqual(
-            self.run_line("head -c 16777216 /dev/zero | joinrun run --stdin wc -c"), (0, b"16777216\n", b""))
+            self.bash("head -c 16777216 /dev/zero | joinrun run --stdin wc -c"), (0, b"16777216\n", b""))
 
     def test_a_file_is_read_from_where_it_has_got_to_and_used_up(self):
         (self.work / "lines").write_text("a\nb\n")
-        self.assertEqual(self.run_line("{ read a; joinrun run --stdin cat; cat; } <lines"), (0, b"b\n", b""))
-        self.assertEqual(self.run_line("{ joinrun run --stdin cat; cat; } <lines"), (0, b"a\nb\n", b""))
+        self.assertEqual(self.bash("{ read a; joinrun run --stdin cat; cat; } <lines"), (0, b"b\n", b""))
+        self.assertEqual(self.bash("{ joinrun run --stdin cat; cat; } <lines"), (0, b"a\nb\n", b""))
 
     def test_too_much_runs_nothing(self):
         (self.work / "big").write_bytes(bytes(LIMIT + 1))
         for source in ["head -c 16777217 /dev/zero |", "yes |", "<big", "</dev/zero"]:
             self.assertEqual(
-                self.run_line(f"{source} joinrun run --stdin touch ran"),
+                self.bash(f"{source} joinrun run --stdin touch ran"),
                 (125, b"", b"joinrun: standard input is over the limit of 16 MiB\n"))
         self.assertEqual((self.starts(), (self.work / "ran").exists()), (0, False))
 
     def test_an_input_that_cannot_be_read_runs_nothing(self):
         for source in ["</", "<&-", "0>written"]:
-            code, _, errors = self.run_line(f"joinrun run --stdin touch ran {source}")
+            code, _, errors = self.bash(f"joinrun run --stdin touch ran {source}")
             self.assertEqual(code, 125)
             self.assertIn(b"couldn't read standard input", errors)
         self.assertEqual((self.starts(), (self.work / "ran").exists()), (0, False))
@@ -77,7 +67,7 @@ class Piping(DaemonTest):
             ("wc -c /dev/stdin", 0, b"1000000 /dev/stdin\n"),
             ("sh -c 'echo overwritten >&0 2>/dev/null; head -n 1' 2>/dev/null", 0, b"y\n"),
         ]:
-            result = self.run_line(f"yes | head -c 1000000 | joinrun run --stdin {command}")
+            result = self.bash(f"yes | head -c 1000000 | joinrun run --stdin {command}")
             self.assertTrue(result == (code, output, b""), command)
 
     def test_it_acts_like_a_file_given_with_a_less_than_sign(self):
@@ -87,13 +77,13 @@ class Piping(DaemonTest):
     def test_a_program_that_cannot_start_has_its_usual_code(self):
         (self.work / "notes").touch()
         for program, code in [("./nothing", 127), ("./notes", 126), ("./notes/below", 126)]:
-            self.assertEqual(self.run_line(f"echo hi | joinrun run --stdin {program}")[0], code)
+            self.assertEqual(self.bash(f"echo hi | joinrun run --stdin {program}")[0], code)
 
     def test_callers_half_a_second_apart_share(self):
         line = "echo hi | joinrun run --stdin sh -c 'echo $$; cat; sleep 2'"
-        first = self.start_line(line)
+        first = self.start_bash(line)
         time.sleep(0.5)
-        result = self.run_line(line)
+        result = self.bash(line)
         self.assertEqual(finish(first), result)
         self.assertEqual((result[0], result[1].split()[1:], result[2]), (0, [b"hi"], b""))
 
@@ -138,7 +128,7 @@ class Piping(DaemonTest):
 
     def test_a_terminal_ends_with_ctrl_d_but_not_by_hanging_up(self):
         for ends in [True, False]:
-            user, terminal = [self.enterContext(open(end, "r+b", 0)) for end in os.openpty()]
+            user, terminal = self.open_terminal()
             caller = self.shell("cat", "--stdin", stdin=terminal)
             user.write(b"typed\n")
             time.sleep(0.5)
@@ -149,7 +139,7 @@ class Piping(DaemonTest):
     def test_without_the_option_the_input_is_left_alone(self):
         (self.work / "lines").write_text("a\nb\n")
         for line in ["printf 'a\\nb\\n' | { joinrun run wc -c; cat; }", "{ joinrun run wc -c; cat; } <lines"]:
-            self.assertEqual(self.run_line(line), (0, b"0\na\nb\n", b""))
+            self.assertEqual(self.bash(line), (0, b"0\na\nb\n", b""))
 
 
 class OnTheSocket(DaemonTest):

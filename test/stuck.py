@@ -1,16 +1,11 @@
 #!/usr/bin/env python3
 """Inputs that block. A write lease holds up a read, as a dead mount does."""
-import contextlib
-import fcntl
 import mmap
 import signal
 import time
 import unittest
 
-from harness import HOLD, PROGRAM, DaemonTest, finish, is_alive, wait_for
-
-# The system sends this to ask for a lease back.
-signal.signal(signal.SIGIO, lambda *_: None)
+from harness import HOLD, DaemonTest, finish, is_alive, wait_for
 
 
 class Stuck(DaemonTest):
@@ -21,22 +16,11 @@ class Stuck(DaemonTest):
         for name in ["held", "free"]:
             (self.work / name).write_text(name)
 
-    @contextlib.contextmanager
-    def lease(self, name="held"):
-        """Gives a function that waits until someone is held up by the lease."""
-        with (self.work / name).open() as file:
-            fcntl.fcntl(file, fcntl.F_SETLEASE, fcntl.F_WRLCK)
-            yield lambda: wait_for(lambda: fcntl.fcntl(file, fcntl.F_GETLEASE) != fcntl.F_WRLCK)
-
-    def check_that_others_are_served(self):
-        other = self.shell("echo ok", "-t", "3s", "-i", "free")
-        self.assertEqual((other.communicate(timeout=1), other.returncode), ((b"ok\n", b""), 0))
-
     def test_only_the_caller_who_named_it_waits(self):
-        with self.lease() as wait_until_blocked:
+        with self.lease("held") as wait_until_blocked:
             stuck = self.shell("echo ran", "-i", "held")
             wait_until_blocked()
-            self.check_that_others_are_served()
+            self.check_that_others_are_served("-i", "free", seconds=1)
             self.assertIsNone(stuck.poll())
         self.assertEqual(finish(stuck), (0, b"ran\n", b""))
 
@@ -45,7 +29,7 @@ class Stuck(DaemonTest):
         leaving = self.shell("echo $$; exec sleep 100")
         pid = int(leaving.stdout.readline())
         self.wait_for_log("started", 2)
-        with self.lease() as wait_until_blocked:
+        with self.lease("held") as wait_until_blocked:
             self.shell("echo ran", "-i", "held")
             wait_until_blocked()
             leaving.kill()
@@ -53,15 +37,15 @@ class Stuck(DaemonTest):
             self.assertEqual(finish(following), (0, b"a\nb\n", b""))
 
     def test_callers_who_have_left_take_no_room_and_start_nothing(self):
-        with self.lease():
+        with self.lease("held"):
             for _ in range(300):
                 self.assertEqual(finish(self.shell("touch ran", "-i", "held", "-t", "20ms"))[0], 124)
-            self.check_that_others_are_served()
+            self.check_that_others_are_served("-i", "free", seconds=1)
         time.sleep(1)
         self.assertEqual((self.starts(), (self.work / "ran").exists()), (1, False))
 
     def test_the_daemon_stops_at_once(self):
-        with self.lease() as wait_until_blocked:
+        with self.lease("held") as wait_until_blocked:
             stuck = self.shell("echo ran", "-i", "held")
             wait_until_blocked()
             self.daemon.terminate()
@@ -76,7 +60,7 @@ class Stuck(DaemonTest):
         with (self.work / "source").open("r+b") as file, mmap.mmap(file.fileno(), 0) as mapping:
             mapping[:] = b"old"
             self.assertEqual(ask().stdout.readline()[:3], b"old")
-            with self.lease() as wait_until_blocked:
+            with self.lease("held") as wait_until_blocked:
                 waiting = [ask(), ask()]
                 wait_until_blocked()
                 time.sleep(1)
@@ -87,10 +71,10 @@ class Stuck(DaemonTest):
     def test_a_start_that_is_stuck_does_not_hold_up_what_another_command_left_running(self):
         (self.work / "held").write_text("#!/bin/sh\necho ran\n")
         (self.work / "held").chmod(0o755)
-        with self.lease() as wait_until_blocked:
+        with self.lease("held") as wait_until_blocked:
             stuck = self.spawn("run", "./held")
             wait_until_blocked()
-            other = self.shell(f"(sleep 0.1; '{PROGRAM}' run echo ok) &", "-e", "JOINRUN_DIR")
+            other = self.shell("(sleep 0.1; joinrun run echo ok) &", "-e", "JOINRUN_DIR")
             self.assertEqual(finish(other), (0, b"ok\n", b""))
         self.assertEqual(finish(stuck), (0, b"ran\n", b""))
 

@@ -16,10 +16,6 @@ def take_terminal():
 
 
 class Terminal(DaemonTest):
-    def open_terminal(self):
-        """Returns the end where a user types and reads, and the end that programs use."""
-        return [self.enterContext(open(end, "r+b", 0)) for end in os.openpty()]
-
     def restart_on_terminal(self, *options):
         """Returns the user's end of the terminal."""
         self.daemon.terminate()
