@@ -67,6 +67,7 @@ class DaemonTest(unittest.TestCase):
     def setUp(self):
         top = Path(self.enterContext(tempfile.TemporaryDirectory())).resolve()
         self.work, self.log = top / "work", top / "log"
+        self.gate = top / "gate"  # The commands of `shares` run for as long as this is there.
         self.work.mkdir()
         (top / "bin").mkdir()
         (top / "bin/joinrun").symlink_to(PROGRAM)
@@ -147,15 +148,15 @@ class DaemonTest(unittest.TestCase):
 
     def shares(self, options, between, prelude=""):
         """Whether two callers get one run, if `between` is called, or names a file to write, between them."""
+        self.gate.touch()
+
         def ask():
-            caller = self.shell(f"{prelude}echo $$; {HOLD}", *options.split())
+            caller = self.shell(f"{prelude}echo $$; while [ -e '{self.gate}' ]; do sleep 0.02; done", *options.split())
             return caller, int(caller.stdout.readline())
 
         first, pid = ask()
         between() if callable(between) else self.write(between, text=str(pid))
         second, other_pid = ask()
-        for caller in [first, second]:
-            caller.kill()
-            finish(caller)
-        wait_for(lambda: not os.path.exists(f"/proc/{pid}") and not os.path.exists(f"/proc/{other_pid}"))
+        self.gate.unlink()
+        self.assertEqual([finish(first), finish(second)], [(0, b"", b"")] * 2)
         return pid == other_pid

@@ -83,18 +83,8 @@ class Sharing(DaemonTest):
         (source / "long").symlink_to("a" * 300)
         for name in ["src/loop", "src/long", "src/loop/x", "src/long/x"]:
             self.assertEqual(finish(self.shell("echo ok", "-i", name)), (0, b"ok\n", b""))
-
-        def ask():
-            caller = self.shell(f"echo $$; {HOLD}", "-i", "src")
-            return caller, int(caller.stdout.readline())
-
-        (first, pid), (second, same) = ask(), ask()
-        (source / "loop").unlink()
-        (source / "loop").touch()
-        third, other = ask()
-        self.release()
-        self.assertEqual([finish(caller) for caller in [first, second, third]], [(0, b"", b"")] * 3)
-        self.assertEqual((same == pid, other == pid), (True, False))
+        self.assertTrue(self.shares("-i src", lambda: None))
+        self.assertFalse(self.shares("-i src", lambda: ((source / "loop").unlink(), (source / "loop").touch())))
 
     def test_the_command_gets_only_the_named_variables(self):
         options = ["-e", "NAMED", "-e", "UNSET", "-e", "GIVEN=a=b"]
