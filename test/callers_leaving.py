@@ -15,7 +15,7 @@ FAMILY = f"""
 CUT_SHORT = b"joinrun: stopped what the command left running, so the output may be incomplete\n"
 
 
-class Leaving(DaemonTest):
+class CallersLeaving(DaemonTest):
     def start_family(self, *options):
         caller = self.shell(FAMILY, *options)
         pids = caller.stdout.readline().decode().split()

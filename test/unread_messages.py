@@ -15,7 +15,7 @@ STREAMS = {
 }
 
 
-class Stalls(DaemonTest):
+class UnreadMessages(DaemonTest):
     def open_stream(self, kind):
         """Returns the ends to read from and write to."""
         ends = STREAMS[kind]()

@@ -20,7 +20,7 @@ while True:
 """
 
 
-class Excluding(DaemonTest):
+class ExcludedPaths(DaemonTest):
     def git(self, *arguments, **how):
         return subprocess.run(["git", *arguments], cwd=self.work, env=self.env, capture_output=True, **how)
 

@@ -6,11 +6,11 @@ import signal
 import time
 import unittest
 
-from hanging import PREADV2, Hang
+from hang_helpers import PREADV2, Hang
 from harness import HOLD, DaemonTest, ending, finish, wait_for
 
 
-class HungFolder(DaemonTest):
+class BlockedFolder(DaemonTest):
     max_open_files = 64
 
     def setUp(self):

@@ -1,5 +1,5 @@
 // A mount hangs under one caller, on the real main, while others use the daemon. The fake disk
-// never holds up a look at a name, so test/hung_folder.py covers a job's folder.
+// never holds up a look at a name, so test/blocked_folder.py covers a job's folder.
 import exec { Script }
 import unix
 import server/scenarios {

@@ -8,7 +8,7 @@ import unittest
 from harness import HOLD, DaemonTest, finish, is_alive, wait_for
 
 
-class Stuck(DaemonTest):
+class BlockedInputs(DaemonTest):
     max_open_files = 1024
 
     def setUp(self):
