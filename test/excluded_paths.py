@@ -139,4 +139,25 @@ class ExcludedPaths(DaemonTest):
         self.assertLess(seconds("-x", "vendor"), plain / 4)
 
 
+class TiedPatterns(DaemonTest):
+    def test_they_apply_however_the_way_to_the_commands_folder_is_spelled(self):
+        self.write("real/conf/app.json", "real/conf/other.json", "real/build/out")
+        self.write("real/.gitignore", text="*.json\n!conf/app.json\n/build/\n")
+        self.work /= "link"
+        self.work.symlink_to("real")
+        for name in [".", self.work, self.work / "conf", "../real", "build/../conf", ".."]:
+            with self.subTest(name):
+                options = f"-i {name} -X .gitignore"
+                self.assertFalse(self.shares(options, "conf/app.json"))
+                self.assertTrue(self.shares(options, lambda: self.write("conf/other.json", "build/out")))
+
+    def test_outside_that_folder_only_a_name_at_any_depth_applies(self):
+        self.write("app/main.c", "lib/keep.json", "lib/other.json")
+        self.work /= "app"
+        options = "-i ../lib -x *.json -x !**/keep.json"
+        self.assertFalse(self.shares(options, "../lib/keep.json"))
+        self.assertTrue(self.shares(options, "../lib/other.json"))
+        self.assertFalse(self.shares("-i ../lib -x /other.json", "../lib/other.json"))
+
+
 unittest.main()

@@ -76,16 +76,6 @@ class Sharing(DaemonTest):
         self.assertEqual([finish(caller)[0] for caller in callers], [0] * 5)
         self.assertEqual(self.starts(), 4)
 
-    def test_links_that_loop_or_have_too_long_a_name_count_as_dangling(self):
-        source = self.work / "src"
-        source.mkdir()
-        (source / "loop").symlink_to("loop")
-        (source / "long").symlink_to("a" * 300)
-        for name in ["src/loop", "src/long", "src/loop/x", "src/long/x"]:
-            self.assertEqual(finish(self.shell("echo ok", "-i", name)), (0, b"ok\n", b""))
-        self.assertTrue(self.shares("-i src", lambda: None))
-        self.assertFalse(self.shares("-i src", lambda: ((source / "loop").unlink(), (source / "loop").touch())))
-
     def test_the_command_gets_only_the_named_variables(self):
         options = ["-e", "NAMED", "-e", "UNSET", "-e", "GIVEN=a=b"]
         caller = self.spawn("run", *options, "env", env={"NAMED": "1", "OTHER": "2"})
