@@ -16,6 +16,12 @@ class DaemonFolder(DaemonTest):
             self.assertTrue(self.shares(options, lambda: self.bash("echo hi | joinrun run --stdin cat")))
             self.assertFalse(self.shares(options, ".joinrun/note"))
 
+    def test_a_name_like_the_daemons_own_is_only_compared_if_it_is_named(self):
+        self.assertTrue(self.shares("-i .joinrun", ".joinrun/tmp-1-2-3-4"))
+        self.assertFalse(self.shares("-i .joinrun", ".joinrun/tmp-1-2-3-x"))
+        (self.work / ".joinrun/tmp-1-2-3-4").unlink()
+        self.assertFalse(self.shares("-i .joinrun -i .joinrun/tmp-1-2-3-4", ".joinrun/tmp-1-2-3-4"))
+
     def test_callers_who_pipe_text_in_share(self):
         ask = "echo hi | joinrun run --stdin -i . sh -c 'echo $$; sleep 2'"
         first, second = self.bash(f"{ask} & sleep 0.5; {ask}; wait")[1].split()

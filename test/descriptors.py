@@ -16,6 +16,7 @@ class Descriptors(DaemonTest):
             ("-i /dev/stdin <f", "/dev/stdin"), ("-X /dev/stderr", "/dev/stderr"), ("-i /dev/fd", "/dev/fd"),
             ("-i /proc/thread-self/fd/9 9<f", "thread-self/fd/9"), ("-i /proc/self/root/dev/fd/9", "/dev/fd/9"),
             ("-i /proc/$$/fd/9 9<f", "/fd/9"), ("-i /proc/self/task/$$/fd/9 9<f", "/fd/9"),
+            ("-i /proc/self/fdinfo", "/proc/self/fdinfo"), ("-i /proc/self/fdinfo/0", "/proc/self/fdinfo/0"),
         ]:
             with self.subTest(options):
                 code, output, errors = self.bash(f"exec joinrun run {options} touch ran")

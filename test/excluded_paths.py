@@ -43,6 +43,19 @@ class ExcludedPaths(DaemonTest):
         for between in ["src/build/a", "src/keep.log", ".gitignore"]:
             self.assertFalse(self.shares(options, between), between)
 
+    def test_an_inner_gitignore_is_not_read(self):
+        self.write("conf/app.json")
+        self.write(".gitignore", text="*.json\n")
+        self.write("conf/.gitignore", text="!app.json\n")
+        self.assertTrue(self.shares("-i . -X .gitignore", "conf/app.json"))
+        self.assertFalse(self.shares("-i . -X .gitignore -i conf/app.json", "conf/app.json"))
+
+    def test_a_hard_link_to_a_kept_file_is_a_change_even_if_it_is_left_out(self):
+        self.write("f")
+        self.assertTrue(self.shares("-i . -x *.o", lambda: self.bash("cp f f.o")))
+        (self.work / "f.o").unlink()
+        self.assertFalse(self.shares("-i . -x *.o", lambda: self.bash("ln f f.o")))
+
     def test_a_file_is_compared_if_a_link_gives_it_a_path_that_is_kept(self):
         self.write("gen/a.c")
         self.assertTrue(self.shares("-i . -x gen/*.c", "gen/a.c"))
@@ -150,6 +163,20 @@ class TiedPatterns(DaemonTest):
                 options = f"-i {name} -X .gitignore"
                 self.assertFalse(self.shares(options, "conf/app.json"))
                 self.assertTrue(self.shares(options, lambda: self.write("conf/other.json", "build/out")))
+
+    def test_they_do_not_start_again_below_a_link_to_that_folder(self):
+        self.write("conf/app.json")
+        (self.work / "self").symlink_to(".")
+        self.assertTrue(self.shares("-i self -x *.json -x !conf/app.json", "conf/app.json"))
+        self.assertFalse(self.shares("-i . -x *.json -x !conf/app.json", "conf/app.json"))
+        self.assertFalse(self.shares("-i self -x *.json -x !app.json", "conf/app.json"))
+
+    def test_an_absolute_path_is_tied_to_that_folder_too(self):
+        self.write("gen/a", "src/a")
+        options = f"-i {self.work} -x {self.work}/gen"
+        self.assertTrue(self.shares(f"-C / {options}", "gen/a"))
+        self.assertFalse(self.shares(f"-C / {options}", "src/a"))
+        self.assertFalse(self.shares(options, "gen/a"))
 
     def test_outside_that_folder_only_a_name_at_any_depth_applies(self):
         self.write("app/main.c", "lib/keep.json", "lib/other.json")

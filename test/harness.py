@@ -74,10 +74,16 @@ class DaemonTest(unittest.TestCase):
         self.env = {"PATH": f"{top}/bin:{os.environ['PATH']}", "HOME": str(top), "JOINRUN_DIR": str(top / "d")}
         self.start_daemon()
 
-    def start_daemon(self):
+    def start_daemon(self, *options, **how):
         with self.log.open("w") as log:
-            self.daemon = self.spawn("serve", env={"DAEMON_ONLY": "1"}, stderr=log, preexec_fn=self.limit)
+            self.daemon = self.spawn(
+                "serve", *options, env={"DAEMON_ONLY": "1"}, stderr=log, **{"preexec_fn": self.limit} | how)
         self.wait_for_log("listening")
+
+    def restart_daemon(self, *options, **how):
+        self.daemon.terminate()
+        self.daemon.wait()
+        self.start_daemon(*options, **how)
 
     def limit(self):
         if self.max_open_files:

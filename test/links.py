@@ -67,6 +67,12 @@ class Links(DaemonTest):
             (self.work / str(n + 1)).symlink_to(str(n))
         self.assertFalse(self.shares("-i 50", "0"))
 
+    def test_moving_a_folder_changes_what_is_listed_in_it_but_not_a_file_that_is_named(self):
+        self.write("a/sub/f")
+        (self.work / "l").symlink_to("a")
+        self.assertFalse(self.shares("-i l/sub", lambda: self.bash("mv a b; ln -sfn b l")))
+        self.assertTrue(self.shares("-i l/sub/f", lambda: self.bash("mv b c; ln -sfn c l")))
+
     def test_links_in_proc_are_followed_even_to_a_file_with_no_name(self):
         self.write("f")
         self.assertEqual(self.bash("joinrun run -i /proc/mounts -i /proc/self/exe echo ok"), OK)
@@ -76,6 +82,16 @@ class Links(DaemonTest):
             options = f"-i /proc/{os.getpid()}/fd/{file.fileno()}"
             self.assertTrue(self.shares(options, lambda: None))
             self.assertFalse(self.shares(options, lambda: file.write(b"new")))
+
+    def test_a_path_up_from_a_folder_with_no_name_is_refused_and_not_taken_for_one_in_proc(self):
+        self.write("f")
+        (self.work / "gone").mkdir()
+        folder = os.open(self.work / "gone", os.O_RDONLY)
+        self.addCleanup(os.close, folder)
+        (self.work / "gone").rmdir()
+        code, output, errors = self.bash(f"joinrun run -i /proc/{os.getpid()}/fd/{folder}/../f echo ok")
+        self.assertEqual((code, output), (125, b""))
+        self.assertIn(b"access is denied", errors)
 
 
 unittest.main()

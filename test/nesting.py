@@ -17,6 +17,10 @@ class Nesting(DaemonTest):
             {body}\n""")
         script.chmod(0o755)
 
+    def test_a_command_only_finds_a_daemon_elsewhere_if_it_is_given_the_variable(self):
+        self.assertEqual(self.bash("joinrun run joinrun run echo hi")[:2], (125, b""))
+        self.assertEqual(self.bash("joinrun run -e JOINRUN_DIR joinrun run echo hi"), (0, b"hi\n", b""))
+
     def test_a_script_that_asks_for_itself_is_refused(self):
         # It means to share its work, but INSIDE isn't named, and so isn't passed on.
         self.write_script("check", '[ "$INSIDE" ] || { export INSIDE=1; ask ./check; exit; }')

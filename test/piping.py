@@ -44,6 +44,12 @@ class Piping(DaemonTest):
         self.assertEqual(self.bash("{ read a; joinrun run --stdin cat; cat; } <lines"), (0, b"b\n", b""))
         self.assertEqual(self.bash("{ joinrun run --stdin cat; cat; } <lines"), (0, b"a\nb\n", b""))
 
+    def test_the_daemons_limit_counts_five_more_bytes_for_output_and_none_for_input(self):
+        self.restart_daemon("--max-output", "1K")
+        self.assertEqual(self.bash("joinrun run head -c 1019 /dev/zero"), (0, bytes(1019), b""))
+        self.assertEqual(self.bash("joinrun run head -c 1020 /dev/zero")[:2], (125, b""))
+        self.assertEqual(self.bash("head -c 5000 /dev/zero | joinrun run --stdin wc -c"), (0, b"5000\n", b""))
+
     def test_too_much_runs_nothing(self):
         (self.work / "big").write_bytes(bytes(LIMIT + 1))
         for source in ["head -c 16777217 /dev/zero |", "yes |", "<big", "</dev/zero"]:

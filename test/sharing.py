@@ -83,6 +83,10 @@ class Sharing(DaemonTest):
             sorted(finish(caller)[1].decode().splitlines()),
             ["GIVEN=a=b", f"HOME={self.env['HOME']}", "NAMED=1", f"PATH={self.env['PATH']}"])
 
+    def test_the_command_has_the_daemons_umask(self):
+        self.restart_daemon(umask=0o022)
+        self.assertEqual(self.bash("umask 077; joinrun run sh -c umask"), (0, b"0022\n", b""))
+
     def test_the_command_may_gain_privileges_as_it_would_from_a_shell(self):
         command = ["grep", "NoNewPrivs", "/proc/self/status"]
         self.assertEqual(finish(self.spawn("run", *command))[1], subprocess.check_output(command))
@@ -120,6 +124,10 @@ class Sharing(DaemonTest):
         with open("/dev/full", "w") as full:
             self.assertEqual(finish(self.shell("echo a", stdout=full))[0], 125)
             self.assertEqual(finish(self.shell("echo a >&2", stderr=full))[0], 125)
+
+    def test_a_script_needs_a_line_that_names_its_interpreter(self):
+        self.assertEqual(self.bash("echo 'touch ran' >s; chmod +x s; joinrun run ./s")[0], 126)
+        self.assertFalse((self.work / "ran").exists())
 
     def test_a_program_that_cannot_be_run_is_named_with_the_reason(self):
         (self.work / "f").touch()

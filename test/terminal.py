@@ -18,12 +18,8 @@ def take_terminal():
 class Terminal(DaemonTest):
     def restart_on_terminal(self, *options):
         """Returns the user's end of the terminal."""
-        self.daemon.terminate()
-        self.daemon.wait()
         user, terminal = self.open_terminal()
-        with self.log.open("w") as log:
-            self.daemon = self.spawn("serve", *options, stdin=terminal, stderr=log, preexec_fn=take_terminal)
-        self.wait_for_log("listening")
+        self.restart_daemon(*options, stdin=terminal, preexec_fn=take_terminal)
         return user
 
     def test_a_command_that_can_do_without_a_terminal_is_not_stopped(self):
