@@ -4,15 +4,11 @@ import file_details
 import io
 import system { FakeDisk }
 import ./disk { path_of }
+import ./disk_helpers { link, relink }
 import ./inputs { NamedDescriptor, record }
 import ./jobs { Job, Word }
 
 with Fs, Disk, FileInfo, FileControl = FakeDisk.new()
-
-fn link(name: Str, target: Str) {
-  io.remove(path_of(name))
-  file_details.make_symlink(path_of(target), path_of(name))
-}
 
 // What the reader has as its own descriptor 9.
 type Open = nothing | file | folder | pipe
@@ -32,8 +28,8 @@ fn become(reader: Int, open: Open) {
     }
   }
 
-  link("/proc/self", "{reader}")
-  link("/proc/thread-self", "{reader}/task/{reader}")
+  relink("/proc/self", "{reader}")
+  relink("/proc/thread-self", "{reader}/task/{reader}")
 }
 
 fn set_up() {
@@ -106,7 +102,7 @@ test "a folder's fingerprint doesn't depend on who reads it" (
   Fs.write_file("/daemon/f", "two")
   expect before is not none and record(job).fingerprint == before
 
-  link("log", "/dev/fd/2")
+  relink("log", "/dev/fd/2")
   expect record(job).fingerprint != before
 }
 

@@ -5,8 +5,9 @@ import io
 import system { FakeDisk }
 import unix
 import ./disk { path_of }
+import ./disk_helpers { fingerprint_of, link }
 import ./inputs { BadPattern, record }
-import ./jobs { Fingerprint, Job, Word }
+import ./jobs { Job, Word }
 
 with Fs, Disk, FileInfo, FileControl = FakeDisk.new()
 
@@ -22,12 +23,6 @@ fn write(name: Str, text: Str = "two") {
 
 fn set_up(names: [Str]) {
   for name in names { write(name, "one") }
-}
-
-fn link(name: Str, target: Str) { file_details.make_symlink(path_of(target), path_of(name)) }
-
-fn fingerprint_of(job: Job) -> Fingerprint {
-  record(job).fingerprint else panic("nothing is changing")
 }
 
 fn notices<E>(job: Job, change: fn() fails E) -> Bool {

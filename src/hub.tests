@@ -1,5 +1,6 @@
 import system { FakeDisk }
 import unix { FakeMachine, FakeProcess }
+import ./hub_helpers { join, read_to_end }
 
 with Fs, Disk, FileInfo, FileControl = FakeDisk.new(),
   Process = FakeProcess.new(),
@@ -7,21 +8,6 @@ with Fs, Disk, FileInfo, FileControl = FakeDisk.new(),
   Hub = State.new(".", 1 << 20, 30)
 
 const make = Job { command: ["make"], folder: "/work" }
-const unchanged: Fingerprint = [0; 32]
-
-fn join() -> Ticket {
-  wait_for_seat(make, unchanged) else panic("nothing cancels it")
-}
-
-fn read_to_end(ticket: Ticket) -> (List<u8>, Ending) {
-  var output = List<u8>()
-  loop {
-    match ticket.wait_for_piece(output.size) else panic("nothing cancels it") {
-      :output(bytes) => output.extend(bytes)
-      :ending(ending) => return (output, ending)
-    }
-  }
-}
 
 test "callers who come at different times read the same output" {
   chunks = List.filled_by(4, n => List.filled(piece_size / 2 + 1, u8(n)))
@@ -41,7 +27,7 @@ test "callers who come at different times read the same output" {
       },
       () => tasks.map([0s, 0s, 15s, 35s], delay => {
         _ = tasks.sleep(delay)
-        read_to_end(join())
+        read_to_end(join(make))
       }),
     ),
   )
@@ -52,12 +38,12 @@ test "callers who come at different times read the same output" {
 }
 
 test "a run whose caller has left already isn't started" {
-  _ = join()
+  _ = join(make)
   expect Hub.take_unstarted() is none
 }
 
 test "output that was only partly stored isn't passed on" {
-  ticket = join()
+  ticket = join(make)
   Hub.store(ticket.seat.run, "kept")
   Fs.free_bytes = 2
   expect Hub.store(ticket.seat.run, List.filled(10_000, u8(0))) fails io.Error { reason: :full, .. }
@@ -66,30 +52,33 @@ test "output that was only partly stored isn't passed on" {
 }
 
 test "a run is joined until its command has exited, though the runner hasn't heard of that" {
-  first = join()
+  first = join(make)
   Process.live_pids = [7]
   Hub.advance(first.seat.run, :running(7))
-  expect not join().is_first
+  expect not join(make).is_first
 
   Process.live_pids = []
-  second = join()
-  expect second.is_first and join().seat.run == second.seat.run
+  second = join(make)
+  expect second.is_first and join(make).seat.run == second.seat.run
   expect Hub.is_wanted(first.seat.run)
 }
 
 test "a caller who comes as a command is starting waits to see what became of it" {
-  first = join()
+  first = join(make)
   _ = Hub.take_unstarted()
   outcome = each("running", "exited", "not found")
-  (second, _) = tasks.all(join, () => {
-    _ = tasks.sleep(1s)
-    if outcome == "running" { Process.live_pids = [7] }
-    if outcome == "not found" {
-      Hub.finish(first.seat.run, :not_found("make"))
-    } else {
-      Hub.advance(first.seat.run, :running(7))
-    }
-  })
+  (second, _) = tasks.all(
+    () => join(make),
+    () => {
+      _ = tasks.sleep(1s)
+      if outcome == "running" { Process.live_pids = [7] }
+      if outcome == "not found" {
+        Hub.finish(first.seat.run, :not_found("make"))
+      } else {
+        Hub.advance(first.seat.run, :running(7))
+      }
+    },
+  )
 
   expect second.is_first == (outcome != "running")
 }
@@ -97,7 +86,7 @@ test "a caller who comes as a command is starting waits to see what became of it
 // Lets callers in until there's no room, and returns how many that was. They then all leave.
 fn room_for_joiners() -> Size {
   var inside = List<(Reservation, Ticket)>()
-  while take Hub.admit() is some(pass) { inside.push((take pass.connection, join())) }
+  while take Hub.admit() is some(pass) { inside.push((take pass.connection, join(make))) }
   inside.size
 }
 
@@ -105,7 +94,7 @@ test "a joiner takes one file, and a command keeps its own until it's gone" {
   // Of the 30 files, the run takes 9, and the last caller in needed room for another run.
   expect room_for_joiners() == 12
 
-  first = join()
+  first = join(make)
   id = first.seat.run
   _ = Hub.take_unstarted()
   _ = take first
@@ -127,7 +116,7 @@ test "callers who have no seat yet each have room for a run, and the next waits 
 }
 
 test "a caller who may be part of a command that's starting waits to see if it is" {
-  first = join()
+  first = join(make)
   _ = Hub.take_unstarted()
   expect first.may_wait(Set()) == true
 
@@ -144,9 +133,7 @@ test "a caller who may be part of a command that's starting waits to see if it i
   expect may_wait == (watcher != 6)
 }
 
-fn join_job(name: jobs.Word) -> Ticket {
-  wait_for_seat(Job { ..make, command: [name] }, unchanged) else panic("nothing cancels it")
-}
+fn join_job(name: jobs.Word) -> Ticket { join(Job { ..make, command: [name] }) }
 
 // Has a run's command be this process, whose watcher's number is one less.
 fn mark_running(ticket: Ticket, process: runs.ProcessId) {

@@ -1,6 +1,7 @@
 import file_changes
 import system { FakeDisk }
 import tasks
+import ./disk_helpers { fingerprint_of, link, relink }
 
 with Fs, Disk, FileInfo, FileControl = FakeDisk.new()
 
@@ -11,12 +12,10 @@ fn set_up() {
   for name in ["a", "other", "target"] { io.save("./{name}", "one") }
   io.save("src/deep/b", "one")
   io.save("src/.hidden", "one")
-  file_details.make_symlink("target", "link")
-  file_details.make_symlink("/here/src", "src/deep/loop")
+  link("link", "target")
+  link("src/deep/loop", "/here/src")
   file_details.make_pipe("src/pipe", 0o600)
 }
-
-fn fingerprint_now() -> Fingerprint { record(check).fingerprint else panic("nothing is changing") }
 
 fn overwrite(path: Path, text: Str) { io.open_to_write(path).write_at(0, text) }
 
@@ -50,19 +49,16 @@ fn make(change: Change) {
     :deep_in_a_folder => overwrite("src/deep/b", "two")
     :added_to_a_folder => io.save("src/deep/c", "")
     :target_of_a_link => overwrite("target", "two")
-    :link_turned_away_and_back => for target in ["other", "target"] {
-      io.remove("link")
-      file_details.make_symlink(path_of(target), "link")
-    }
+    :link_turned_away_and_back => for target in ["other", "target"] { relink("link", target) }
     :hidden_file => overwrite("src/.hidden", "two")
   }
 }
 
 test "every kind of change to an input is noticed" {
   set_up()
-  before = fingerprint_now()
+  before = fingerprint_of(check)
   make(each(Change.all))
-  expect fingerprint_now() != before
+  expect fingerprint_of(check) != before
 }
 
 test "a change that leaves the stamps alone is noticed" {
@@ -88,17 +84,17 @@ test "every part of a large file counts, in any of the inputs" {
 
 test "reading an input, or changing another file, is no change" {
   set_up()
-  before = fingerprint_now()
+  before = fingerprint_of(check)
   Fs.time += 1_000_000_000
   _ = io.read("a")
   overwrite("other", "two")
   io.save("new", "")
-  expect fingerprint_now() == before
+  expect fingerprint_of(check) == before
 }
 
 test "a folder is the same by any name, but not once it's replaced" {
   io.make_folders("work")
-  file_details.make_symlink("work", "alias")
+  link("alias", "work")
   job = Job { command: ["check"], folder: "/here/work" }
   before = record(job)
   expect record(Job { ..job, folder: "/here/alias" }) == before
@@ -132,10 +128,10 @@ const too_long = "a".repeat(300)
 
 test "a link that leads nowhere is recorded, however it's named, and replacing it is a change" {
   set_up()
-  file_details.make_symlink("pong", "ping")
-  file_details.make_symlink("ping", "pong")
-  file_details.make_symlink(path_of(too_long), "long")
-  file_details.make_symlink(path_of(each(DeadEnd.all).target), "src/deep/bad")
+  link("ping", "pong")
+  link("pong", "ping")
+  link("long", too_long)
+  link("src/deep/bad", each(DeadEnd.all).target)
 
   input = each("src", "src/deep/bad", "src/deep/loop/deep/bad", "src/deep/bad/x")
   job = Job { ..check, inputs: [input] }
@@ -152,7 +148,7 @@ test "a link to something that can't be read is refused" {
   set_up()
   path: Path = each("target", "src/deep")
   file_details.chmod(path, 0)
-  file_details.make_symlink("src/deep/b", "deep_link")
+  link("deep_link", "src/deep/b")
   expect record(Job { ..check, inputs: ["link", "deep_link"] }) fails io.Error {
     reason: :denied,
     ..,
@@ -164,7 +160,7 @@ test "a file isn't taken for missing because the way to it is too long, or has t
   name = each("next", "n".repeat(200))
   for n in 0..50 {
     io.make_folders("./{n}")
-    file_details.make_symlink(path_of("/here/{n + 1}"), "./{n}/{name}")
+    link("./{n}/{name}", "/here/{n + 1}")
   }
 
   io.save("50", "")
@@ -176,7 +172,7 @@ test "a file isn't taken for missing because the way to it is too long, or has t
 
 test "a refusal names the input, and not where its links lead" {
   set_up()
-  file_details.make_symlink("src", "alias")
+  link("alias", "src")
   (input, locked) = each(("link", "target"), ("alias", "src"), ("alias/deep/b", "src"))
   file_details.chmod(path_of(locked), 0)
   job = Job { ..check, inputs: [], exclude: ["*.o"] }

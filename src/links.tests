@@ -3,18 +3,12 @@ import file_details
 import io
 import system { FakeDisk }
 import ./disk { path_of }
-import ./inputs { record }
-import ./jobs { Fingerprint, Job, Word }
+import ./disk_helpers { fingerprint_of, link }
+import ./jobs { Job, Word }
 import ./pace { Pace }
 import ./places { Finder }
 
 with Fs, Disk, FileInfo, FileControl = FakeDisk.new()
-
-fn link(name: Str, target: Str) { file_details.make_symlink(path_of(target), path_of(name)) }
-
-fn fingerprint_of(job: Job) -> Fingerprint {
-  record(job).fingerprint else panic("nothing is changing")
-}
 
 // How a link gets from one package to another. The system can only follow the first to its end.
 type Way = direct | many_links | many_folders | long_names

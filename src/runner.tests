@@ -2,7 +2,7 @@ import exec { FakeExec, FakeStreams, Script, Scripts }
 import system { FakeDisk, FakeLog }
 import unix { FakeMachine, FakeProcess }
 import ./hub { Ticket }
-import ./jobs { Fingerprint }
+import ./hub_helpers { join, read_to_end }
 
 with Fs, Disk, FileInfo, FileControl = FakeDisk.new(),
   Exec, Scripts = FakeExec.new(),
@@ -13,28 +13,13 @@ with Fs, Disk, FileInfo, FileControl = FakeDisk.new(),
   Hub = hub.State.new(".", 1 << 20, 1024)
 
 const make = Job { command: ["make", "all"], folder: "/here" }
-const unchanged: Fingerprint = [0; 32]
 
 fn with_runner(scene: fn()) { tasks.cancel_when(scene, () => run_all(".")) }
-
-fn join() -> Ticket {
-  hub.wait_for_seat(make, unchanged) else panic("nothing cancels it")
-}
-
-fn read_to_end(ticket: Ticket) -> (List<u8>, Ending) {
-  var output = List<u8>()
-  loop {
-    match ticket.wait_for_piece(output.size) else panic("nothing cancels it") {
-      :output(bytes) => output.extend(bytes)
-      :ending(ending) => return (output, ending)
-    }
-  }
-}
 
 test "both streams are stored in order, and then the exit code" {
   Exec.register("make", Script { steps: [:stderr("a"), :sleep(1s), :stdout("b")], code: 3 })
   with_runner(() => {
-    (output, ending) = read_to_end(join())
+    (output, ending) = read_to_end(join(make))
     expect output == wire.frame(:stderr, "a") + wire.frame(:stdout, "b") and ending == :exited(3)
   })
 
@@ -44,9 +29,9 @@ test "both streams are stored in order, and then the exit code" {
 test "a command that can't start ends its run" {
   Exec.only_scripts = true
   with_runner(() => {
-    expect read_to_end(join()).1 == :not_found("make: command not found")
+    expect read_to_end(join(make)).1 == :not_found("make: command not found")
     Exec.register("make", Script { runnable: false })
-    expect read_to_end(join()).1 == :not_runnable("make: it isn't a program")
+    expect read_to_end(join(make)).1 == :not_runnable("make: it isn't a program")
   })
 }
 
@@ -55,7 +40,7 @@ test "a folder that can't be entered isn't blamed on the program" {
   Exec.spawn.answer_next(:failed(:not_folder))
   FileInfo.take_cause.answer_next(unix.SystemError { number: 20, at_working_folder })
   with_runner(() => {
-    expect read_to_end(join()).1
+    expect read_to_end(join(make)).1
       == if at_working_folder {
         Ending.failed("make couldn't be started: it isn't a folder")
       } else {
@@ -67,8 +52,8 @@ test "a folder that can't be entered isn't blamed on the program" {
 test "a command is asked to stop when its last caller leaves, and then killed" {
   Exec.register("make", Script { steps: [:sleep(1h)], ignores_signals: true })
   with_runner(() => {
-    first = join()
-    second = join()
+    first = join(make)
+    second = join(make)
     _ = tasks.sleep(1s)
     _ = take first
     _ = tasks.sleep(1m)
@@ -86,7 +71,7 @@ test "a command whose output can't be stored is stopped, and its callers are tol
   Exec.register("make", Script { steps: [:stdout("building"), :sleep(1h)] })
   Fs.free_bytes = 0
   with_runner(() => {
-    expect read_to_end(join()) is ([], :failed(why)) and why.contains("stored")
+    expect read_to_end(join(make)) is ([], :failed(why)) and why.contains("stored")
     expect Exec.signals.has(:term)
   })
 }
@@ -95,16 +80,15 @@ test "a command that's being stopped for its output isn't joined" {
   Exec.register("make", Script { steps: [:stdout("building"), :sleep(1h)], ignores_signals: true })
   Fs.free_bytes = 0
   with_runner(() => {
-    first = join()
+    first = join(make)
     _ = tasks.sleep(1s)
     expect Exec.signals.has(:term) and Hub.next_piece(first.seat.run, 0) is none
-    expect join().is_first
+    expect join(make).is_first
   })
 }
 
 fn join_with_stdin(take bytes: jobs.StdinBytes) -> Ticket {
-  job = Job { ..make, stdin: Frozen.of(bytes) }
-  hub.wait_for_seat(job, unchanged) else panic("nothing cancels it")
+  join(Job { ..make, stdin: Frozen.of(bytes) })
 }
 
 // A scripted command can't read a file, so test/piping.py checks what a real one gets.
