@@ -1,11 +1,8 @@
 // A mount hangs under one caller, on the real main, while others use the daemon. The fake disk
 // never holds up a look at a name, so test/blocked_folder.py covers a job's folder.
 import exec { Script }
-import unix
-import server/scenarios {
-  CommandResult, HostProcess, run_command, set_disk_fault, start_command, wait,
-}
-import ./main
+import server/scenarios { CommandResult, run_command, set_disk_fault, start_command, wait }
+import ./daemon_helpers { Setup, with_daemon }
 
 with scenarios
 
@@ -17,25 +14,16 @@ table Stuck | options: Str            | stalled: Str {
   patterns  | "-X mount/a"            | "mount/a"
 }
 
-// Starts a daemon that has room for three runs.
-fn with_daemon(scene: fn(HostProcess)) {
-  scenarios.run(
-    main.main,
-    autostart: false,
-    settings: ["JOINRUN_DIR=/run/joinrun", "PATH=/bin"],
-    files: [("free", ""), ("mount/a", ""), ("mount/deep/b", "")],
-    other_programs: _ => main.main(),
-    () => {
-      Exec.register("stuck", Script { steps: [:stdout("ran")] })
-      Exec.register("quick", Script { steps: [:stdout("ok")] })
-      Exec.register("slow", Script { steps: [:stdout("a"), :sleep(5s), :stdout("b")] })
-      Exec.register("endless", Script { steps: [:sleep(100h)] })
-      Process.resource_limit.answer_next(:ok(50, 50))
-      daemon = start_command("serve")
-      wait(1s)
-      scene(daemon)
-    },
-  )
+const machine = Setup {
+  settings: ["JOINRUN_DIR=/run/joinrun", "PATH=/bin"],
+  files: [("free", ""), ("mount/a", ""), ("mount/deep/b", "")],
+  programs: [
+    ("stuck", Script { steps: [:stdout("ran")] }),
+    ("quick", Script { steps: [:stdout("ok")] }),
+    ("slow", Script { steps: [:stdout("a"), :sleep(5s), :stdout("b")] }),
+    ("endless", Script { steps: [:sleep(100h)] }),
+  ],
+  max_open_files: 50,  // That's room for three runs.
 }
 
 fn has_started(program: Str) -> Bool { Exec.calls.any(call => call[0] == program) }
@@ -47,7 +35,7 @@ fn check_that_others_are_served() {
 
 test "whatever is stuck, others are served, get their output and can stop their commands" {
   stuck = each(Stuck.all)
-  with_daemon(_ => {
+  with_daemon(machine, _ => {
     following = start_command("run slow")
     leaving = start_command("run endless")
     wait(1s)
@@ -70,7 +58,7 @@ test "whatever is stuck, others are served, get their output and can stop their 
 test "whatever is stuck, its callers can leave, and then take no room and start nothing" {
   stuck = each(Stuck.all)
   times_out = each(true, false)
-  with_daemon(_ => {
+  with_daemon(machine, _ => {
     set_disk_fault(:stalled(stuck.stalled))
     for _ in 0..6 {
       caller = start_command("run -t 2s {stuck.options} stuck")
@@ -88,7 +76,7 @@ test "whatever is stuck, its callers can leave, and then take no room and start 
 
 test "whatever is stuck, the daemon stops at once" {
   stuck = each(Stuck.all)
-  with_daemon(daemon => {
+  with_daemon(machine, daemon => {
     set_disk_fault(:stalled(stuck.stalled))
     _ = start_command("run {stuck.options} stuck")
     wait(1s)

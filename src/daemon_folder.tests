@@ -1,25 +1,17 @@
 // The daemon's own folder is among the inputs, on the real main.
 import exec { Script }
 import server/scenarios { start_command, wait, write_file }
-import ./main
+import ./daemon_helpers { Setup, with_daemon }
 
 with scenarios
 
-fn with_daemon(scene: fn()) {
-  scenarios.run(
-    main.main,
-    autostart: false,
-    settings: ["JOINRUN_DIR=/here/state/joinrun", "PATH=/bin"],
-    files: [("a.c", "int a;")],
-    other_programs: _ => main.main(),
-    () => {
-      Exec.register("check", Script { steps: [:sleep(100h)] })
-      Exec.register("other", Script { steps: [:stdout("a"), :sleep(10s)] })
-      _ = start_command("serve")
-      wait(1s)
-      scene()
-    },
-  )
+const machine = Setup {
+  settings: ["JOINRUN_DIR=/here/state/joinrun", "PATH=/bin"],
+  files: [("a.c", "int a;")],
+  programs: [
+    ("check", Script { steps: [:sleep(100h)] }),
+    ("other", Script { steps: [:stdout("a"), :sleep(10s)] }),
+  ],
 }
 
 fn runs_of_check() -> Int { Exec.calls.count(call => call[0] == "check") }
@@ -47,7 +39,7 @@ table Errand    | line: Str {
 
 test "callers share, whatever the daemon does for others meanwhile" {
   inputs = each(Inputs.all)
-  with_daemon(() => {
+  with_daemon(machine, _ => {
     ask(inputs)
     _ = start_command(each(Errand.all).line, piped_input: "hi")
     for _ in 0..3 {
@@ -63,7 +55,7 @@ test "any other file in the daemon's folder is compared, and so is one like its 
   name =
     each("state/joinrun/note", "state/joinrun/tmp-1", "state/joinrun/lock", "state/tmp-1-2-3-4")
   inputs = each(Inputs.above, Inputs.with_patterns)
-  with_daemon(() => {
+  with_daemon(machine, _ => {
     ask(inputs)
     write_file(name, "a")
     ask(inputs)

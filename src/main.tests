@@ -3,10 +3,10 @@
 import exec { Script }
 import net
 import sim
-import unix
 import server/scenarios {
   CommandResult, HostProcess, main_host, run_command, start_command, wait, write_file,
 }
+import ./daemon_helpers { Setup, start_daemon, with_daemon }
 import ./wire
 
 with scenarios
@@ -17,26 +17,7 @@ const slow_check = Script {
   code: 3,
 }
 
-fn start_daemon() -> HostProcess {
-  process = start_command("serve")
-  wait(1s)
-  process
-}
-
-fn with_daemon(scene: fn(HostProcess)) {
-  settings: [Str] = ["HOME=/home/ann", "PATH=/bin"]
-  scenarios.run(
-    main,
-    autostart: false,
-    settings: settings,
-    files: [("a.c", "int a;")],
-    other_programs: _ => main(),
-    () => {
-      Exec.register("check", slow_check)
-      scene(start_daemon())
-    },
-  )
-}
+const machine = Setup { files: [("a.c", "int a;")], programs: [("check", slow_check)] }
 
 // Each program that has been started, apart from the daemon's readers.
 fn commands() -> List<List<Text>> { Exec.calls.filter(call => call[0] != "/proc/self/exe") }
@@ -58,7 +39,7 @@ fn ask(request: Str) -> List<u8> {
 }
 
 test "a request on the socket gets the output in frames, and then the ending" {
-  with_daemon(_ => {
+  with_daemon(machine, _ => {
     expect ask(`{"job":{"command":["check"],"folder":"/here","inputs":["a.c"]}}`) == concat([
       wire.frame(:stdout, "one\n"),
       wire.frame(:stderr, "two\n"),
@@ -69,7 +50,7 @@ test "a request on the socket gets the output in frames, and then the ending" {
 }
 
 test "a bad request is refused, and runs nothing" {
-  with_daemon(_ => {
+  with_daemon(machine, _ => {
     reply = ask(each("", "check", `{"job":{"command":[],"folder":"/here"}}`))
     expect reply.starts_with("x") and reply.contains("the request is invalid")
     expect commands().is_empty()
@@ -77,7 +58,7 @@ test "a bad request is refused, and runs nothing" {
 }
 
 test "a bad stdin gets only a message, and runs nothing" {
-  with_daemon(_ => {
+  with_daemon(machine, _ => {
     expect ask(`{"job":{"command":["check"],"folder":"/here"},"stdin":"!"}`) == wire.ending_frame(
       :failed("the request is invalid: stdin has to be standard base64, with its padding")
     )
@@ -87,7 +68,7 @@ test "a bad stdin gets only a message, and runs nothing" {
 }
 
 test "only one daemon runs at a time, and another can follow it" {
-  with_daemon(first => {
+  with_daemon(machine, first => {
     expect run_command("serve") == CommandResult {
       exit_code: 125,
       stderr: "joinrun: a daemon is already running in /home/ann/.local/state/joinrun\n",
@@ -108,7 +89,7 @@ fn result_of(caller: HostProcess) -> CommandResult {
 }
 
 test "a latecomer gets the earlier output, and then follows live" {
-  with_daemon(_ => {
+  with_daemon(machine, _ => {
     first = start_command("run -i a.c check")
     wait(5s)
     late = start_command("run --input ./a.c -C /here -- check")
@@ -120,14 +101,14 @@ test "a latecomer gets the earlier output, and then follows live" {
 }
 
 test "a finished result isn't used again" {
-  with_daemon(_ => {
+  with_daemon(machine, _ => {
     expect run_command("run check") == whole and run_command("run check") == whole
     expect commands().size == 2
   })
 }
 
 test "a caller doesn't join once an input has changed, but the next one joins it" {
-  with_daemon(_ => {
+  with_daemon(machine, _ => {
     first = start_command("run -i a.c check")
     wait(1s)
     write_file("a.c", "int b;")
@@ -156,7 +137,7 @@ table Second       | line: Str                          | joins: Bool {
 
 test "a caller joins only if it asks for the same thing" {
   second = each(Second.all)
-  with_daemon(_ => {
+  with_daemon(machine, _ => {
     first = start_command("CC=gcc run -e CC check")
     expect run_command(second.line) == whole and result_of(first) == whole
     expect commands().size == if second.joins { 1 } else { 2 }
@@ -164,7 +145,7 @@ test "a caller joins only if it asks for the same thing" {
 }
 
 test "callers share only if they gave the same patterns in the same order, on the socket too" {
-  with_daemon(_ => {
+  with_daemon(machine, _ => {
     lines = ["-x *.o", "-x *.o -x *.a", "-x *.a -x *.o", "--exclude *.o -x *.a"]
     for line in lines { _ = start_command("run -i . {line} check") }
     wait(1s)
@@ -179,7 +160,7 @@ test "callers share only if they gave the same patterns in the same order, on th
 }
 
 test "a bad pattern is quoted, and runs nothing" {
-  with_daemon(_ => {
+  with_daemon(machine, _ => {
     expect run_command("run -i . -x a[b check") == CommandResult {
       exit_code: 125,
       stderr: "joinrun: the pattern \"a[b\" has an unclosed [\n",
@@ -190,7 +171,7 @@ test "a bad pattern is quoted, and runs nothing" {
 }
 
 test "the caller who started a run can leave without stopping it" {
-  with_daemon(_ => {
+  with_daemon(machine, _ => {
     first = start_command("run check")
     wait(1s)
     second = start_command("run check")
@@ -206,7 +187,7 @@ test "the caller who started a run can leave without stopping it" {
 }
 
 test "the last caller to leave stops the command, and the next one starts afresh" {
-  with_daemon(_ => {
+  with_daemon(machine, _ => {
     callers = [start_command("run check"), start_command("run check")]
     for caller in callers {
       wait(1s)
@@ -221,7 +202,7 @@ test "the last caller to leave stops the command, and the next one starts afresh
 }
 
 test "a caller whose daemon ends doesn't take part of the output for the whole" {
-  with_daemon(server => {
+  with_daemon(machine, server => {
     caller = start_command("run check")
     wait(1s)
     server.signal(each(:term, :kill))
@@ -234,7 +215,7 @@ test "a caller whose daemon ends doesn't take part of the output for the whole" 
 }
 
 test "each failure has its exit code" {
-  with_daemon(_ => {
+  with_daemon(machine, _ => {
     Exec.only_scripts = true
     Exec.register("/proc/self/exe", Script { is_main: true })
     Exec.register("notes.txt", Script { runnable: false })
@@ -255,7 +236,7 @@ test "each failure has its exit code" {
 }
 
 test "each caller has its own timeout" {
-  with_daemon(_ => {
+  with_daemon(machine, _ => {
     hasty = start_command("run -t 5s check")
     wait(1s)
     patient = start_command("run --timeout 1m check")
@@ -268,7 +249,7 @@ test "each caller has its own timeout" {
 }
 
 test "a timeout stops the command if nobody else wants it" {
-  with_daemon(_ => {
+  with_daemon(machine, _ => {
     expect run_command("run -t 5s check").exit_code == 124
     wait(100ms)
     expect Exec.signals.has(:term)
@@ -276,7 +257,7 @@ test "a timeout stops the command if nobody else wants it" {
 }
 
 test "the daemon keeps a caller's time too" {
-  with_daemon(_ => {
+  with_daemon(machine, _ => {
     reply = ask(`{"job":{"command":["check"],"folder":"/here"},"timeout_ms":5000}`)
     expect reply == wire.frame(:stdout, "one\n")
     wait(100ms)
@@ -285,7 +266,7 @@ test "the daemon keeps a caller's time too" {
 }
 
 test "a timeout can be as long as you like, but not zero" {
-  with_daemon(_ => {
+  with_daemon(machine, _ => {
     expect run_command("run -t 1000000h check") == whole
     longest = `{"job":{"command":["check"],"folder":"/here"},"timeout_ms":9223372036854775807}`
     expect ask(longest).ends_with(wire.ending_frame(:exited(3)))
@@ -294,7 +275,7 @@ test "a timeout can be as long as you like, but not zero" {
 }
 
 test "a command that writes too much is stopped, and all its callers get the same" {
-  with_daemon(server => {
+  with_daemon(machine, server => {
     server.signal(:kill)
     expect run_command("serve --max-output lots").exit_code == 125
     _ = start_command("serve --max-output 1K")
@@ -318,7 +299,7 @@ test "a command that writes too much is stopped, and all its callers get the sam
 }
 
 test "a command isn't run if its output has nowhere to go, but one that's underway is joined" {
-  with_daemon(_ => {
+  with_daemon(machine, _ => {
     first = start_command("run check")
     wait(1s)
     main_host().edit_disk(disk => disk.denied = ["/home/ann/.local/state/joinrun"])
@@ -330,7 +311,7 @@ test "a command isn't run if its output has nowhere to go, but one that's underw
 }
 
 test "neither end talks to another user" {
-  with_daemon(_ => {
+  with_daemon(machine, _ => {
     stranger = sockets.Credentials { process: 1, user: 1234, group: 1234 }
     Sockets.peer_credentials.answer_next(:known(stranger))
     Sockets.peer_credentials.answer_next(:known(stranger))
@@ -348,7 +329,7 @@ test "neither end talks to another user" {
 test "callers who ask at the same moment share one run, in any order of tasks" {
   // With pauses of seconds, the hasty caller could come and go before the others had arrived.
   sim.set_max_delay(100ms)
-  with_daemon(_ => {
+  with_daemon(machine, _ => {
     results = simulate(only: [], () => tasks.map(["1m", "5s", "1m"], timeout => {
       run_command("run -i a.c -t {timeout} check")
     }))
@@ -361,10 +342,9 @@ test "callers who ask at the same moment share one run, in any order of tasks" {
 test "callers who don't fit take turns, in any order of tasks, and leave all the room behind" {
   sim.set_max_delay(100ms)
   limit = each(5, 30)
-  with_daemon(server => {
+  with_daemon(machine, server => {
     server.signal(:kill)
-    Process.resource_limit.answer_next(:ok(limit, limit))
-    _ = start_daemon()
+    _ = start_daemon(max_open_files: limit)
     lines = ["run check", "run -t 5s check", "run check a", "run check b", "run check"]
     results = simulate(only: [], () => tasks.map(lines, line => run_command(line)))
     for at, result in results {
@@ -381,7 +361,7 @@ test "callers who don't fit take turns, in any order of tasks, and leave all the
 }
 
 test "whatever fails, the command's exit code only comes with all of its output" {
-  with_daemon(_ => {
+  with_daemon(machine, _ => {
     results = simulate(() => tasks.map_index(2, _ => run_command("run -i a.c -t 5m check")))
     for result in results {
       expect whole.stdout.starts_with(result.stdout)
@@ -399,15 +379,14 @@ test "whatever fails, the command's exit code only comes with all of its output"
 // Restarts the daemon with room for only one run.
 fn leave_room_for_one(server: HostProcess) {
   server.signal(:kill)
-  Process.resource_limit.answer_next(:ok(5, 5))
-  _ = start_daemon()
+  _ = start_daemon(max_open_files: 5)
 }
 
 // Each is 100 KB, since Linux allows one argument 128 KiB.
 fn long_arguments(count: Size) -> Text { " {"a".repeat(100_000)}".repeat(count) }
 
 test "a caller with a long command waits its turn for over 30 s" {
-  with_daemon(server => {
+  with_daemon(machine, server => {
     leave_room_for_one(server)
     Exec.register("build", Script { steps: [:sleep(45s)] })
     _ = start_command("run build")
@@ -424,7 +403,7 @@ test "nothing but a caller's own timeout ends its wait" {
   time = each(20s, 100s, 48h)
   arguments = long_arguments(each(0, 10))
   is_patient = each(true, false)
-  with_daemon(server => {
+  with_daemon(machine, server => {
     leave_room_for_one(server)
     Exec.register("slow", Script { steps: [:sleep(time)], code: 3 })
     Exec.register("quick", Script { code: 3 })
@@ -442,7 +421,7 @@ test "nothing but a caller's own timeout ends its wait" {
 
 test "callers who ask at the same moment share a run only if they piped the same bytes" {
   sim.set_max_delay(100ms)
-  with_daemon(_ => {
+  with_daemon(machine, _ => {
     texts = ["a\n", "b\n", "a\n", "a", "", "", "a\n"]
     results = simulate(
       only: [],
@@ -454,7 +433,7 @@ test "callers who ask at the same moment share a run only if they piped the same
 }
 
 test "nothing runs until standard input has ended, and then the inputs are as they are" {
-  with_daemon(_ => {
+  with_daemon(machine, _ => {
     slow = start_command("run --stdin -i a.c check")
     slow.type_text("a")
     wait(1m)
@@ -471,7 +450,7 @@ test "nothing runs until standard input has ended, and then the inputs are as th
 
 test "a timeout covers the wait for standard input, whether or not that ends" {
   does_end = each(true, false)
-  with_daemon(_ => {
+  with_daemon(machine, _ => {
     caller = start_command("run --stdin -t 5s check")
     caller.type_text("a")
     wait(4s)
@@ -485,7 +464,7 @@ test "a timeout covers the wait for standard input, whether or not that ends" {
 
 test "whatever fails, a command is only started once all of its standard input is stored" {
   text = "line\n".repeat(2000)
-  with_daemon(_ => {
+  with_daemon(machine, _ => {
     result = simulate(() => run_command("run --stdin -t 5m check", input: text))
     expect whole.stdout.starts_with(result.stdout)
     if result.exit_code == whole.exit_code { expect result == whole }

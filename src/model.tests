@@ -1,7 +1,7 @@
 // Callers come, go and time out on the real main, and a plain model says what each has been given.
 import exec { Script }
 import server/scenarios { HostProcess, start_command, wait, write_file }
-import ./main
+import ./daemon_helpers { Setup, with_daemon }
 
 // Each row differs from `plain` in one way. `respelled` is the only one that asks for the same.
 table Ask     | line: Str                                   | folder: Str | compiler: Str? | inputs: [Str] {
@@ -166,25 +166,14 @@ fn Model.check_commands(self) {
 with scenarios
 
 fn check_against_model(events: [Event]) {
-  settings: [Str] = ["HOME=/home/ann", "PATH=/bin"]
-  files: [(Str, [u8])] = [("a.c", ""), ("sub/b.c", ""), ("notes", "")]
-  scenarios.run(
-    main.main,
-    autostart: false,
-    settings: settings,
-    files: files,
-    other_programs: _ => main.main(),
-    () => {
-      _ = start_command("serve")
-      wait(1s)
-      var model = Model {}
-      for event in events + [:idle, :idle] {
-        model.play(event)
-        model.check_commands()
-        model.check_callers()
-      }
-    },
-  )
+  with_daemon(Setup { files: [("a.c", ""), ("sub/b.c", ""), ("notes", "")] }, _ => {
+    var model = Model {}
+    for event in events + [:idle, :idle] {
+      model.play(event)
+      model.check_commands()
+      model.check_callers()
+    }
+  })
 }
 
 test "callers come and go as a plain model says" (events: Events) { check_against_model(events) }
