@@ -8,6 +8,7 @@ import ./disk { path_of }
 import ./disk_helpers { fingerprint_of, link }
 import ./inputs { BadPattern, record }
 import ./jobs { Job, Word }
+import ./pattern_helpers { Line, Name }
 
 with Fs, Disk, FileInfo, FileControl = FakeDisk.new()
 
@@ -187,29 +188,13 @@ test "a file of patterns that can't be used is refused" {
   expect record(with_files(["secret"], ["*"])) fails io.Error { reason: :denied, .. }
 }
 
-const folders: [Str] = ["/here", "/here/a", "/here/b", "/here/a/b"]
-
 // Each folder holds the file f, and may get links named a and b.
-table Name | text: Str {
-  a        | "a"
-  b        | "b"
-  f        | "f"
-  star     | "*"
-  folders  | "**"
-}
+const folders: [Str] = ["/here", "/here/a", "/here/b", "/here/a/b"]
 
 type Folder = Int where 0 <= it < 4
 data Link { from: Folder, is_named_a: Bool, to: Folder }
 type Links = List<Link> where it.size <= 3
-type Names = List<Name> where 1 <= it.size <= 3
-data Line { keeps: Bool, is_rooted: Bool, names: Names, only_folders: Bool }
 type Lines = List<Line> where 1 <= it.size <= 4
-
-fn Line.text(self) -> Text {
-  names = @names.map(name => name.text).join("/")
-  start = (if @keeps { "!" } else { "" }) + if @is_rooted { "/" } else { "" }
-  start + names + if @only_folders { "/" } else { "" }
-}
 
 // Tries every path of up to `depth` more names, and adds the real paths of the files that it keeps.
 fn add_kept(rules: glob.Gitignore, above: Str, depth: Int, edit kept: Set<Text>) {

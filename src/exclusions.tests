@@ -1,4 +1,5 @@
 import glob
+import ./pattern_helpers { Line }
 
 data Rules { exclusions: Exclusions, folder: Text }
 
@@ -67,30 +68,10 @@ test "a job's folder may be the root" {
   expect exclusions.is_left_out("/a") and not exclusions.is_left_out("/b/a")
 }
 
-table Piece | text: Str {
-  a         | "a"
-  b         | "b"
-  star      | "*"
-  folders   | "**"
-}
-
-type Pieces = List<Piece> where 1 <= it.size <= 3
-data Line { keeps: Bool, is_rooted: Bool, pieces: Pieces, only_folders: Bool }
-
-fn text_of(lines: [Line]) -> Text {
-  var text = ""
-  for line in lines {
-    if line.keeps { text.add("!") }
-    if line.is_rooted { text.add("/") }
-    text.add(line.pieces.map(piece => piece.text).join("/"))
-    text.add(if line.only_folders { "/\n" } else { "\n" })
-  }
-
-  text
-}
+fn text_of(lines: [Line]) -> Text { lines.map(line => "{line.text()}\n").join("") }
 
 const folders: [Str] = ["", "a/", "b/", "a/a/", "a/b/", "b/a/", "b/b/", "a/b/a/", "b/a/b/"]
-const names: [Str] = ["a", "b", "a/", "b/"]
+const names: [Str] = ["a", "b", "f", "a/", "b/", "f/"]
 
 test "a path is decided as it is by lib/glob" (lines: List<Line>) {
   exclusions = exclusions_of(text_of(lines))
