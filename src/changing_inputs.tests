@@ -8,78 +8,103 @@ import ./disk { path_of }
 import ./inputs
 import ./jobs { Job }
 
-fn print_fingerprint() -> u8 {
-  print_fingerprint_of(Job { command: ["check"], folder: "/here", inputs: ["a", "src"] })
-}
+with scenarios
 
-fn print_fingerprint_of(job: Job) -> u8 {
+const plain = Job { command: ["check"], folder: "/here", inputs: ["a", "src"] }
+
+const with_patterns = Job { ..plain, inputs: ["src"], exclude: ["out/"], exclude_from: ["rules"] }
+
+fn print_fingerprint(job: Job) -> u8 {
   recorded = inputs.record(job) catch _ { return 1 }
   Console.print(recorded.fingerprint.map(digest => codec.hex(digest)) else "changing")
   0
 }
 
-test "a fingerprint is of one moment, and never a mix of old files and new" with scenarios {
-  files: [(Str, [u8])] = [("a", "one"), ("src/b", "one")]
-  scenarios.run(print_fingerprint, autostart: false, files: files, () => {
+const changing = CommandResult { stdout: "changing\n" }
+
+// Runs `scene` on a machine whose command prints this job's fingerprint.
+fn with_job(job: Job, scene: fn()) {
+  scenarios.run(() => print_fingerprint(job), autostart: false, files: [("rules", "*.o")], scene)
+}
+
+// Pauses a reading before this file operation, to make a change. Also returns whether it got there.
+fn read_with_change_at(operation: Int, change: fn()) -> (CommandResult, Bool) {
+  (printed, changed) =
+    sim.pause_at_file_operation(operation, 1m, () => run_command(""), _ => change())
+  (printed, changed is not none)
+}
+
+// What's printed before a change, with the change in mid-reading, and after it.
+data Printed { before: CommandResult, during: CommandResult, after: CommandResult }
+
+// Makes the change at each file operation in turn, until a reading has no more. `set_up` has to
+// undo it.
+fn change_at_each_operation(set_up: fn(), change: fn(), check: fn(Printed)) {
+  var operation = 1
+  loop {
+    set_up()
     before = run_command("")
-    is_removed = each(false, true)
-    operation = each(1..=40)
-    (during, change) = sim.pause_at_file_operation(
-      operation,
-      1m,
-      () => run_command(""),
-      _ => {
+    (during, was_changed) = read_with_change_at(operation, change)
+    expect before != changing
+    check(Printed { before, during, after: run_command("") })
+    if not was_changed { break }
+    operation += 1
+  }
+
+  expect operation > 1
+}
+
+fn Printed.is_of_one_moment(self) -> Bool {
+  @during.exit_code == 0 and [@before, @after, changing].has(@during)
+}
+
+test "a fingerprint is of one moment, and never a mix of old files and new" {
+  is_removed = each(false, true)
+  with_job(
+    plain,
+    () => change_at_each_operation(
+      () => for name in ["a", "src/b"] { write_file(name, "one") },
+      () => {
         write_file("a", "three")
         if is_removed { remove_file("src/b") } else { write_file("src/b", "three") }
       },
-    )
-
-    if operation == 40 { expect change is none }  // So no operation was left out.
-    expect during.exit_code == 0
-    expect during == before or during == run_command("") or during.stdout == "changing\n"
-  })
-}
-
-fn print_kept_fingerprint() -> u8 {
-  print_fingerprint_of(Job {
-    command: ["check"],
-    folder: "/here",
-    inputs: ["src"],
-    exclude: ["out/"],
-    exclude_from: ["rules"],
-  })
-}
-
-// Gives `check` what's printed before a change, with the change in mid-reading, and after it.
-fn change_at_each_operation(change: fn(), check: fn(Str, Str, Str)) {
-  files: [(Str, [u8])] = [("rules", "*.o"), ("src/a", ""), ("src/a.o", ""), ("src/out/b", "")]
-  scenarios.run(print_kept_fingerprint, autostart: false, files: files, () => {
-    before = run_command("")
-    operation = each(1..=60)
-    (during, changed) =
-      sim.pause_at_file_operation(operation, 1m, () => run_command(""), _ => change())
-    if operation == 60 { expect changed is none }  // So no operation was left out.
-    expect during.exit_code == 0 and before.stdout != "changing\n"
-    check(before.stdout, during.stdout, run_command("").stdout)
-  })
-}
-
-test "what's left out may change at any point of the reading" with scenarios {
-  change_at_each_operation(
-    () => {
-      remove_file("src/a.o")
-      write_file("src/b.o", "")
-      write_file("src/out/b", "two")
-    },
-    (before, during, after) => { expect during == before and after == before },
+      printed => { expect printed.is_of_one_moment() },
+    ),
   )
 }
 
-test "a fingerprint never mixes old patterns with new files" with scenarios {
+fn set_up_build() {
+  write_file("rules", "*.o")
+  for name in ["src/a", "src/a.o", "src/out/b"] { write_file(name, "") }
+  make("src/b.o", :nothing)
+}
+
+test "what's left out may change at any point of the reading" {
+  with_job(
+    with_patterns,
+    () => change_at_each_operation(
+      set_up_build,
+      () => {
+        remove_file("src/a.o")
+        write_file("src/b.o", "")
+        write_file("src/out/b", "two")
+      },
+      (Printed { before, during, after }) => {
+        expect during.exit_code == 0 and during == before and after == before
+      },
+    ),
+  )
+}
+
+test "a fingerprint never mixes old patterns with new files" {
   is_removed = each(false, true)
-  change_at_each_operation(
-    () => if is_removed { remove_file("rules") } else { write_file("rules", "a") },
-    (before, during, after) => { expect [before, after, "changing\n"].has(during) },
+  with_job(
+    with_patterns,
+    () => change_at_each_operation(
+      set_up_build,
+      () => if is_removed { remove_file("rules") } else { write_file("rules", "a") },
+      printed => { expect printed.is_of_one_moment() },
+    ),
   )
 }
 
@@ -110,58 +135,48 @@ fn make(name: Str, kind: Kind) {
     )
 }
 
-// Has `src/name` change at each file operation of a reading in turn, and gives `check` the result.
-fn change_kind_at_each_operation(was: Kind, becomes: Kind, check: fn(CommandResult)) {
-  var operation = 1
-  loop {
-    make("src/name", was)
-    (during, change) = sim.pause_at_file_operation(
-      operation,
-      1m,
-      () => run_command(""),
-      _ => make("src/name", becomes),
-    )
-
-    if change is none { return }
-    check(during)
-    operation += 1
-  }
-}
-
-fn with_tree(has_patterns: Bool, scene: fn()) {
-  scenarios.run(
-    () => if has_patterns { print_kept_fingerprint() } else { print_fingerprint() },
-    autostart: false,
-    files: [("rules", "*.o"), ("src/z", ""), ("other/b", "")],
-    scene,
-  )
-}
-
-test "whatever a name becomes, at any point of the reading, the caller isn't refused"
-    with scenarios {
-  was = each(Kind.file, Kind.folder, Kind.link_to_folder)
-  becomes = each(Kind.all)
-  with_tree(each(false, true), () => change_kind_at_each_operation(was, becomes, during => {
-    expect during.exit_code == 0
-  }))
-}
-
-test "what can't be read is refused, whatever changes beside it, and whenever" with scenarios {
-  becomes = each(Kind.nothing, Kind.link_to_itself)
-  with_tree(each(false, true), () => {
-    main_host().run_function(() => file_details.chmod("src/z", 0) catch e { panic("{e}") })
-    change_kind_at_each_operation(:file, becomes, during => { expect during.exit_code == 1 })
+fn with_tree(job: Job, scene: fn()) {
+  with_job(job, () => {
+    for name in ["src/z", "other/b"] { write_file(name, "") }
+    scene()
   })
 }
 
-test "a file of patterns that's caught half written doesn't get the caller refused" with scenarios {
+fn make_unreadable(name: Str) {
+  main_host().run_function(() => file_details.chmod(path_of(name), 0) catch e { panic("{e}") })
+}
+
+test "whatever a name becomes, at any point of the reading, the caller isn't refused" {
+  was = each(Kind.file, Kind.folder, Kind.link_to_folder)
+  becomes = each(Kind.all)
+  with_tree(
+    each(plain, with_patterns),
+    () => change_at_each_operation(
+      () => make("src/name", was),
+      () => make("src/name", becomes),
+      printed => { expect printed.during.exit_code == 0 },
+    ),
+  )
+}
+
+test "what can't be read is refused, whatever changes beside it, and whenever" {
+  becomes = each(Kind.nothing, Kind.link_to_itself)
+  with_tree(each(plain, with_patterns), () => {
+    make_unreadable("src/z")
+    change_at_each_operation(
+      () => make("src/name", :file),
+      () => make("src/name", becomes),
+      printed => { expect printed.during.exit_code == 1 },
+    )
+  })
+}
+
+test "a file of patterns that's caught half written doesn't get the caller refused" {
   locked = each("src/a.o", "src/b.o")
-  with_tree(true, () => {
+  with_tree(with_patterns, () => {
     for name in ["rules", "src/a.o", "src/b.o/c"] { write_file(name, "") }
     for n in 0..20 { write_file("src/file{n}", "") }
-    main_host().run_function(() => file_details.chmod(path_of(locked), 0) catch e { panic("{e}") })
-    (during, _) =
-      sim.pause_at_file_operation(20, 1m, () => run_command(""), _ => write_file("rules", "*.o"))
-    expect during == CommandResult { stdout: "changing\n" }
+    make_unreadable(locked)
+    expect read_with_change_at(20, () => write_file("rules", "*.o")).0 == changing
   })
 }
