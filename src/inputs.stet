@@ -9,13 +9,14 @@ import json { Json }
 import sha256
 import system
 import unix
-import ./disk { Changed, path_of }
+import ./disk { path_of }
 import ./exclusions { Exclusions, Scope }
 import ./home
 import ./jobs { AbsolutePath, Fingerprint, Job }
 import ./pace { Pace }
 import ./patterns
 import ./places { FileId, Finder, Found, Place, path_below }
+import ./readings { Reading }
 
 // How often to read inputs that keep being held up, before doing without a fingerprint.
 const max_readings = 3
@@ -56,15 +57,9 @@ data Entry {
 data PatternFile {
   stamp: Stamp? = none,  // This is none if it's missing.
   contents: List<u8> = [],
-  saw_change: Bool = false,
 }
 
-data Survey {
-  folder_device: Int,
-  folder_inode: Int,
-  entries: List<Entry>,
-  saw_change: Bool,  // Something changed as it was being looked at, so entries may be missing.
-}
+data Survey { folder_device: Int, folder_inode: Int, entries: List<Entry> }
 
 Survey is Json
 Entry is Json { skip file }
@@ -96,26 +91,26 @@ pub fn record(asked: Job, context: Context = Context {}) -> Recorded {
       and (result.fingerprint is none or result.fingerprint == latest.fingerprint)
   }
 
-  var readings = 0
+  var held_up = 0
   loop {
-    var pace = Pace.start()
-    recorded = read_once(asked, context, edit pace) catch e {
+    var reading = Reading.start()
+    recorded = read_once(asked, context, edit reading) catch e {
       // The library gives up on a call after 30 s or more, but a caller has its own timeout.
-      pace.step()
-      if e is io.Error { reason: :busy, .. } and pace.longest_step > 20s { continue }
+      reading.pace.step()
+      if e is io.Error { reason: :busy, .. } and reading.pace.longest_step > 20s { continue }
       fail e
     }
 
     // What was read before a hold-up may have changed during it.
-    pace.step()
-    if not pace.was_held_up() { return recorded }
-    readings += 1
-    if readings == max_readings { return Recorded { ..recorded, fingerprint: none } }
+    reading.pace.step()
+    if not reading.pace.was_held_up() { return recorded }
+    held_up += 1
+    if held_up == max_readings { return Recorded { ..recorded, fingerprint: none } }
   }
 }
 
 // Takes one reading, however long that is.
-fn read_once(asked: Job, context: Context, edit pace: Pace) -> Recorded {
+fn read_once(asked: Job, context: Context, edit reading: Reading) -> Recorded {
   claim if succeeds {
     last real_folder(name) returned folder
       and name == asked.folder
@@ -130,35 +125,47 @@ fn read_once(asked: Job, context: Context, edit pace: Pace) -> Recorded {
   claim if succeeds and result.fingerprint is some(fingerprint) {
     last digest(digested, _) returned hash
       and hash == fingerprint
-      and not digested.saw_change
       and last survey returned again
       and again == digested
       and survey.calls.size == 2
+  }
+
+  // Nothing was seen to change in any of those steps.
+  claim if succeeds and result.fingerprint is not none {
+    (every survey(_, _, _, after) returned _ { not after.saw_change })
+      and every digest(_, after) returned _ { not after.saw_change }
   }
 
   // The files are read between the two surveys.
   claim before digest(_, _) { survey.calls.size == 1 }
 
   job = asked.normalized(real_folder(asked.folder))
-  pattern_files = read_pattern_files(job, context, edit pace)
-
-  // Reading takes time, in which a file that has been read could change. If the stamps are the same
-  // before and after, there was a moment when all the files were as they're recorded.
-  fingerprint = {
-    before = survey(job, context, pattern_files, edit pace)
-    hash = digest(before, edit pace)
-    is_steady = hash is not none
-      and not before.saw_change
-      and are_current(pattern_files, job, context, edit pace)
-      and survey(job, context, pattern_files, edit pace) == before
-    if is_steady { hash } else { none }
-  } catch e {
+  pattern_files = read_pattern_files(job, context, edit reading)
+  fingerprint = steady_fingerprint(job, context, pattern_files, edit reading) catch e {
     // Patterns that were caught half written may be bad, or lead into what's meant to be left out.
-    if e is NamedDescriptor(_) or are_current(pattern_files, job, context, edit pace) { fail e }
+    if e is NamedDescriptor(_) or are_current(pattern_files, job, context, edit reading) { fail e }
     none
   }
 
   Recorded { job, fingerprint }
+}
+
+// Reading takes time, in which a file that has been read could change. If the stamps are the same
+// before and after, there was a moment when all the files were as they're recorded.
+fn steady_fingerprint(
+  job: Job,
+  context: Context,
+  pattern_files: [PatternFile],
+  edit reading: Reading,
+) -> Fingerprint? {
+  before = survey(job, context, pattern_files, edit reading)
+  hash = digest(before, edit reading)
+  if reading.saw_change or not are_current(pattern_files, job, context, edit reading) {
+    return none
+  }
+
+  after = survey(job, context, pattern_files, edit reading)
+  if reading.saw_change or after != before { none } else { hash }
 }
 
 pub fn real_folder(name: Str) -> AbsolutePath {
@@ -168,7 +175,12 @@ pub fn real_folder(name: Str) -> AbsolutePath {
   AbsolutePath.of(io.real_path(path_of(name))) else panic("a real path is absolute")
 }
 
-fn survey(job: Job, context: Context, pattern_files: [PatternFile], edit pace: Pace) -> Survey {
+fn survey(
+  job: Job,
+  context: Context,
+  pattern_files: [PatternFile],
+  edit reading: Reading,
+) -> Survey {
   // No named input or file of patterns is left out, even if it's missing or a pattern matches it.
   claim if succeeds {
     every input in job.inputs + job.exclude_from {
@@ -181,31 +193,20 @@ fn survey(job: Job, context: Context, pattern_files: [PatternFile], edit pace: P
   if folder.kind is not :folder { fail io.error(path, :not_folder) }
   var walk = Walk {
     finder: Finder.new(job.folder, context.caller),
-    exclusions: exclusions_of(job, pattern_files, edit pace),
+    exclusions: exclusions_of(job, pattern_files, edit reading.pace),
     job_folder: places.id_of(folder),
     daemon_folder: context.daemon_folder,
   }
 
-  entries = walk.entries(job.inputs + job.exclude_from, edit pace)
-  Survey {
-    folder_device: folder.device,
-    folder_inode: folder.inode,
-    entries,
-    saw_change: walk.saw_change,
-  }
+  entries = walk.entries(job.inputs + job.exclude_from, edit reading)
+  Survey { folder_device: folder.device, folder_inode: folder.inode, entries }
 }
 
-// A failure names the path that the caller knows, and not the one that its links lead to.
-fn naming<T: Owned, E>(path: Str, read: fn() -> T fails io.Error | E) -> T {
-  read() catch io.Error(e) { fail io.error(path_of(path), e.reason) }
-}
-
-fn read_pattern_files(job: Job, context: Context, edit pace: Pace) -> List<PatternFile> {
+// Leaves out any that changes as it's being read.
+fn read_pattern_files(job: Job, context: Context, edit reading: Reading) -> List<PatternFile> {
   var finder = Finder.new(job.folder, context.caller)
-  job.exclude_from.map(name => {
-    naming(name, () => read_pattern_file(name, edit finder, edit pace)) catch Changed(_) {
-      PatternFile { saw_change: true }
-    }
+  job.exclude_from.filter_map(name => {
+    reading.attempt(name, (edit pace) => read_pattern_file(name, edit finder, edit pace))
   })
 }
 
@@ -219,9 +220,14 @@ fn read_pattern_file(name: Str, edit finder: Finder, edit pace: Pace) -> Pattern
 }
 
 // Whether a job's files of patterns were read whole, and haven't changed since.
-fn are_current(pattern_files: [PatternFile], job: Job, context: Context, edit pace: Pace) -> Bool {
-  not pattern_files.any(file => file.saw_change)
-    and read_pattern_files(job, context, edit pace) == pattern_files
+fn are_current(
+  pattern_files: [PatternFile],
+  job: Job,
+  context: Context,
+  edit reading: Reading,
+) -> Bool {
+  pattern_files.size == job.exclude_from.size
+    and read_pattern_files(job, context, edit reading) == pattern_files
 }
 
 fn exclusions_of(job: Job, pattern_files: [PatternFile], edit pace: Pace) -> Exclusions? {
@@ -260,30 +266,22 @@ type Walk {
   // The folders that have been listed. The second is used if the job leaves things out.
   folders_seen: Set<FileId> = Set(),
   scopes_seen: Map<FileId, List<Scope>> = Map(),
-  saw_change: Bool = false,
 }
 
 // Lists the inputs and everything that's kept below them. It follows links, as the command would.
-fn Walk.entries(edit self, inputs: [Text], edit pace: Pace) -> List<Entry> {
+fn Walk.entries(edit self, inputs: [Text], edit reading: Reading) -> List<Entry> {
   var entries = List<Entry>(), pending = inputs.map(path => Pending { path, is_named: true })
   while pending.pop() is some(next) {
     invariant every input in inputs {
       (any later in pending { later.path == input }) or any entry in entries { entry.path == input }
     }
 
-    pace.step()
-
-    // It goes on after a change, since something else may have to be refused.
-    found = naming(next.path, () => next.find(edit @finder, edit pace)) catch Changed(_) {
-      @saw_change = true
-      Found { target: :nothing }
-    }
-
+    reading.pace.step()
+    found = reading.attempt(next.path, (edit pace) => next.find(edit @finder, edit pace))
+      else Found { target: :nothing }
     entries.push(@entry_of(next.path, found))
-    var below = naming(next.path, () => @paths_below(next, found, edit pace)) catch Changed(_) {
-      @saw_change = true
-      continue
-    }
+    var below =
+      reading.attempt(next.path, (edit pace) => @paths_below(next, found, edit pace)) else continue
 
     if @is_daemon_folder(found) {
       below.retain(child => not home.is_temporary(places.name_of(child.path)))
@@ -402,28 +400,24 @@ fn stamp_of(metadata: unix.Metadata, counts_folder_writes: Bool) -> Stamp {
   Stamp { device, inode, mode, user, group, writes }
 }
 
-// Returns none if a file changed as it was being read.
-fn digest(files: Survey, edit pace: Pace) -> Fingerprint? {
+// The result means nothing if the reading has seen a change.
+fn digest(files: Survey, edit reading: Reading) -> Fingerprint {
   // Every file is opened. What the hashes then make of it is only tested.
-  claim if succeeds and result is not none {
+  claim if succeeds and not reading.saw_change {
     every entry in files.entries {
       if entry.file is some(path) { disk.read_file(path, _) returned _ }
     }
   }
 
-  var whole = sha256.Sha256.new(), saw_change = false
+  var whole = sha256.Sha256.new()
   whole.add(json.encode(files))
   for entry in files.entries {
     path = entry.file else continue
-    hash = naming(entry.path, () => hash_of(path, edit pace)) catch Changed(_) {
-      saw_change = true
-      continue
-    }
-
+    hash = reading.attempt(entry.path, (edit pace) => hash_of(path, edit pace)) else continue
     whole.add(hash)
   }
 
-  if saw_change { none } else { whole.digest() }
+  whole.digest()
 }
 
 fn hash_of(file: Str, edit pace: Pace) -> [u8; 32] {

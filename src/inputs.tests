@@ -63,11 +63,11 @@ test "every kind of change to an input is noticed" {
 
 test "a change that leaves the stamps alone is noticed" {
   set_up()
-  var pace = Pace.start()
-  files = survey(check.normalized("/here"), Context {}, [], edit pace)
-  before = digest(files, edit pace)
+  var reading = Reading.start()
+  files = survey(check.normalized("/here"), Context {}, [], edit reading)
+  before = digest(files, edit reading)
   overwrite("a", "two")
-  expect before is not none and digest(files, edit pace) is some(after) and after != before
+  expect digest(files, edit reading) != before and not reading.saw_change
 }
 
 test "every part of a large file counts, in any of the inputs" {
@@ -75,11 +75,11 @@ test "every part of a large file counts, in any of the inputs" {
   size = 3 << 20
   path: Path = each("a", "src/deep/b", "target")
   io.save(path, List.filled(size, u8(0)))
-  var pace = Pace.start()
-  files = survey(check.normalized("/here"), Context {}, [], edit pace)
-  before = digest(files, edit pace)
+  var reading = Reading.start()
+  files = survey(check.normalized("/here"), Context {}, [], edit reading)
+  before = digest(files, edit reading)
   io.open_to_write(path).write_at(each(0, size / 2, size - 1), "x")
-  expect before is not none and digest(files, edit pace) is some(after) and after != before
+  expect digest(files, edit reading) != before and not reading.saw_change
 }
 
 test "reading an input, or changing another file, is no change" {
