@@ -8,11 +8,11 @@ import system
 import tasks
 import ./home
 import ./hub { Hub, Pass, Ticket }
-import ./inputs { Context }
 import ./jobs { Job }
 import ./nesting
 import ./places { FileId }
 import ./reader
+import ./readings { Context }
 import ./room
 import ./runner
 import ./wire

@@ -16,7 +16,7 @@ import ./jobs { AbsolutePath, Fingerprint, Job }
 import ./pace { Pace }
 import ./patterns
 import ./places { FileId, Finder, Found, Place, path_below }
-import ./readings { Reading }
+import ./readings { Context, Reading }
 
 // How often to read inputs that keep being held up, before doing without a fingerprint.
 const max_readings = 3
@@ -24,14 +24,6 @@ const max_readings = 3
 // A normalized job. It has no fingerprint if its inputs changed, or may have, while they were being
 // read.
 pub data Recorded { job: Job, fingerprint: Fingerprint? }
-
-// What the daemon knows that bears on a job's inputs.
-pub data Context {
-  caller: Int? = none,  // The caller's process, if the system says.
-  daemon_folder: FileId? = none,
-}
-
-pub Context is Json
 
 // All that the system says of a file, apart from what changes when it's only read.
 data Stamp {
@@ -85,7 +77,7 @@ pub NamedDescriptor is Shown {
 // Fails if the folder isn't one, a pattern is bad, or an input is a descriptor or can't be read.
 pub fn record(asked: Job, context: Context = Context {}) -> Recorded {
   claim if succeeds {
-    last read_once(job, _, _) returned latest
+    last read_once(job, _) returned latest
       and identical(job, asked)
       and identical(result.job, latest.job)
       and (result.fingerprint is none or result.fingerprint == latest.fingerprint)
@@ -93,8 +85,8 @@ pub fn record(asked: Job, context: Context = Context {}) -> Recorded {
 
   var held_up = 0
   loop {
-    var reading = Reading.start()
-    recorded = read_once(asked, context, edit reading) catch e {
+    var reading = Reading.start(context)
+    recorded = read_once(asked, edit reading) catch e {
       // The library gives up on a call after 30 s or more, but a caller has its own timeout.
       reading.pace.step()
       if e is io.Error { reason: :busy, .. } and reading.pace.longest_step > 20s { continue }
@@ -110,7 +102,7 @@ pub fn record(asked: Job, context: Context = Context {}) -> Recorded {
 }
 
 // Takes one reading, however long that is.
-fn read_once(asked: Job, context: Context, edit reading: Reading) -> Recorded {
+fn read_once(asked: Job, edit reading: Reading) -> Recorded {
   claim if succeeds {
     last real_folder(name) returned folder
       and name == asked.folder
@@ -118,7 +110,7 @@ fn read_once(asked: Job, context: Context, edit reading: Reading) -> Recorded {
   }
 
   // A fingerprint is the digest of a survey of that job, which was the same when it was repeated.
-  claim before survey(surveyed, _, _, _) {
+  claim before survey(surveyed, _, _) {
     last real_folder returned folder and jobs.stands_for(surveyed, asked, folder)
   }
 
@@ -132,7 +124,7 @@ fn read_once(asked: Job, context: Context, edit reading: Reading) -> Recorded {
 
   // Nothing was seen to change in any of those steps.
   claim if succeeds and result.fingerprint is not none {
-    (every survey(_, _, _, after) returned _ { not after.saw_change })
+    (every survey(_, _, after) returned _ { not after.saw_change })
       and every digest(_, after) returned _ { not after.saw_change }
   }
 
@@ -140,10 +132,10 @@ fn read_once(asked: Job, context: Context, edit reading: Reading) -> Recorded {
   claim before digest(_, _) { survey.calls.size == 1 }
 
   job = asked.normalized(real_folder(asked.folder))
-  pattern_files = read_pattern_files(job, context, edit reading)
-  fingerprint = steady_fingerprint(job, context, pattern_files, edit reading) catch e {
+  pattern_files = read_pattern_files(job, edit reading)
+  fingerprint = steady_fingerprint(job, pattern_files, edit reading) catch e {
     // Patterns that were caught half written may be bad, or lead into what's meant to be left out.
-    if e is NamedDescriptor(_) or are_current(pattern_files, job, context, edit reading) { fail e }
+    if e is NamedDescriptor(_) or are_current(pattern_files, job, edit reading) { fail e }
     none
   }
 
@@ -154,17 +146,14 @@ fn read_once(asked: Job, context: Context, edit reading: Reading) -> Recorded {
 // before and after, there was a moment when all the files were as they're recorded.
 fn steady_fingerprint(
   job: Job,
-  context: Context,
   pattern_files: [PatternFile],
   edit reading: Reading,
 ) -> Fingerprint? {
-  before = survey(job, context, pattern_files, edit reading)
+  before = survey(job, pattern_files, edit reading)
   hash = digest(before, edit reading)
-  if reading.saw_change or not are_current(pattern_files, job, context, edit reading) {
-    return none
-  }
+  if reading.saw_change or not are_current(pattern_files, job, edit reading) { return none }
 
-  after = survey(job, context, pattern_files, edit reading)
+  after = survey(job, pattern_files, edit reading)
   if reading.saw_change or after != before { none } else { hash }
 }
 
@@ -175,12 +164,7 @@ pub fn real_folder(name: Str) -> AbsolutePath {
   AbsolutePath.of(io.real_path(path_of(name))) else panic("a real path is absolute")
 }
 
-fn survey(
-  job: Job,
-  context: Context,
-  pattern_files: [PatternFile],
-  edit reading: Reading,
-) -> Survey {
+fn survey(job: Job, pattern_files: [PatternFile], edit reading: Reading) -> Survey {
   // No named input or file of patterns is left out, even if it's missing or a pattern matches it.
   claim if succeeds {
     every input in job.inputs + job.exclude_from {
@@ -192,10 +176,10 @@ fn survey(
   folder = file_details.metadata(path, true) else fail io.error(path, :missing)
   if folder.kind is not :folder { fail io.error(path, :not_folder) }
   var walk = Walk {
-    finder: Finder.new(job.folder, context.caller),
+    finder: Finder.new(job.folder, reading.context.caller),
     exclusions: exclusions_of(job, pattern_files, edit reading.pace),
     job_folder: places.id_of(folder),
-    daemon_folder: context.daemon_folder,
+    daemon_folder: reading.context.daemon_folder,
   }
 
   entries = walk.entries(job.inputs + job.exclude_from, edit reading)
@@ -203,8 +187,8 @@ fn survey(
 }
 
 // Leaves out any that changes as it's being read.
-fn read_pattern_files(job: Job, context: Context, edit reading: Reading) -> List<PatternFile> {
-  var finder = Finder.new(job.folder, context.caller)
+fn read_pattern_files(job: Job, edit reading: Reading) -> List<PatternFile> {
+  var finder = Finder.new(job.folder, reading.context.caller)
   job.exclude_from.filter_map(name => {
     reading.attempt(name, (edit pace) => read_pattern_file(name, edit finder, edit pace))
   })
@@ -220,14 +204,9 @@ fn read_pattern_file(name: Str, edit finder: Finder, edit pace: Pace) -> Pattern
 }
 
 // Whether a job's files of patterns were read whole, and haven't changed since.
-fn are_current(
-  pattern_files: [PatternFile],
-  job: Job,
-  context: Context,
-  edit reading: Reading,
-) -> Bool {
+fn are_current(pattern_files: [PatternFile], job: Job, edit reading: Reading) -> Bool {
   pattern_files.size == job.exclude_from.size
-    and read_pattern_files(job, context, edit reading) == pattern_files
+    and read_pattern_files(job, edit reading) == pattern_files
 }
 
 fn exclusions_of(job: Job, pattern_files: [PatternFile], edit pace: Pace) -> Exclusions? {

@@ -63,8 +63,8 @@ test "every kind of change to an input is noticed" {
 
 test "a change that leaves the stamps alone is noticed" {
   set_up()
-  var reading = Reading.start()
-  files = survey(check.normalized("/here"), Context {}, [], edit reading)
+  var reading = Reading.start(Context {})
+  files = survey(check.normalized("/here"), [], edit reading)
   before = digest(files, edit reading)
   overwrite("a", "two")
   expect digest(files, edit reading) != before and not reading.saw_change
@@ -75,8 +75,8 @@ test "every part of a large file counts, in any of the inputs" {
   size = 3 << 20
   path: Path = each("a", "src/deep/b", "target")
   io.save(path, List.filled(size, u8(0)))
-  var reading = Reading.start()
-  files = survey(check.normalized("/here"), Context {}, [], edit reading)
+  var reading = Reading.start(Context {})
+  files = survey(check.normalized("/here"), [], edit reading)
   before = digest(files, edit reading)
   io.open_to_write(path).write_at(each(0, size / 2, size - 1), "x")
   expect digest(files, edit reading) != before and not reading.saw_change

@@ -6,8 +6,9 @@
 import exec
 import io
 import json { Json }
-import ./inputs { Context, Recorded }
+import ./inputs { Recorded }
 import ./jobs { AbsolutePath, Fingerprint, Job }
+import ./readings { Context }
 
 // The argument that makes this program a reader, which is sent a Request and answers with a Report.
 pub const flag = "--read-inputs"

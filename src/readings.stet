@@ -1,15 +1,26 @@
 // One pass over a job's inputs, which others may be changing meanwhile.
 import io
+import json { Json }
 import ./disk { Changed, path_of }
 import ./pace { Pace }
+import ./places { FileId }
+
+// What the daemon knows that bears on a job's inputs.
+pub data Context {
+  caller: Int? = none,  // The caller's process, if the system says.
+  daemon_folder: FileId? = none,
+}
+
+pub Context is Json
 
 pub type Reading {
+  pub readonly context: Context,
   pub pace: Pace,
   // Something changed as it was being looked at, so what was read is incomplete.
   pub readonly saw_change: Bool = false,
 }
 
-pub fn Reading.start() -> Reading { Reading { pace: Pace.start() } }
+pub fn Reading.start(context: Context) -> Reading { Reading { context, pace: Pace.start() } }
 
 // Makes some calls for the sake of one path. If they meet a change, it notes that and returns none.
 // The reading then goes on, since something else may have to be refused.
