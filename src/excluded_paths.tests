@@ -6,8 +6,9 @@ import system { FakeDisk }
 import unix
 import ./disk { path_of }
 import ./disk_helpers { fingerprint_of, link }
-import ./inputs { BadPattern, record }
+import ./inputs { record }
 import ./jobs { Job, Word }
+import ./pattern_files { BadPattern }
 import ./pattern_helpers { Line, Name }
 
 with Fs, Disk, FileInfo, FileControl = FakeDisk.new()

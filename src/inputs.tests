@@ -1,7 +1,9 @@
 import file_changes
+import file_details
 import system { FakeDisk }
 import tasks
 import ./disk_helpers { fingerprint_of, link, relink }
+import ./places
 
 with Fs, Disk, FileInfo, FileControl = FakeDisk.new()
 

@@ -4,6 +4,7 @@
 // to the same file. So links are followed here, and the system is only given real paths.
 import file_details
 import io
+import system
 import unix
 import ./disk { path_of }
 import ./pace { Pace }
@@ -50,6 +51,28 @@ pub fn Finder.find(edit self, path: Str, edit pace: Pace) -> Found {
   }
 
   @follow(@step(@recall(folder), name_of(path)), edit pace)
+}
+
+pub data NamedDescriptor { input: Text }
+
+pub NamedDescriptor is Shown {
+  fn text(self) -> LogLine {
+    system.unquoted_line(
+      "\"{@input}\": it leads to a descriptor of the caller, which can't be compared"
+    )
+  }
+}
+
+// What a descriptor, a pipe or a device will give can't be compared, so it's refused. One that just
+// happens to be in a folder is unlikely to be read.
+pub fn find_named(input: Str, edit finder: Finder, edit pace: Pace) -> Found {
+  found = finder.find(input, edit pace)
+  match found.target {
+    :descriptor => fail NamedDescriptor { input }
+    :place(place) if place.metadata.kind is not :file | :folder =>
+      fail io.error(path_of(input), :not_file)
+    :place(_) | :nothing => found
+  }
 }
 
 // Does what `find` does, and gives `visit` each name that leads somewhere, with what it leads to.

@@ -1,0 +1,26 @@
+// What's compared of a file, besides its contents.
+import json { Json }
+import system
+import unix
+
+// All that the system says of a file, apart from what changes when it's only read.
+pub data Stamp {
+  device: Int,
+  inode: Int,
+  mode: Int,
+  user: Int,
+  group: Int,
+  // This is none for a folder that has names which aren't compared, since those change it too.
+  writes: Writes?,
+}
+
+pub data Writes { size: Int, modified: system.FileTime, changed: system.FileTime }
+
+pub Stamp is Json
+
+pub fn stamp_of(metadata: unix.Metadata, counts_folder_writes: Bool) -> Stamp {
+  unix.Metadata { kind, device, inode, mode, user, group, size, modified, changed, .. } = metadata
+  counts = counts_folder_writes or kind is not :folder
+  writes = if counts { Writes { size, modified, changed } } else { none }
+  Stamp { device, inode, mode, user, group, writes }
+}
