@@ -4,7 +4,7 @@ import system
 import ./disk
 import ./exclusions { Exclusions, Scope }
 import ./pace { Pace }
-import ./places { FileId, Finder, Found, Place, path_below }
+import ./places { FileId, Finder, Place, path_below }
 
 // A path that the walk has yet to look up.
 pub data Pending {
@@ -23,22 +23,21 @@ pub fn Lister.new(take exclusions: Exclusions?, job_folder_id: FileId) -> Lister
   }
 }
 
-// Returns what's kept directly below the path that led to `found`, unless the walk already has it.
+// Returns what's kept directly in the folder that `next` has led to, unless the walk already has
+// it.
 pub fn Lister.paths_below(
   edit self,
   next: Pending,
-  found: Found,
+  folder: Place,
+  is_link: Bool,
   edit finder: Finder,
   edit pace: Pace,
 ) -> List<Pending> {
-  :place(folder) = found.target else return []
-  if folder.metadata.kind is not :folder { return [] }
   match edit self {
     :plain(lister) => lister.paths_in(folder)
     :filtering(lister) => {
       scope = match next.above {
-        some(above) =>
-          lister.scope_of_listed(above, folder, next.path, found.link is not none) else return []
+        some(above) => lister.scope_of_listed(above, folder, next.path, is_link) else return []
         none => lister.scope_of_input(next.path, edit finder, edit pace)
       }
 

@@ -38,7 +38,7 @@ fn read_pattern_file(name: Str, edit finder: Finder, edit pace: Pace) -> Pattern
   if file.metadata.kind is :folder { fail io.error(path_of(name), :is_folder) }
   var contents = List<u8>()
   disk.read_file(file.path, chunk => contents.extend(chunk))
-  PatternFile { stamp: stamp_of(file.metadata, true), contents }
+  PatternFile { stamp: stamp_of(file.metadata), contents }
 }
 
 // Whether a job's files of patterns were read whole, and haven't changed since.

@@ -28,6 +28,10 @@ pub fn Found.place(self) -> read Place? {
   if @target is :place(place) { place } else { none }
 }
 
+pub fn Found.place_of_kind(self, kind: system.FileKind) -> read Place? {
+  if @target is :place(place) and place.metadata.kind == kind { place } else { none }
+}
+
 // A device and an inode, which are the same by every path to a file.
 pub type FileId = (Int, Int)
 

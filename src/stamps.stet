@@ -18,9 +18,9 @@ pub data Writes { size: Int, modified: system.FileTime, changed: system.FileTime
 
 pub Stamp is Json
 
-pub fn stamp_of(metadata: unix.Metadata, counts_folder_writes: Bool) -> Stamp {
-  unix.Metadata { kind, device, inode, mode, user, group, size, modified, changed, .. } = metadata
-  counts = counts_folder_writes or kind is not :folder
-  writes = if counts { Writes { size, modified, changed } } else { none }
-  Stamp { device, inode, mode, user, group, writes }
+pub fn stamp_of(metadata: unix.Metadata) -> Stamp {
+  unix.Metadata { device, inode, mode, user, group, size, modified, changed, .. } = metadata
+  Stamp { device, inode, mode, user, group, writes: Writes { size, modified, changed } }
 }
+
+pub fn Stamp.without_writes(self) -> Stamp { Stamp { ..self, writes: none } }

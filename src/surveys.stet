@@ -8,7 +8,7 @@ import ./jobs { Job }
 import ./listers { Lister, Pending }
 import ./pace { Pace }
 import ./pattern_files { PatternFile, exclusions_of }
-import ./places { FileId, Finder, Found, find_named }
+import ./places { Finder, Found, find_named }
 import ./readings { Reading }
 import ./stamps { Stamp, stamp_of }
 
@@ -35,17 +35,17 @@ pub fn survey(job: Job, pattern_files: [PatternFile], edit reading: Reading) -> 
   path = path_of(job.folder)
   folder = file_details.metadata(path, true) else fail io.error(path, :missing)
   if folder.kind is not :folder { fail io.error(path, :not_folder) }
+  exclusions = exclusions_of(job, pattern_files, edit reading.pace)
   var walk = Walk {
     finder: Finder.new(job.folder, reading.context.caller),
-    lister: Lister.new(exclusions_of(job, pattern_files, edit reading.pace), places.id_of(folder)),
-    daemon_folder: reading.context.daemon_folder,
+    lister: Lister.new(exclusions, places.id_of(folder)),
   }
 
   entries = walk.entries(job.inputs + job.exclude_from, edit reading)
   Survey { folder_device: folder.device, folder_inode: folder.inode, entries }
 }
 
-type Walk { finder: Finder, lister: Lister, daemon_folder: FileId? }
+type Walk { finder: Finder, lister: Lister }
 
 // Lists the inputs and everything that's kept below them. It follows links, as the command would.
 fn Walk.entries(edit self, inputs: [Text], edit reading: Reading) -> List<Entry> {
@@ -56,22 +56,36 @@ fn Walk.entries(edit self, inputs: [Text], edit reading: Reading) -> List<Entry>
     }
 
     reading.pace.step()
-    found = reading.attempt(next.path, (edit pace) => find(next, edit @finder, edit pace))
-      else Found { target: :nothing }
-    entries.push(@entry_of(next.path, found))
-    var below = reading.attempt(
-      next.path,
-      (edit pace) => @lister.paths_below(next, found, edit @finder, edit pace),
-    ) else continue
-
-    if @is_daemon_folder(found) {
-      below.retain(child => not home.is_temporary(places.name_of(child.path)))
-    }
-
+    (visited, below) = @visit(next, edit reading)
+    entries.push(visited)
     pending.append(below)
   }
 
   entries
+}
+
+// Returns a path's entry, and what has to be visited below it.
+fn Walk.visit(edit self, next: Pending, edit reading: Reading) -> (Entry, List<Pending>) {
+  found = reading.attempt(next.path, (edit pace) => find(next, edit @finder, edit pace))
+    else Found { target: :nothing }
+  var entry = entry_of(next.path, found)
+  folder = found.place_of_kind(:folder) else return (entry, [])
+  var below = reading.attempt(next.path, (edit pace) => {
+    @lister.paths_below(next, folder, found.link is not none, edit @finder, edit pace)
+  }) else []
+
+  // The daemon's own files come and go in its folder. Like anything else that's left out of a
+  // folder, they would also change its times.
+  is_daemon_folder = places.id_of(folder.metadata) == reading.context.daemon_folder
+  if is_daemon_folder {
+    below.retain(child => not home.is_temporary(places.name_of(child.path)))
+  }
+
+  if is_daemon_folder or @lister is :filtering(_) {
+    entry.target = stamp_of(folder.metadata).without_writes()
+  }
+
+  (entry, below)
 }
 
 fn find(next: Pending, edit finder: Finder, edit pace: Pace) -> Found {
@@ -82,17 +96,11 @@ fn find(next: Pending, edit finder: Finder, edit pace: Pace) -> Found {
   }
 }
 
-fn Walk.entry_of(self, path: Str, found: Found) -> Entry {
-  target = found.place()
-  counts_folder_writes = @lister is :plain(_) and not @is_daemon_folder(found)
+fn entry_of(path: Str, found: Found) -> Entry {
   Entry {
     path,
-    link: found.link.map(metadata => stamp_of(metadata, counts_folder_writes)),
-    target: target.map(place => stamp_of(place.metadata, counts_folder_writes)),
-    file: if target is some(place) and place.metadata.kind is :file { place.path } else { none },
+    link: found.link.map(metadata => stamp_of(metadata)),
+    target: found.place().map(place => stamp_of(place.metadata)),
+    file: found.place_of_kind(:file)?.path,
   }
-}
-
-fn Walk.is_daemon_folder(self, found: Found) -> Bool {
-  found.target is :place(place) and places.id_of(place.metadata) == @daemon_folder
 }
