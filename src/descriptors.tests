@@ -5,9 +5,9 @@ import io
 import system { FakeDisk }
 import ./disk { path_of }
 import ./disk_helpers { link, relink }
+import ./finders { NamedDescriptor }
 import ./inputs { record }
 import ./jobs { Job, Word }
-import ./places { NamedDescriptor }
 
 with Fs, Disk, FileInfo, FileControl = FakeDisk.new()
 

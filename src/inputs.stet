@@ -6,9 +6,9 @@
 import io
 import ./digests { digest }
 import ./disk { path_of }
+import ./finders { NamedDescriptor }
 import ./jobs { AbsolutePath, Fingerprint, Job }
 import ./pattern_files { PatternFile, are_current, read_pattern_files }
-import ./places { NamedDescriptor }
 import ./readings { Context, Reading }
 import ./surveys { survey }
 

@@ -4,9 +4,9 @@ import io
 import system { FakeDisk }
 import ./disk { path_of }
 import ./disk_helpers { fingerprint_of, link }
+import ./finders { Finder }
 import ./jobs { Job, Word }
 import ./pace { Pace }
-import ./places { Finder }
 
 with Fs, Disk, FileInfo, FileControl = FakeDisk.new()
 
@@ -110,6 +110,6 @@ test "a path leads where the system says it does" (a: Spelling, b: Spelling, pat
   expected = file_details.metadata(path_of("/here/{whole}"), true) catch _ { none }
   var finder = Finder.new("/here", none), pace = Pace.start()
   for _ in 0..2 {
-    expect finder.find("/here/{whole}", edit pace).place()?.metadata == expected
+    expect finder.resolve("/here/{whole}", edit pace).place()?.metadata == expected
   }
 }

@@ -3,8 +3,9 @@
 import system
 import ./disk
 import ./exclusions { Exclusions, Scope }
+import ./finders { Finder }
 import ./pace { Pace }
-import ./places { FileId, Finder, Place, path_below }
+import ./places { FileId, Place, path_below }
 
 // A path that the walk has yet to look up.
 pub data Pending {

@@ -3,10 +3,10 @@ import io
 import system
 import ./disk { path_of }
 import ./exclusions { Exclusions }
+import ./finders { Finder }
 import ./jobs { Job }
 import ./pace { Pace }
 import ./patterns
-import ./places { Finder, find_named }
 import ./readings { Reading }
 import ./stamps { Stamp, stamp_of }
 
@@ -34,7 +34,7 @@ pub fn read_pattern_files(job: Job, edit reading: Reading) -> List<PatternFile> 
 
 fn read_pattern_file(name: Str, edit finder: Finder, edit pace: Pace) -> PatternFile {
   pace.step()
-  :place(file) = find_named(name, edit finder, edit pace).target else return PatternFile {}
+  :place(file) = finder.resolve_input(name, edit pace).target else return PatternFile {}
   if file.metadata.kind is :folder { fail io.error(path_of(name), :is_folder) }
   var contents = List<u8>()
   disk.read_file(file.path, chunk => contents.extend(chunk))

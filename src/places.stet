@@ -1,15 +1,7 @@
-// Finds where paths lead, a name at a time.
-//
-// The system gives up on a path that has over 40 links or 4,095 bytes, though a short one may lead
-// to the same file. So links are followed here, and the system is only given real paths.
-import file_details
-import io
+// What a path can lead to.
 import system
 import unix
-import ./disk { path_of }
-import ./pace { Pace }
-
-const max_name_bytes = 255
+import ./disk
 
 // A file, a folder or a link. Nothing before the last name in its path is a link, unless it's one
 // that only the system can follow.
@@ -37,160 +29,8 @@ pub type FileId = (Int, Int)
 
 pub fn id_of(metadata: unix.Metadata) -> FileId { (metadata.device, metadata.inode) }
 
-// It remembers what it has seen, so each survey needs a new one.
-pub type Finder {
-  job_folder: Text,
-  caller: Int?,  // The caller's process.
-  folders: Map<Text, unix.Metadata> = Map(),
-  link_targets: Map<Text, Target> = Map(),
-}
-
-pub fn Finder.new(job_folder: Str, caller: Int?) -> Finder { Finder { job_folder, caller } }
-
-// Takes any absolute path.
-pub fn Finder.find(edit self, path: Str, edit pace: Pace) -> Found {
-  folder = folder_of(path)
-  if not @folders.has(folder) {
-    return @trace(path, edit pace, (_, _) => {})
-  }
-
-  @follow(@step(@recall(folder), name_of(path)), edit pace)
-}
-
-pub data NamedDescriptor { input: Text }
-
-pub NamedDescriptor is Shown {
-  fn text(self) -> LogLine {
-    system.unquoted_line(
-      "\"{@input}\": it leads to a descriptor of the caller, which can't be compared"
-    )
-  }
-}
-
-// What a descriptor, a pipe or a device will give can't be compared, so it's refused. One that just
-// happens to be in a folder is unlikely to be read.
-pub fn find_named(input: Str, edit finder: Finder, edit pace: Pace) -> Found {
-  found = finder.find(input, edit pace)
-  match found.target {
-    :descriptor => fail NamedDescriptor { input }
-    :place(place) if place.metadata.kind is not :file | :folder =>
-      fail io.error(path_of(input), :not_file)
-    :place(_) | :nothing => found
-  }
-}
-
-// Does what `find` does, and gives `visit` each name that leads somewhere, with what it leads to.
-pub fn Finder.trace(edit self, path: Str, edit pace: Pace, visit: fn(Str, Place)) -> Found {
-  var found = Found { target: @recall("/") }
-  for name in path.split('/') {
-    found = @follow(@step(found.target, name), edit pace)
-    if found.target is :place(place) { visit(name, place) }
-  }
-
-  found
-}
-
-// Takes the path of a name in a Place.
-pub fn Finder.find_listed(edit self, path: Str, edit pace: Pace) -> Found {
-  @follow(@look_up(path), edit pace)
-}
-
-fn Finder.follow(edit self, take target: Target, edit pace: Pace) -> Found {
-  if target is :place(link) and link.metadata.kind is :link {
-    return Found { link: link.metadata, target: @target_of(link, edit pace) }
-  }
-
-  Found { target }
-}
-
-type Move = to_name(Text) | past_link(Text)
-
-// A link that loops, or that points to too long a name, leads to nothing.
-fn Finder.target_of(edit self, first: Place, edit pace: Pace) -> Target {
-  var at = Target.place(first), moves = List<Move>()
-  loop {
-    pace.step()
-    if at is :place(link) and link.metadata.kind is :link {
-      at = @enter_link(link.path, edit moves)
-      continue
-    }
-
-    match take (moves.pop() else return at) {
-      :to_name(name) => at = @step(at, name) catch io.Error(e) {
-        if e.reason is :invalid and name.size > max_name_bytes { :nothing } else { fail e }
-      }
-      :past_link(path) => @link_targets[path] = at
-    }
-  }
-}
-
-// Adds the moves that a link stands for, last first, and returns where they start.
-fn Finder.enter_link(edit self, link: Str, edit moves: List<Move>) -> Target {
-  if @link_targets.get(link) is some(known) { return known }
-
-  // A link that's met again before its last move is a loop.
-  @link_targets[link] = :nothing
-  moves.push(:past_link(link))
-  text = disk.link_text(link) catch io.Error { reason: :denied, .. } { return system_target(link) }
-  for name in reverse text.split('/').list() { moves.push(:to_name(name)) }
-  @recall(if text.starts_with("/") { "/" } else { folder_of(link) })
-}
-
-// Stet doesn't give the text of a link in /proc, so the system has to follow it. It can lead to
-// what has no real path, such as a pipe or another container's files, and then stands for that.
-fn system_target(link: Str) -> Target {
-  metadata = file_details.metadata(path_of(link), true) else return :nothing
-  real = target_at(io.real_path(path_of(link))) catch _ { Target.nothing }
-  if real is :place(place) and place.metadata.is_same_file(metadata) { return real }
-  :place(Place { path: link, metadata })
-}
-
-// Looks up one name, and doesn't follow it.
-fn Finder.step(edit self, from: Target, name: Str) -> Target {
-  :place(Place { path, metadata }) = from else return from
-  if metadata.kind is not :folder { return :nothing }
-  if name is "" | "." { return from }
-  is_parent = name == ".." and not @link_targets.has(path)
-  @recall(if is_parent { folder_of(path) } else { path_below(path, name) })
-}
-
-// Does what `look_up` does, but only once for a folder.
-fn Finder.recall(edit self, path: Str) -> Target {
-  if @folders.get(path) is some(metadata) { return :place(Place { path, metadata }) }
-  target = @look_up(path)
-  if target is :place(place) and place.metadata.kind is :folder {
-    @folders[place.path] = place.metadata
-  }
-
-  target
-}
-
-fn Finder.look_up(self, path: Str) -> Target {
-  in_proc = path.strip_prefix("/proc/") else return target_at(path)
-
-  // Whoever wrote /proc/self didn't mean the process that's reading it.
-  match in_proc.split('/').list() {
-    [process, name] | [process, "task", _, name] => {
-      if name is "fd" | "fdinfo" and (@is_caller(process) or is_reader(process)) {
-        return :descriptor
-      }
-
-      if name == "cwd" and is_reader(process) { return target_at(@job_folder) }
-    }
-    [process, "task", thread] => if @is_caller(thread) and is_reader(process) {
-      return target_at("/proc/{thread}/task/{thread}")
-    }
-    else => {}
-  }
-
-  target_at(path)
-}
-
-fn Finder.is_caller(self, process: Str) -> Bool { @caller is some(id) and process == "{id}" }
-
-fn is_reader(process: Str) -> Bool { io.real_path(path_of("/proc/self")) == "/proc/{process}" }
-
-fn target_at(path: Str) -> Target {
+// It describes a link itself.
+pub fn look_up_on_disk(path: Str) -> Target {
   :place(Place { path, metadata: disk.metadata(path) else return :nothing })
 }
 
@@ -198,7 +38,7 @@ pub fn path_below(folder: Str, name: Str) -> Text { "{folder.trim_suffix("/")}/{
 
 pub fn name_of(path: Str) -> Str { path.cut_last('/').1 else path }
 
-fn folder_of(path: Str) -> Str {
+pub fn folder_of(path: Str) -> Str {
   folder = path.cut_last('/').0
   if folder.is_empty() { "/" } else { folder }
 }

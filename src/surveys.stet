@@ -3,12 +3,13 @@ import file_details
 import io
 import json { Json }
 import ./disk { path_of }
+import ./finders { Finder }
 import ./home
 import ./jobs { Job }
 import ./listers { Lister, Pending }
 import ./pace { Pace }
 import ./pattern_files { PatternFile, exclusions_of }
-import ./places { Finder, Found, find_named }
+import ./places { Found }
 import ./readings { Reading }
 import ./stamps { Stamp, stamp_of }
 
@@ -66,7 +67,7 @@ fn Walk.entries(edit self, inputs: [Text], edit reading: Reading) -> List<Entry>
 
 // Returns a path's entry, and what has to be visited below it.
 fn Walk.visit(edit self, next: Pending, edit reading: Reading) -> (Entry, List<Pending>) {
-  found = reading.attempt(next.path, (edit pace) => find(next, edit @finder, edit pace))
+  found = reading.attempt(next.path, (edit pace) => resolve(next, edit @finder, edit pace))
     else Found { target: :nothing }
   var entry = entry_of(next.path, found)
   folder = found.place_of_kind(:folder) else return (entry, [])
@@ -88,11 +89,11 @@ fn Walk.visit(edit self, next: Pending, edit reading: Reading) -> (Entry, List<P
   (entry, below)
 }
 
-fn find(next: Pending, edit finder: Finder, edit pace: Pace) -> Found {
+fn resolve(next: Pending, edit finder: Finder, edit pace: Pace) -> Found {
   if next.is_named {
-    find_named(next.path, edit finder, edit pace)
+    finder.resolve_input(next.path, edit pace)
   } else {
-    finder.find_listed(next.path, edit pace)
+    finder.resolve_last_name(next.path, edit pace)
   }
 }
 
