@@ -6,6 +6,7 @@ import file_details
 import io
 import system
 import unix
+import ./proc
 
 // Linux allows 4,095, and a call on a Folder a few less.
 const max_path_bytes = 4090
@@ -52,9 +53,9 @@ fn is_gone(reason: system.FsError) -> Bool {
   reason is :missing | :not_folder | :is_folder | :not_file | :link
 }
 
-// A link in /proc doesn't count, since it may stand for what it leads to.
+// Whether a link has taken the place of some name in a real path.
 fn has_link(path: Str) -> Bool {
-  if path.starts_with("/proc/") { return false }
+  if proc.may_have_stand_in(path) { return false }
   var start = ""
   for name in path.trim_prefix("/").split('/') {
     start.add("/{name}")

@@ -5,13 +5,13 @@
 //
 // To *resolve* a path is to follow its links. To *look up* a real path is to ask what's there,
 // which may be a link.
-import file_details
 import io
 import system
 import unix
 import ./disk { path_of }
 import ./pace { Pace }
-import ./places { Found, Place, Target, folder_of, look_up_on_disk, name_of, path_below }
+import ./places { Found, Place, Target, folder_of, name_of, path_below }
+import ./proc
 
 const max_name_bytes = 255
 
@@ -27,13 +27,14 @@ pub NamedDescriptor is Shown {
 
 // It remembers what it has seen, so each survey needs a new one.
 pub type Finder {
-  job_folder: Text,
-  caller: Int?,  // The caller's process.
+  viewpoint: proc.Viewpoint,
   folders: Map<Text, unix.Metadata> = Map(),
   link_targets: Map<Text, Target> = Map(),
 }
 
-pub fn Finder.new(job_folder: Str, caller: Int?) -> Finder { Finder { job_folder, caller } }
+pub fn Finder.new(job_folder: Str, caller: Int?) -> Finder {
+  Finder { viewpoint: proc.Viewpoint { job_folder, caller } }
+}
 
 // Resolves a path that the caller named. What a descriptor, a pipe or a device will give can't be
 // compared, so it's refused. One that just happens to be in a folder is unlikely to be read.
@@ -71,7 +72,7 @@ pub fn Finder.trace(edit self, path: Str, edit pace: Pace, visit: fn(Str, Place)
 
 // Takes the path of a name in a Place, so that only this name can be a link.
 pub fn Finder.resolve_last_name(edit self, path: Str, edit pace: Pace) -> Found {
-  @follow(@look_up_as_caller(path), edit pace)
+  @follow(@viewpoint.look_up_as_caller(path), edit pace)
 }
 
 fn Finder.follow(edit self, take target: Target, edit pace: Pace) -> Found {
@@ -110,61 +111,32 @@ fn Finder.enter_link(edit self, link: Str, edit moves: List<Move>) -> Target {
   // A link that's met again before its last move is a loop.
   @link_targets[link] = :nothing
   moves.push(:past_link(link))
-  text = disk.link_text(link) catch io.Error { reason: :denied, .. } { return system_target(link) }
+  text = match take proc.read_or_follow(link) {
+    :text(text) => text
+    :followed(target) => return target
+  }
+
   for name in reverse text.split('/').list() { moves.push(:to_name(name)) }
   @look_up_cached(if text.starts_with("/") { "/" } else { folder_of(link) })
 }
 
-// Stet doesn't give the text of a link in /proc, so the system has to follow it. It can lead to
-// what has no real path, such as a pipe or another container's files, and then stands for that.
-fn system_target(link: Str) -> Target {
-  metadata = file_details.metadata(path_of(link), true) else return :nothing
-  real = look_up_on_disk(io.real_path(path_of(link))) catch _ { Target.nothing }
-  if real is :place(place) and place.metadata.is_same_file(metadata) { return real }
-  :place(Place { path: link, metadata })
-}
-
 // Looks up one name, and doesn't follow it.
 fn Finder.step(edit self, from: Target, name: Str) -> Target {
-  :place(Place { path, metadata }) = from else return from
-  if metadata.kind is not :folder { return :nothing }
+  :place(folder) = from else return from
+  if folder.metadata.kind is not :folder { return :nothing }
   if name is "" | "." { return from }
-  is_parent = name == ".." and not @link_targets.has(path)
-  @look_up_cached(if is_parent { folder_of(path) } else { path_below(path, name) })
+  @look_up_cached(
+    if name == ".." { proc.path_above(folder) } else { path_below(folder.path, name) }
+  )
 }
 
 // Does what `look_up_as_caller` does, but only once for a folder.
 fn Finder.look_up_cached(edit self, path: Str) -> Target {
   if @folders.get(path) is some(metadata) { return :place(Place { path, metadata }) }
-  target = @look_up_as_caller(path)
+  target = @viewpoint.look_up_as_caller(path)
   if target is :place(place) and place.metadata.kind is :folder {
     @folders[place.path] = place.metadata
   }
 
   target
 }
-
-fn Finder.look_up_as_caller(self, path: Str) -> Target {
-  in_proc = path.strip_prefix("/proc/") else return look_up_on_disk(path)
-
-  // Whoever wrote /proc/self didn't mean the process that's reading it.
-  match in_proc.split('/').list() {
-    [process, name] | [process, "task", _, name] => {
-      if name is "fd" | "fdinfo" and (@is_caller(process) or is_reader(process)) {
-        return :descriptor
-      }
-
-      if name == "cwd" and is_reader(process) { return look_up_on_disk(@job_folder) }
-    }
-    [process, "task", thread] => if @is_caller(thread) and is_reader(process) {
-      return look_up_on_disk("/proc/{thread}/task/{thread}")
-    }
-    else => {}
-  }
-
-  look_up_on_disk(path)
-}
-
-fn Finder.is_caller(self, process: Str) -> Bool { @caller is some(id) and process == "{id}" }
-
-fn is_reader(process: Str) -> Bool { io.real_path(path_of("/proc/self")) == "/proc/{process}" }

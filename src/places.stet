@@ -3,9 +3,9 @@ import system
 import unix
 import ./disk
 
-// A file, a folder or a link. Nothing before the last name in its path is a link, unless it's one
-// that only the system can follow.
-pub data Place { path: Text, metadata: unix.Metadata }
+// A file, a folder or a link, with its *real path*. No name in that but the last is a link, apart
+// from the stand-ins that src/proc.stet describes.
+pub data Place { path: Text, metadata: unix.Metadata, is_stand_in: Bool = false }
 
 // `descriptor` is one of the caller's open files, or the folder of them. They're in another
 // process, so there's no telling from here what the caller meant.
