@@ -24,8 +24,15 @@ pub fn path_of(text: Str) -> Path { system.any_path(text) }
 // The system takes no longer path.
 fn is_too_long(path: Str) -> Bool { path.size > max_path_bytes }
 
-// Goes down a path that's too long, a piece at a time, and gives `call` the last piece.
-fn in_pieces<T: Owned>(path: Str, call: fn(io.Folder, Str) -> T fails io.Error) -> T {
+// Makes one call on a path of any length. If the system can't take it `whole`, this goes down it a
+// piece at a time, and makes the call on the last piece.
+fn at_any_length<T: Owned>(
+  path: Str,
+  whole: fn(Path) -> T fails io.Error,
+  last_piece: fn(io.Folder, Str) -> T fails io.Error,
+) -> T {
+  if not is_too_long(path) { return whole(path_of(path)) }
+
   var folder = io.Folder.open_to_read(path_of("/")), rest = path.trim_prefix("/")
   while is_too_long(rest) {
     (piece, some(_)) = rest.first_bytes(max_path_bytes).cut_last('/') else break
@@ -33,7 +40,7 @@ fn in_pieces<T: Owned>(path: Str, call: fn(io.Folder, Str) -> T fails io.Error) 
     rest = rest[piece.size + 1..]
   }
 
-  call(folder, rest)
+  last_piece(folder, rest)
 }
 
 // Makes a call that counts on `path` being there, with no link in it.
@@ -70,19 +77,14 @@ fn has_link(path: Str) -> Bool {
 pub fn metadata(path: Str) -> unix.Metadata? { attempt(path, () => metadata_once(path)) }
 
 fn metadata_once(path: Str) -> unix.Metadata? {
-  if is_too_long(path) {
-    return in_pieces(path, (folder, rest) => file_details.metadata_in(folder, rest))
-  }
-
-  file_details.metadata(path_of(path), false)
+  at_any_length(path, whole => file_details.metadata(whole, false), file_details.metadata_in)
 }
 
 pub fn link_text(path: Str) -> Text {
-  bytes = attempt(path.cut_last('/').0, () => if is_too_long(path) {
-    in_pieces(path, (folder, rest) => file_details.link_target_in(folder, rest))
-  } else {
-    file_details.link_target(path_of(path))
-  }) catch io.Error { reason: :invalid, .. } {
+  bytes = attempt(
+    path.cut_last('/').0,
+    () => at_any_length(path, file_details.link_target, file_details.link_target_in),
+  ) catch io.Error { reason: :invalid, .. } {
     fail Changed {}  // It's no longer a link.
   }
 
@@ -96,12 +98,7 @@ pub fn read_file(path: Str, visit: fn([u8])) {
       or (is_too_long(path) and io.Folder.open returned _)
   }
 
-  file = attempt(path, () => if is_too_long(path) {
-    in_pieces(path, (folder, rest) => folder.open(rest))
-  } else {
-    file_details.open_regular_file(path_of(path))
-  })
-
+  file = attempt(path, () => at_any_length(path, file_details.open_regular_file, io.Folder.open))
   file.read_with(chunk => visit(chunk)) catch e {
     // Stet, and not the system, says this of a file that has become shorter.
     if e.reason is :busy and FileInfo.take_cause(:busy) is none { fail Changed {} }
@@ -111,22 +108,13 @@ pub fn read_file(path: Str, visit: fn([u8])) {
 
 // Returns a folder's names, sorted.
 pub fn list_names(path: Str) -> List<Text> {
-  attempt(path, () => if is_too_long(path) {
-    in_pieces(path, (folder, rest) => folder.list_names(rest))
-  } else {
-    io.list_names(path_of(path))
-  })
+  attempt(path, () => at_any_length(path, io.list_names, io.Folder.list_names))
 }
 
 // Unlike `io.list`, this learns each name's kind without looking it up, which could hang or fail.
 // It also reads a few at a time, so that millions which are left out don't look like a hold-up.
 pub fn for_each_name(path: Str, visit: fn(unix.Entry) fails io.Error | Changed) {
-  folder = attempt(path, () => if is_too_long(path) {
-    in_pieces(path, (above, rest) => above.subfolder(rest))
-  } else {
-    io.Folder.open_to_read(path_of(path))
-  })
-
+  folder = attempt(path, () => at_any_length(path, io.Folder.open_to_read, io.Folder.subfolder))
   var is_first = true
   loop {
     match FileInfo.read_names(folder.handle, is_first) {
