@@ -104,23 +104,23 @@ pub unique type Ticket { pub readonly seat: Seat, pub readonly is_first: Bool }
 
 // Returns none while the run that the caller would join is starting, since there's no telling yet
 // whether its command has exited.
-fn State.enter(edit self, job: Job, inputs: Fingerprint?) -> Ticket? fails io.Error {
+fn State.enter(edit self, job: Job, fingerprint: Fingerprint?) -> Ticket? fails io.Error {
   // A caller gets a run of its own job and inputs, whose command is yet to start, or has just been
   // seen to be running.
   claim if succeeds and result is some(ticket) {
     @runs.by_id.get(ticket.seat.run) is some(run)
       and run.callers.has(ticket.seat.caller)
       and run.job == job
-      and run.inputs == inputs
+      and run.fingerprint == fingerprint
       and run.ending is none
       and (run.stage is :queued
         or (run.stage is :running(process) and Machine.process(process) returned :ok(_)))
   }
 
   // It only gives up on a matching run once the system has failed to find that run's process.
-  claim if succeeds and result is some(ticket) and ticket.is_first and inputs is not none {
+  claim if succeeds and result is some(ticket) and ticket.is_first and fingerprint is not none {
     every _, run in old @runs.by_id {
-      if run.job == job and run.inputs == inputs and run.ending is none {
+      if run.job == job and run.fingerprint == fingerprint and run.ending is none {
         run.stage is :settled
           or (run.stage is :running(process) and Machine.process(process) returned :failed(_))
       }
@@ -136,7 +136,7 @@ fn State.enter(edit self, job: Job, inputs: Fingerprint?) -> Ticket? fails io.Er
 
   // The runner only hears of a command's exit once all that it left running has gone too. So ask
   // the system, to which a process that has exited is missing.
-  while @runs.find(job, inputs) is some(id) {
+  while @runs.find(job, fingerprint) is some(id) {
     invariant every other, before in old @runs.by_id {
       @runs.by_id.get(other) is some(after)
         and identical(after, runs.Run { ..before, stage: after.stage })
@@ -152,9 +152,9 @@ fn State.enter(edit self, job: Job, inputs: Fingerprint?) -> Ticket? fails io.Er
   }
 
   // The spool is opened first, so that a command that has started needs no more files.
-  is_new = @runs.find(job, inputs) is none
+  is_new = @runs.find(job, fingerprint) is none
   spool = if is_new { file_changes.create_unnamed(@spool_folder) } else { none }
-  Arrival { seat, is_first } = @runs.enter(job, inputs)
+  Arrival { seat, is_first } = @runs.enter(job, fingerprint)
   if take spool is some(file) {
     @spools[seat.run] = file
     run_added.wake_all()
@@ -294,8 +294,8 @@ fn State.next_piece(self, id: RunId, sent: Size) -> Piece? fails io.Error {
 pub fn wait_for_pass() -> tasks.Next<Pass> { files_freed.wait_for_item(() => Hub.admit()) }
 
 // Seats a caller, which only takes a wait if its run is starting. Returns none if it's canceled.
-pub fn wait_for_seat(job: Job, inputs: Fingerprint?) -> Ticket? {
-  :ok(ticket) = take stage_changed.wait_for_item(() => Hub.enter(job, inputs)) else return none
+pub fn wait_for_seat(job: Job, fingerprint: Fingerprint?) -> Ticket? {
+  :ok(ticket) = take stage_changed.wait_for_item(() => Hub.enter(job, fingerprint)) else return none
   ticket
 }
 

@@ -26,7 +26,7 @@ table rank(stage: Stage) -> Int {
 pub data Run {
   job: Job,
   // This is none if the inputs were changing as they were read. Nobody can join such a run.
-  inputs: Fingerprint?,
+  fingerprint: Fingerprint?,
   callers: Set<Int>,
   stage: Stage = :queued,
   output_size: Size = 0,
@@ -60,7 +60,7 @@ pub type Runs { pub readonly by_id: Map<RunId, Run> = Map(), callers_so_far: Int
 // neither that nor its ending changes.
 spec fn continues(before: Run, after: Run) -> Bool {
   identical(after.job, before.job)
-    and after.inputs == before.inputs
+    and after.fingerprint == before.fingerprint
     and (after.stage == before.stage or rank(after.stage) > rank(before.stage))
     and after.output_size >= before.output_size
     and if before.ending is not none {
@@ -70,24 +70,24 @@ spec fn continues(before: Run, after: Run) -> Bool {
 
 pub fn Runs.new() -> Runs { Runs {} }
 
-fn Run.can_serve(self, job: Job, inputs: Fingerprint?) -> Bool {
+fn Run.can_serve(self, job: Job, fingerprint: Fingerprint?) -> Bool {
   @stage is not :settled
     and @ending is none
-    and inputs is not none
-    and @inputs == inputs
+    and fingerprint is not none
+    and @fingerprint == fingerprint
     and @job == job
 }
 
 // Whether a caller got a seat in a run that was underway, or in a new one that has to be started.
 pub data Arrival { seat: Seat, is_first: Bool }
 
-// Seats a caller who wants `job`, and whose input files are now as `inputs` says.
-pub fn Runs.enter(edit self, job: Job, inputs: Fingerprint?) -> Arrival {
+// Seats a caller who wants `job`, and whose input files now have this fingerprint.
+pub fn Runs.enter(edit self, job: Job, fingerprint: Fingerprint?) -> Arrival {
   // The caller gets a run of its own job and inputs, and never a settled or finished one.
   claim @by_id.get(result.seat.run) is some(run)
     and run.callers.has(result.seat.caller)
     and run.job == job
-    and run.inputs == inputs
+    and run.fingerprint == fingerprint
     and run.stage is not :settled
     and run.ending is none
     and if result.is_first { run.stage is :queued and run.output_size == 0 }
@@ -95,8 +95,11 @@ pub fn Runs.enter(edit self, job: Job, inputs: Fingerprint?) -> Arrival {
   // It joins a run exactly if there's such a run, and the inputs are known.
   claim result.is_first == not (old @by_id).has(result.seat.run)
   claim result.is_first
-    == (inputs is none or every _, run in old @by_id {
-      run.job != job or run.inputs != inputs or run.stage is :settled or run.ending is not none
+    == (fingerprint is none or every _, run in old @by_id {
+      run.job != job
+        or run.fingerprint != fingerprint
+        or run.stage is :settled
+        or run.ending is not none
     })
 
   // It takes nobody's seat, and ends nobody's run.
@@ -117,20 +120,20 @@ pub fn Runs.enter(edit self, job: Job, inputs: Fingerprint?) -> Arrival {
 
   caller = @callers_so_far.checked_add(1) else panic("no daemon lives to see 2^63 callers")
   @callers_so_far = caller
-  if @find(job, inputs) is some(id) {
+  if @find(job, fingerprint) is some(id) {
     @by_id[id].callers.add(caller)
     return Arrival { seat: Seat { run: id, caller }, is_first: false }
   }
 
   id = RunId(caller)
-  @by_id[id] = Run { job, inputs, callers: Set.of([caller]) }
+  @by_id[id] = Run { job, fingerprint, callers: Set.of([caller]) }
   Arrival { seat: Seat { run: id, caller }, is_first: true }
 }
 
 // Returns the run that `enter` would join.
-pub fn Runs.find(self, job: Job, inputs: Fingerprint?) -> RunId? {
+pub fn Runs.find(self, job: Job, fingerprint: Fingerprint?) -> RunId? {
   for id, run in @by_id {
-    if run.can_serve(job, inputs) { return id }
+    if run.can_serve(job, fingerprint) { return id }
   }
 
   none
