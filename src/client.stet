@@ -32,19 +32,19 @@ pub fn ErrorStream.write(self, bytes: [u8]) -> Bool {
 // Returns the run's ending, once all of its output has been written. The timeout counts from
 // `began`.
 pub fn follow(
-  folder: Path,
+  daemon_folder: Path,
   request: wire.Request,
   began: MonotonicTime,
   errors: ErrorStream,
 ) -> Ending fails Trouble {
   time_left = request.timeout() - (Clock.monotonic() - began)
-  tasks.limit_waits(time_left, () => ask(folder, request, errors)) catch trouble {
+  tasks.limit_waits(time_left, () => ask(daemon_folder, request, errors)) catch trouble {
     // A timeout shows up as a failure of whatever it interrupted, or as the daemon hanging up.
     fail if Clock.monotonic() - began >= request.timeout() { Trouble.timed_out } else { trouble }
   }
 }
 
-fn ask(folder: Path, request: wire.Request, errors: ErrorStream) -> Ending fails Trouble {
+fn ask(daemon_folder: Path, request: wire.Request, errors: ErrorStream) -> Ending fails Trouble {
   // A caller that couldn't write some of the output doesn't go on to report the command's status.
   claim if succeeds { io.write_stdout never failed }
   claim if succeeds {
@@ -73,7 +73,7 @@ fn ask(folder: Path, request: wire.Request, errors: ErrorStream) -> Ending fails
 
   // A full daemon neither accepts nor reads, for any length of time. So these two steps have no
   // time limit but the caller's own.
-  daemon = net.connect_within(net.socket_at("{folder}/socket"), 0, forever) catch e {
+  daemon = net.connect_within(net.socket_at("{daemon_folder}/socket"), 0, forever) catch e {
     fail Trouble.no_daemon("{e}")
   }
 

@@ -23,7 +23,7 @@ const request_time = 30s
 pub data AlreadyRunning {}
 
 // Serves callers until the task is canceled, and then stops their commands.
-pub fn serve(folder: Path, max_output: Size) {
+pub fn serve(daemon_folder: Path, max_output: Size) {
   // A call on a file can block every task. The last two leave theirs to another thread or process,
   // and the rest only touch the daemon's own folder, or no disk.
   claim never uses files except [
@@ -39,33 +39,38 @@ pub fn serve(folder: Path, max_output: Size) {
     reader.ask,
   ]
 
-  io.make_private_folders(folder)
+  io.make_private_folders(daemon_folder)
 
   // The system releases the lock however this process ends, so it's never left stale.
-  _lock = io.lock("{folder}/lock", 0s) catch io.Error { reason: :busy, .. } {
+  _lock = io.lock("{daemon_folder}/lock", 0s) catch io.Error { reason: :busy, .. } {
     fail AlreadyRunning {}
   }
 
-  folder_id = identify(folder)
-  listener = net.listen_at("{folder}/socket")
-  with Hub = hub.State.new(folder, max_output, room.free_files()) {
-    tasks.all(() => attend_all(listener, folder, folder_id), () => runner.run_all(folder))
+  daemon_folder_id = identify(daemon_folder)
+  listener = net.listen_at("{daemon_folder}/socket")
+  with Hub = hub.State.new(daemon_folder, max_output, room.free_files()) {
+    tasks.all(
+      () => attend_all(listener, daemon_folder, daemon_folder_id),
+      () => runner.run_all(daemon_folder),
+    )
   }
 }
 
-fn identify(folder: Path) -> FileId {
-  places.id_of(file_details.metadata(folder, true) else fail io.error(folder, :missing))
+fn identify(daemon_folder: Path) -> FileId {
+  places.id_of(
+    file_details.metadata(daemon_folder, true) else fail io.error(daemon_folder, :missing)
+  )
 }
 
-fn attend_all(listener: net.Conn, folder: Path, folder_id: FileId) {
+fn attend_all(listener: net.Conn, daemon_folder: Path, daemon_folder_id: FileId) {
   // From here on, a log that nobody reads loses lines, and doesn't stop the daemon. The runner has
   // to stay outside this task, since a server's commands can't use sudo.
   _serving = serving.begin()
-  Log.line("listening in {folder}")
+  Log.line("listening in {daemon_folder}")
   tasks.workers(
     max_tasks: tasks.unlimited,
     () => next_visit(listener),
-    visit => attend(visit, folder_id),
+    visit => attend(visit, daemon_folder_id),
   )
 }
 
@@ -80,12 +85,12 @@ fn next_visit(listener: net.Conn) -> tasks.Next<Visit> {
   }
 }
 
-fn attend(take visit: Visit, folder_id: FileId) {
+fn attend(take visit: Visit, daemon_folder_id: FileId) {
   caller = take visit.caller
   var pass = take visit.pass
   if not home.is_same_user(caller) { return Log.line("refused a caller who is another user") }
 
-  context = Context { caller: home.process_of(caller), daemon_folder: folder_id }
+  context = Context { caller: home.process_of(caller), daemon_folder_id }
 
   // A caller may read as slowly as it likes, as it does when it's piped to a pager.
   tasks.idle_write_timeout(forever, () => answer(caller, context, edit pass)) catch e {

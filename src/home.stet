@@ -8,7 +8,7 @@ import unix
 //
 // It's under HOME, and not XDG_RUNTIME_DIR, because an editor, a cron job and a command that the
 // daemon runs all agree on HOME.
-pub fn folder() -> Path {
+pub fn daemon_folder() -> Path {
   settings.path("JOINRUN_DIR")
     else settings.path("HOME/.local/state/joinrun")
     else fail settings.invalid("HOME", "it isn't set, and nor is JOINRUN_DIR")

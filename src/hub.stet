@@ -34,7 +34,7 @@ pub shared port Hub = State {
 }
 
 pub type State {
-  spool_folder: Path,
+  daemon_folder: Path,
   // Output is kept until its run is over, so without a limit one runaway command fills the disk.
   max_spool_size: Size,
   max_open_files: Int,
@@ -71,8 +71,8 @@ pub type State {
     }
   }
 
-pub fn State.new(spool_folder: Path, max_spool_size: Size, max_open_files: Int) -> State {
-  State { spool_folder, max_spool_size, max_open_files }
+pub fn State.new(daemon_folder: Path, max_spool_size: Size, max_open_files: Int) -> State {
+  State { daemon_folder, max_spool_size, max_open_files }
 }
 
 // Files that are set aside for a caller, until this is dropped.
@@ -153,7 +153,7 @@ fn State.enter(edit self, job: Job, fingerprint: Fingerprint?) -> Ticket? fails 
 
   // The spool is opened first, so that a command that has started needs no more files.
   is_new = @runs.find(job, fingerprint) is none
-  spool = if is_new { file_changes.create_unnamed(@spool_folder) } else { none }
+  spool = if is_new { file_changes.create_unnamed(@daemon_folder) } else { none }
   Arrival { seat, is_first } = @runs.enter(job, fingerprint)
   if take spool is some(file) {
     @spools[seat.run] = file

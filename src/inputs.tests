@@ -185,8 +185,8 @@ test "a refusal names the input, and not where its links lead" {
 
 test "a file that the daemon has yet to unlink is no change, unless it's in another folder" {
   set_up()
-  own = file_details.metadata("src/deep", true) else panic("it was set up")
-  context = Context { daemon_folder: places.id_of(own) }
+  daemon_folder = file_details.metadata("src/deep", true) else panic("it was set up")
+  context = Context { daemon_folder_id: places.id_of(daemon_folder) }
   job = Job { ..check, exclude: if each(false, true) { ["*.o"] } else { [] } }
   before = record(job, context)
   Fs.time += 1_000_000_000

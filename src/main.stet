@@ -76,7 +76,7 @@ fn report(message: Str) -> u8 {
 
 fn parse_size(text: Str) -> Size? { Size.of(try settings.SizeBase.binary.parse_size(text)) }
 
-fn serve(folder: Path, options: Serve) -> u8 {
+fn serve(daemon_folder: Path, options: Serve) -> u8 {
   max_output =
     parse_size(options.max_output) else return report("--max-output has to be a size, such as 500M")
 
@@ -88,9 +88,10 @@ fn serve(folder: Path, options: Serve) -> u8 {
       }
     }
 
-    daemon.serve(folder, max_output) catch e {
+    daemon.serve(daemon_folder, max_output) catch e {
       return match e {
-        daemon.AlreadyRunning(_) => report("a daemon is already running in {folder.display()}")
+        daemon.AlreadyRunning(_) =>
+          report("a daemon is already running in {daemon_folder.display()}")
         else => report("{e}")
       }
     }
@@ -186,7 +187,7 @@ fn exit_of(ending: Ending) -> Exit {
   }
 }
 
-fn run(folder: Path, options: Run) -> u8 {
+fn run(daemon_folder: Path, options: Run) -> u8 {
   // A log line waits for its reader, whatever the timeout is.
   claim never uses Log except [client.ErrorStream.write]
 
@@ -194,7 +195,7 @@ fn run(folder: Path, options: Run) -> u8 {
 
   began = Clock.monotonic()
   errors = client.ErrorStream.open()
-  exit = follow_job(folder, options, began, errors)
+  exit = follow_job(daemon_folder, options, began, errors)
   if exit.message is some(message) {
     // Even a caller that's out of time gets a moment to say so.
     time_left = max((options.timeout else forever) - (Clock.monotonic() - began), 100ms)
@@ -206,7 +207,7 @@ fn run(folder: Path, options: Run) -> u8 {
 }
 
 fn follow_job(
-  folder: Path,
+  daemon_folder: Path,
   options: Run,
   began: MonotonicTime,
   errors: client.ErrorStream,
@@ -235,7 +236,7 @@ fn follow_job(
     request.timeout_ms = wire.Milliseconds.of((time_left + 999us).ms()) else return timed_out
   }
 
-  ending = client.follow(folder, request, asked, errors) catch trouble {
+  ending = client.follow(daemon_folder, request, asked, errors) catch trouble {
     return match trouble {
       :no_daemon(why) => failure("can't reach the daemon, which `joinrun serve` starts: {why}")
       :other_user => failure("the daemon is another user's")
@@ -259,9 +260,9 @@ fn main() -> u8 {
     return if cli.report(e) == 0 { 0 } else { failed_code }
   }
 
-  folder = home.folder() catch e { return report("{e}") }
+  daemon_folder = home.daemon_folder() catch e { return report("{e}") }
   match action {
-    :serve(options) => serve(folder, options)
-    :run(options) => run(folder, options)
+    :serve(options) => serve(daemon_folder, options)
+    :run(options) => run(daemon_folder, options)
   }
 }

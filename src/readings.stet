@@ -8,7 +8,7 @@ import ./places { FileId }
 // What the daemon knows that bears on a job's inputs.
 pub data Context {
   caller: Int? = none,  // The caller's process, if the system says.
-  daemon_folder: FileId? = none,
+  daemon_folder_id: FileId? = none,
 }
 
 pub Context is Json

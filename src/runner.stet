@@ -26,11 +26,15 @@ const cut_short =
   "joinrun: stopped what the command left running, so the output may be incomplete\n"
 
 // Runs commands until the task is canceled, and then stops those that are running.
-pub fn run_all(own_folder: Path) {
-  tasks.workers(max_tasks: tasks.unlimited, hub.wait_for_assignment, next => run(next, own_folder))
+pub fn run_all(daemon_folder: Path) {
+  tasks.workers(
+    max_tasks: tasks.unlimited,
+    hub.wait_for_assignment,
+    next => run(next, daemon_folder),
+  )
 }
 
-fn run(take assignment: Assignment, own_folder: Path) {
+fn run(take assignment: Assignment, daemon_folder: Path) {
   // It starts no command but its own, and that only once. Its run always gets an ending.
   claim exec.start.calls.size <= 1
   claim before start(job, _) { identical(job, assignment.job) }
@@ -49,7 +53,7 @@ fn run(take assignment: Assignment, own_folder: Path) {
   id = assignment.id
 
   // If this were to panic, the callers would otherwise wait forever.
-  ending = tasks.isolated(() => execute(id, assignment.job, own_folder)) catch stop {
+  ending = tasks.isolated(() => execute(id, assignment.job, daemon_folder)) catch stop {
     Ending.failed("the daemon couldn't follow the command: {stop}")
   }
 
@@ -57,13 +61,13 @@ fn run(take assignment: Assignment, own_folder: Path) {
   Log.line("run {Int(id)}: {system.unquoted_line(ending.text())}")
 }
 
-fn execute(id: RunId, job: Job, own_folder: Path) -> Ending {
+fn execute(id: RunId, job: Job, daemon_folder: Path) -> Ending {
   claim exec.start.calls.size == if store_stdin never failed { 1 } else { 0 }
 
   // Nobody can join a command that's being stopped.
   claim before children.Children.stop_all(_) { Hub.advance(id, :settled) called }
 
-  started = start_while_wanted(id, job, own_folder) catch e {
+  started = start_while_wanted(id, job, daemon_folder) catch e {
     return :failed("the command wasn't run, since its standard input can't be stored: {e.reason}")
   }
 
@@ -88,7 +92,7 @@ fn execute(id: RunId, job: Job, own_folder: Path) -> Ending {
 }
 
 // The folder or the program may be on a disk that has stopped answering since the inputs were read.
-fn start_while_wanted(id: RunId, job: Job, own_folder: Path) -> exec.StartResult {
+fn start_while_wanted(id: RunId, job: Job, daemon_folder: Path) -> exec.StartResult {
   // A command isn't started until all of its job's standard input is stored, and is given that.
   claim before exec.start(_, options) {
     match job.stdin {
@@ -101,7 +105,7 @@ fn start_while_wanted(id: RunId, job: Job, own_folder: Path) -> exec.StartResult
 
   tasks.cancel_when(
     () => cores.without_blocking(() => {
-      stdin = if job.stdin is some(bytes) { store_stdin(own_folder, bytes.value) } else { none }
+      stdin = if job.stdin is some(bytes) { store_stdin(daemon_folder, bytes.value) } else { none }
 
       // To check its limits, Stet looks the folder up once on the daemon's own thread, even here.
       // So wait until the folder answers. If it's gone, the start says so.
@@ -116,7 +120,7 @@ fn start_while_wanted(id: RunId, job: Job, own_folder: Path) -> exec.StartResult
 
 // Returns a file with no name that holds `bytes`, open for a command to read from its start. A pipe
 // would end early if the daemon stopped filling it, and the command would take that for the end.
-fn store_stdin(own_folder: Path, bytes: [u8]) -> net.Conn {
+fn store_stdin(daemon_folder: Path, bytes: [u8]) -> net.Conn {
   // The file is only handed over once all the bytes are in it, and is read from the first.
   claim before Exec.from_file(_, start_at) {
     start_at == 0
@@ -128,7 +132,7 @@ fn store_stdin(own_folder: Path, bytes: [u8]) -> net.Conn {
   claim if succeeds { Exec.from_file returned :ok(_) }
 
   // A cancel mustn't leave the name behind.
-  (writer, file) = as_cleanup(() => create_unnamed_twice(own_folder))
+  (writer, file) = as_cleanup(() => create_unnamed_twice(daemon_folder))
   writer.write_at(0, bytes)
   match take Exec.from_file(file.handle, 0) {
     :ok(conn) => conn
@@ -137,9 +141,9 @@ fn store_stdin(own_folder: Path, bytes: [u8]) -> net.Conn {
 }
 
 // Returns a new file open to write, and the same one open only to read, as a shell's `<` gives it.
-fn create_unnamed_twice(folder: Path) -> (io.File, io.File) {
-  (name, writer) = file_changes.create_temp(folder)
-  path: Path = "{folder}/{name}"
+fn create_unnamed_twice(daemon_folder: Path) -> (io.File, io.File) {
+  (name, writer) = file_changes.create_temp(daemon_folder)
+  path: Path = "{daemon_folder}/{name}"
   reader = io.open(path) catch e {
     io.remove(path, durable: false)
     fail e

@@ -77,7 +77,7 @@ fn Walk.visit(edit self, next: Pending, edit reading: Reading) -> (Entry, List<P
 
   // The daemon's own files come and go in its folder. Like anything else that's left out of a
   // folder, they would also change its times.
-  is_daemon_folder = places.id_of(folder.metadata) == reading.context.daemon_folder
+  is_daemon_folder = places.id_of(folder.metadata) == reading.context.daemon_folder_id
   if is_daemon_folder {
     below.retain(child => not home.is_temporary(places.name_of(child.path)))
   }
