@@ -90,7 +90,7 @@ fn attend(take visit: Visit, daemon_folder_id: FileId) {
   var pass = take visit.pass
   if not home.is_same_user(caller) { return Log.line("refused a caller who is another user") }
 
-  context = Context { caller: home.process_of(caller), daemon_folder_id }
+  context = Context { caller_process: home.process_of(caller), daemon_folder_id }
 
   // A caller may read as slowly as it likes, as it does when it's piped to a pager.
   tasks.idle_write_timeout(forever, () => answer(caller, context, edit pass)) catch e {
@@ -155,7 +155,7 @@ fn take_part(caller: net.Conn, context: Context, edit job: Job, edit pass: Pass)
   job.stdin = none
   recorded.job.stdin = none
 
-  may_wait = ticket.may_wait(nesting.lineage(caller)) else return
+  may_wait = ticket.may_wait(nesting.lineage(context.caller_process)) else return
   if not may_wait {
     return refuse(caller, "a command can't wait for its own run, even by way of others")
   }

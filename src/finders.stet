@@ -32,8 +32,8 @@ pub type Finder {
   link_targets: Map<Text, Target> = Map(),
 }
 
-pub fn Finder.new(job_folder: Str, caller: Int?) -> Finder {
-  Finder { viewpoint: proc.Viewpoint { job_folder, caller } }
+pub fn Finder.new(job_folder: Str, caller_process: Int?) -> Finder {
+  Finder { viewpoint: proc.Viewpoint { job_folder, caller_process } }
 }
 
 // Resolves a path that the caller named. What a descriptor, a pipe or a device will give can't be

@@ -1,7 +1,5 @@
 // A command may be a caller too, and then keeps another run alive. If such waits formed a ring, its
 // runs would never end, and would still have callers after every user had left.
-import net
-import sockets
 import unix
 import ./runs { ProcessId, RunId, Seat }
 
@@ -33,9 +31,8 @@ pub fn Waits.needed_by(self, first: RunId) -> Set<RunId> {
 
 // Returns the caller's process and its ancestors below the daemon, or nothing if it doesn't descend
 // from the daemon.
-pub fn lineage(caller: net.Conn) -> Set<Int> {
-  :known(credentials) = Sockets.peer_credentials(caller) else return Set()
-  var found = Set<Int>(), process = credentials.process
+pub fn lineage(caller_process: Int?) -> Set<Int> {
+  var found = Set<Int>(), process = caller_process else return Set()
   while process != Process.pid() {
     if not found.add(process) { return Set() }
     process = parent_of(process) else return Set()

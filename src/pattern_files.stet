@@ -26,7 +26,7 @@ pub BadPattern is Shown {
 
 // Leaves out any that changes as it's being read.
 pub fn read_pattern_files(job: Job, edit reading: Reading) -> List<PatternFile> {
-  var finder = Finder.new(job.folder, reading.context.caller)
+  var finder = Finder.new(job.folder, reading.context.caller_process)
   job.exclude_from.filter_map(name => {
     reading.attempt(name, (edit pace) => read_pattern_file(name, edit finder, edit pace))
   })

@@ -12,10 +12,7 @@ import ./disk { path_of }
 import ./places { Place, Target, folder_of, look_up_on_disk, path_below }
 
 // What /proc/self has to mean for one caller.
-pub data Viewpoint {
-  job_folder: Text,
-  caller: Int?,  // The caller's process.
-}
+pub data Viewpoint { job_folder: Text, caller_process: Int? }
 
 // Takes any real path. /proc/self is a link, so by now it has become the reader's number.
 pub fn Viewpoint.look_up_as_caller(self, path: Str) -> Target {
@@ -38,7 +35,9 @@ pub fn Viewpoint.look_up_as_caller(self, path: Str) -> Target {
   look_up_on_disk(path)
 }
 
-fn Viewpoint.is_caller(self, process: Str) -> Bool { @caller is some(id) and process == "{id}" }
+fn Viewpoint.is_caller(self, process: Str) -> Bool {
+  @caller_process is some(id) and process == "{id}"
+}
 
 fn is_reader(process: Str) -> Bool { io.real_path(path_of("/proc/self")) == "/proc/{process}" }
 

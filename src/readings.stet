@@ -7,7 +7,7 @@ import ./places { FileId }
 
 // What the daemon knows that bears on a job's inputs.
 pub data Context {
-  caller: Int? = none,  // The caller's process, if the system says.
+  caller_process: Int? = none,  // This is none if the system doesn't say.
   daemon_folder_id: FileId? = none,
 }
 

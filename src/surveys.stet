@@ -38,7 +38,7 @@ pub fn survey(job: Job, pattern_files: [PatternFile], edit reading: Reading) -> 
   if folder.kind is not :folder { fail io.error(path, :not_folder) }
   exclusions = exclusions_of(job, pattern_files, edit reading.pace)
   var walk = Walk {
-    finder: Finder.new(job.folder, reading.context.caller),
+    finder: Finder.new(job.folder, reading.context.caller_process),
     lister: Lister.new(exclusions, places.id_of(folder)),
   }
 
