@@ -23,11 +23,3 @@ pub fn is_same_user(peer: net.Conn) -> Bool {
 pub fn process_of(peer: net.Conn) -> Int? {
   if Sockets.peer_credentials(peer) is :known(credentials) { credentials.process } else { none }
 }
-
-// Whether a name is of the kind that a run's output or standard input has in the daemon's folder,
-// for the moment before it's unlinked. Stet makes those of "tmp" and four random numbers.
-pub fn is_temporary(name: Str) -> Bool {
-  name.strip_prefix("tmp-") is some(rest)
-    and rest.count("-") == 3
-    and rest.split('-').all(number => number.parse_digits(10) is not none)
-}

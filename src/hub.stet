@@ -2,7 +2,6 @@
 //
 // Output is stored once, in a file with no name, and each caller reads that from the start at its
 // own pace. So a latecomer is no different from the first caller, and a slow one holds nobody up.
-import file_changes
 import io
 import tasks
 import unix
@@ -10,6 +9,7 @@ import ./jobs { Ending, Fingerprint, Job }
 import ./nesting { Waits }
 import ./room { files_per_arrival, files_per_command, files_per_connection }
 import ./runs { Arrival, RunId, Runs, Seat, Stage }
+import ./unnamed_files
 
 const piece_size = 256 << 10
 
@@ -153,7 +153,7 @@ fn State.enter(edit self, job: Job, fingerprint: Fingerprint?) -> Ticket? fails 
 
   // The spool is opened first, so that a command that has started needs no more files.
   is_new = @runs.find(job, fingerprint) is none
-  spool = if is_new { file_changes.create_unnamed(@daemon_folder) } else { none }
+  spool = if is_new { unnamed_files.create(@daemon_folder) } else { none }
   Arrival { seat, is_first } = @runs.enter(job, fingerprint)
   if take spool is some(file) {
     @spools[seat.run] = file

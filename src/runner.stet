@@ -2,7 +2,6 @@
 import children
 import cores
 import exec
-import file_changes
 import file_details
 import io
 import net
@@ -13,6 +12,7 @@ import ./disk
 import ./hub { Assignment, Hub }
 import ./jobs { Ending, Job, SignalNumber }
 import ./runs { ProcessId, RunId }
+import ./unnamed_files
 import ./wire
 
 // How long a command has to clean up, between SIGTERM and SIGKILL.
@@ -132,25 +132,12 @@ fn store_stdin(daemon_folder: Path, bytes: [u8]) -> net.Conn {
   claim if succeeds { Exec.from_file returned :ok(_) }
 
   // A cancel mustn't leave the name behind.
-  (writer, file) = as_cleanup(() => create_unnamed_twice(daemon_folder))
+  (writer, file) = as_cleanup(() => unnamed_files.create_with_reader(daemon_folder))
   writer.write_at(0, bytes)
   match take Exec.from_file(file.handle, 0) {
     :ok(conn) => conn
     :failed(reason) => fail file.error(reason)
   }
-}
-
-// Returns a new file open to write, and the same one open only to read, as a shell's `<` gives it.
-fn create_unnamed_twice(daemon_folder: Path) -> (io.File, io.File) {
-  (name, writer) = file_changes.create_temp(daemon_folder)
-  path: Path = "{daemon_folder}/{name}"
-  reader = io.open(path) catch e {
-    io.remove(path, durable: false)
-    fail e
-  }
-
-  io.remove(path, durable: false)
-  (writer, reader)
 }
 
 fn start(job: Job, stdin: net.ConnId?) -> exec.StartResult {

@@ -4,7 +4,6 @@ import io
 import json { Json }
 import ./disk { path_of }
 import ./finders { Finder }
-import ./home
 import ./jobs { Job }
 import ./listers { Lister, Pending }
 import ./pace { Pace }
@@ -12,6 +11,7 @@ import ./pattern_files { PatternFile, exclusions_of }
 import ./places { Found }
 import ./readings { Reading }
 import ./stamps { Stamp, stamp_of }
+import ./unnamed_files
 
 pub data Entry {
   path: Text,          // An input as it's named, or a name in a folder's real path.
@@ -79,7 +79,7 @@ fn Walk.visit(edit self, next: Pending, edit reading: Reading) -> (Entry, List<P
   // folder, they would also change its times.
   is_daemon_folder = places.id_of(folder.metadata) == reading.context.daemon_folder_id
   if is_daemon_folder {
-    below.retain(child => not home.is_temporary(places.name_of(child.path)))
+    below.retain(child => not unnamed_files.is_temporary(places.name_of(child.path)))
   }
 
   if is_daemon_folder or @lister is :filtering(_) {
