@@ -16,6 +16,9 @@ pub fn digest(files: Survey, edit reading: Reading) -> Fingerprint {
     }
   }
 
+  // A change that the survey saw isn't forgotten.
+  claim if old reading.saw_change { reading.saw_change }
+
   var whole = sha256.Sha256.new()
   whole.add(json.encode(files))
   for entry in files.entries {
