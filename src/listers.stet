@@ -7,7 +7,7 @@ import ./finders { Finder }
 import ./pace { Pace }
 import ./places { FileId, Place, path_below }
 
-// A path that the walk has yet to look up.
+// A path that the walk has yet to visit.
 pub data Pending {
   path: Text,
   is_named: Bool = false,
