@@ -1,7 +1,6 @@
 #!/usr/bin/env python3
 """A daemon that's started from a terminal, as README.md shows."""
 import fcntl
-import os
 import select
 import signal
 import termios
